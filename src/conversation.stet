@@ -18,3 +18,61 @@ fn Reply.stays_below(self, line_count: Int) -> Bool {
     :end => true
   }
 }
+
+pub fn Line.can_end_here(self) -> Bool {
+  @replies.is_empty() or @replies.any(reply => reply.target is :end)
+}
+
+// The lines that the replies go to, in their written order.
+pub fn Line.next_lines(self) -> List<Int> {
+  @replies.filter_map(reply => if reply.target is :line(to) { Int(to) } else { none })
+}
+
+// For each line, the lines that have a reply to it, once for each such reply.
+pub fn Conversation.sources(self) -> List<List<Size>> {
+  claim result.size == @lines.size
+  claim every to in 0..@lines.size {
+    every from in result[to] { @leads(from, to) }
+  }
+
+  claim every from in 0..@lines.size {
+    every to in 0..@lines.size {
+      if @leads(from, to) { result[to].has(from) }
+    }
+  }
+
+  var sources = List.filled(@lines.size, List<Size>())
+  for from, line in @lines {
+    for reply in line.replies {
+      if reply.target is :line(to) { sources[to].push(from) }
+    }
+  }
+
+  sources
+}
+
+// The terms that the claims are written in.
+
+pub spec fn Conversation.leads(self, from: Int, to: Int) -> Bool {
+  0 <= from < @lines.size
+    and any reply in @lines[from].replies { reply.target is :line(target) and target == to }
+}
+
+pub spec data Route { lines: List<Int> }
+
+// Whether a player could see these lines one after another.
+pub spec fn Conversation.is_route(self, route: Route) -> Bool {
+  route.lines.size > 0
+    and (every line in route.lines { 0 <= line < @lines.size })
+    and (every step in 1..route.lines.size { @leads(route.lines[step - 1], route.lines[step]) })
+}
+
+pub spec fn Conversation.is_ending(self, line: Int) -> Bool {
+  0 <= line < @lines.size
+    and (@lines[line].replies.size == 0
+      or any reply in @lines[line].replies { reply.target is :end })
+}
+
+pub spec fn Conversation.is_way_out(self, from: Int, route: Route) -> Bool {
+  @is_route(route) and route.lines[0] == from and @is_ending(route.lines[route.lines.size - 1])
+}

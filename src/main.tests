@@ -16,7 +16,8 @@ fn with_tool(scene: fn()) {
 
 test "prints what it found" with scenarios {
   with_tool(() => {
-    expect run_command("gate") == CommandResult { stdout: "At the gate: 2 lines\n" }
+    expect run_command("gate")
+      == CommandResult { stdout: "At the gate: 2 lines, 0 with no route to an ending\n" }
   })
 }
 
