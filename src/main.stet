@@ -2,7 +2,9 @@
 import cli
 import io
 import printf
+import ./flow { Flow }
 import ./parser
+import ./report { report }
 import ./traps
 
 const program = "dialogue-sheets"
@@ -19,12 +21,8 @@ type Failure = invalid(parser.Invalid) | read_failed(Text) | write_failed(Text)
 fn run(options: Options) {
   source = io.read_text(options.file.path()) catch e { fail Failure.read_failed(e.unquoted()) }
   conversation = parser.parse(source) catch e { fail Failure.invalid(e) }
-  trapped = traps.find_fates(conversation).count(fate => fate is not :can_end)
-  lines = conversation.lines.size.with_noun("line", "lines")
-  summary = "{conversation.title}: {lines}, {trapped} with no route to an ending"
-  io.with_stdout(add => add("{printf.replace_control_chars(summary)}\n")) catch e {
-    fail Failure.write_failed(e.unquoted())
-  }
+  findings = report(conversation, Flow(conversation), traps.find_fates(conversation))
+  io.with_stdout(add => add(findings)) catch e { fail Failure.write_failed(e.unquoted()) }
 }
 
 fn complain(message: Str) { io.print_error(printf.replace_control_chars(message)) }

@@ -15,9 +15,17 @@ fn with_tool(scene: fn()) {
 }
 
 test "prints what it found" with scenarios {
+  expected = """
+    At the gate: 2 lines, 0 with no route to an ending
+
+    line  only through  notes
+    halt  -             must pass
+    pass  halt          must pass, ending
+
+    """
+
   with_tool(() => {
-    expect run_command("gate")
-      == CommandResult { stdout: "At the gate: 2 lines, 0 with no route to an ending\n" }
+    expect run_command("gate") == CommandResult { stdout: expected }
   })
 }
 

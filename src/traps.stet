@@ -7,6 +7,16 @@ pub type Fate =
   | in_loop(number: Int)  // It's part of a loop that no reply leaves. Loops are numbered from 1.
   | before_loop           // Every route from it runs into such a loop.
 
+pub fn Fate.warning(self) -> Text? {
+  claim (result is none) == (self is :can_end)
+
+  match self {
+    :can_end => none
+    :in_loop(number) => "inescapable loop {number}"
+    :before_loop => "no route to an ending"
+  }
+}
+
 spec fn has_way_out(conversation: Conversation, line: Int) -> Bool {
   any route: Route { conversation.is_way_out(line, route) }
 }
