@@ -51,6 +51,34 @@ pub fn Conversation.sources(self) -> List<List<Size>> {
   sources
 }
 
+// Returns the same conversation with its lines in another order. `order` lists their old positions,
+// and `positions` is its inverse.
+pub fn Conversation.reordered(self, order: [Size], positions: [Size]) -> Conversation {
+  require order.size == @lines.size, positions.size == @lines.size, positions[0] == 0
+  require every line in 0..positions.size {
+    positions[line] < order.size and order[positions[line]] == line
+  }
+
+  claim result.lines.size == @lines.size
+  claim every line in 0..@lines.size {
+    is_moved(@lines[line], result.lines[positions[line]], positions)
+  }
+
+  Conversation { title: @title, lines: order.map(line => @lines[line].retargeted(positions)) }
+}
+
+fn Line.retargeted(self, positions: [Size]) -> Line {
+  claim is_moved(self, result, positions)
+
+  Line {
+    ..self,
+    replies: @replies.map(reply => Reply {
+      text: reply.text,
+      target: if reply.target is :line(to) { :line(positions[to]) } else { :end },
+    }),
+  }
+}
+
 // The terms that the claims are written in.
 
 pub spec fn Conversation.leads(self, from: Int, to: Int) -> Bool {
@@ -75,4 +103,19 @@ pub spec fn Conversation.is_ending(self, line: Int) -> Bool {
 
 pub spec fn Conversation.is_way_out(self, from: Int, route: Route) -> Bool {
   @is_route(route) and route.lines[0] == from and @is_ending(route.lines[route.lines.size - 1])
+}
+
+// Whether a line still has its words, and the same replies in the same order, going to the same
+// lines at their new positions.
+spec fn is_moved(before: Line, after: Line, positions: [Size]) -> Bool {
+  after.name == before.name
+    and after.speaker == before.speaker
+    and after.text == before.text
+    and after.replies.size == before.replies.size
+    and every at in 0..before.replies.size {
+      after.replies[at].text == before.replies[at].text and match before.replies[at].target {
+        :end => after.replies[at].target is :end
+        :line(to) => to < positions.size and after.replies[at].target == :line(positions[to])
+      }
+    }
 }

@@ -2,7 +2,7 @@
 import cli
 import io
 import printf
-import ./flow { Flow }
+import ./outline { Outline }
 import ./parser
 import ./report { report }
 import ./traps
@@ -21,7 +21,8 @@ type Failure = invalid(parser.Invalid) | read_failed(Text) | write_failed(Text)
 fn run(options: Options) {
   source = io.read_text(options.file.path()) catch e { fail Failure.read_failed(e.unquoted()) }
   conversation = parser.parse(source) catch e { fail Failure.invalid(e) }
-  findings = report(conversation, Flow(conversation), traps.find_fates(conversation))
+  outline = Outline(conversation)
+  findings = report(outline, traps.find_fates(outline.conversation))
   io.with_stdout(add => add(findings)) catch e { fail Failure.write_failed(e.unquoted()) }
 }
 

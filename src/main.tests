@@ -18,9 +18,9 @@ test "prints what it found" with scenarios {
   expected = """
     At the gate: 2 lines, 0 with no route to an ending
 
-    line  only through  notes
-    halt  -             must pass
-    pass  halt          must pass, ending
+    #  line  only through  notes
+    1  halt  -             must pass
+    2  pass  halt          must pass, ending
 
     """
 

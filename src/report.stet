@@ -1,29 +1,30 @@
 // The table that the command prints, with a row for each line.
 import printf
 import unicode
-import ./conversation { Conversation }
-import ./flow { Flow }
+import ./outline { Outline }
 import ./traps { Fate }
 
-pub fn report(conversation: Conversation, flow: Flow, fates: [Fate]) -> Text {
-  var rows: List<List<Text>> = [["line", "only through", "notes"]]
-  for at, line in conversation.lines {
-    gate = if flow.is_reachable[at] and flow.gates[at] is some(gate) {
-      conversation.lines[gate].name
+pub fn report(outline: Outline, fates: [Fate]) -> Text {
+  lines = outline.conversation.lines
+  var rows: List<List<Text>> = [["#", "line", "only through", "notes"]]
+  for at, place in outline.places {
+    gate: Text = if place.is_reachable and place.gate is some(gate) {
+      lines[gate].name
     } else {
       "-"
     }
 
     var notes = List<Text>()
-    if not flow.is_reachable[at] { notes.push("unreachable") }
-    if flow.is_required[at] { notes.push("must pass") }
-    if line.can_end_here() { notes.push("ending") }
+    if not place.is_reachable { notes.push("unreachable") }
+    if place.is_required { notes.push("must pass") }
+    if place.role is :meeting { notes.push("branches meet") }
+    if lines[at].can_end_here() { notes.push("ending") }
     if fates[at].warning() is some(warning) { notes.push(warning) }
-    rows.push([line.name, gate, notes.join(", ")])
+    rows.push(["{at + 1}", lines[at].name, gate, notes.join(", ")])
   }
 
-  title = printf.replace_control_chars(conversation.title)
-  lines = conversation.lines.size.with_noun("line", "lines")
+  title = printf.replace_control_chars(outline.conversation.title)
   trapped = fates.count(fate => fate is not :can_end)
-  "{title}: {lines}, {trapped} with no route to an ending\n\n{unicode.format_table(rows, [])}"
+  summary = "{lines.size.with_noun("line", "lines")}, {trapped} with no route to an ending"
+  "{title}: {summary}\n\n{unicode.format_table(rows, [:right])}"
 }
