@@ -5,6 +5,7 @@ import printf
 import ./outline { Outline }
 import ./parser
 import ./report { report }
+import ./topics
 import ./traps
 
 const program = "dialogue-sheets"
@@ -22,7 +23,7 @@ fn run(options: Options) {
   source = io.read_text(options.file.path()) catch e { fail Failure.read_failed(e.unquoted()) }
   conversation = parser.parse(source) catch e { fail Failure.invalid(e) }
   outline = Outline(conversation)
-  findings = report(outline, traps.find_fates(outline.conversation))
+  findings = report(outline, traps.find_fates(outline.conversation), topics.find_boxes(outline))
   io.with_stdout(add => add(findings)) catch e { fail Failure.write_failed(e.unquoted()) }
 }
 

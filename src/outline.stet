@@ -23,7 +23,7 @@ pub data Place {
 }
 
 pub data Outline { conversation: Conversation, places: List<Place> }
-  where places.size == conversation.lines.size
+  where places.size == conversation.lines.size, places.all(place => place.stop <= places.size)
 
 // A line in the tree of gates. Lines still have the positions that they had in the file.
 data Node {

@@ -4,7 +4,7 @@ import unicode
 import ./outline { Outline }
 import ./traps { Fate }
 
-pub fn report(outline: Outline, fates: [Fate]) -> Text {
+pub fn report(outline: Outline, fates: [Fate], is_boxed: [Bool]) -> Text {
   lines = outline.conversation.lines
   var rows: List<List<Text>> = [["#", "line", "only through", "notes"]]
   for at, place in outline.places {
@@ -17,6 +17,10 @@ pub fn report(outline: Outline, fates: [Fate]) -> Text {
     var notes = List<Text>()
     if not place.is_reachable { notes.push("unreachable") }
     if place.is_required { notes.push("must pass") }
+    if is_boxed[at] {
+      notes.push("topic of {(place.stop - at).with_noun("line", "lines")}")
+    }
+
     if place.role is :meeting { notes.push("branches meet") }
     if lines[at].can_end_here() { notes.push("ending") }
     if fates[at].warning() is some(warning) { notes.push(warning) }
