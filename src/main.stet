@@ -2,28 +2,27 @@
 import cli
 import io
 import printf
-import ./outline { Outline }
+import ./paging { LinesPerSheet }
 import ./parser
+import ./plan { Plan }
 import ./report { report }
-import ./topics
-import ./traps
 
 const program = "dialogue-sheets"
 
 // Lays out a branching game conversation.
 data Options {
-  file: cli.File,  // the conversation
+  file: cli.File,             // the conversation
+  lines: LinesPerSheet = 24,  // the most lines of dialogue on one sheet
 }
 
-Options is cli.Cli { file as "FILE" }
+Options is cli.Cli { file as "FILE", lines as "--lines N" }
 
 type Failure = invalid(parser.Invalid) | read_failed(Text) | write_failed(Text)
 
 fn run(options: Options) {
   source = io.read_text(options.file.path()) catch e { fail Failure.read_failed(e.unquoted()) }
   conversation = parser.parse(source) catch e { fail Failure.invalid(e) }
-  outline = Outline(conversation)
-  findings = report(outline, traps.find_fates(outline.conversation), topics.find_boxes(outline))
+  findings = report(Plan(conversation, options.lines))
   io.with_stdout(add => add(findings)) catch e { fail Failure.write_failed(e.unquoted()) }
 }
 

@@ -16,11 +16,11 @@ fn with_tool(scene: fn()) {
 
 test "prints what it found" with scenarios {
   expected = """
-    At the gate: 2 lines, 0 with no route to an ending
+    At the gate: 2 lines, 0 topics, 0 with no route to an ending
 
-    #  line  only through  notes
-    1  halt  -             must pass
-    2  pass  halt          must pass, ending
+    sheet  line    only through  notes
+        1  1 halt  -             must pass
+        1  2 pass  1 halt        must pass, ending
 
     """
 
@@ -39,10 +39,11 @@ test "lists every mistake in a conversation, and exits with 1" with scenarios {
   })
 }
 
-test "exits with 2 if it can't read the file" with scenarios {
+test "exits with 2 for a missing file or a wrong option" with scenarios {
   with_tool(() => {
     expect run_command("x")
       == CommandResult { exit_code: 2, stderr: "dialogue-sheets: x: no such file or folder\n" }
+    expect run_command("gate --lines 0").exit_code == 2
     expect run_command("").exit_code == 2
     expect run_command("--help").stdout.contains("usage")
   })

@@ -157,3 +157,19 @@ fn is_side_topic(node: Node, role: Role, is_way_on: Bool) -> Bool {
     :meeting => node.size > 1 and not is_way_on
   }
 }
+
+// The first lines of the branches that are nested beneath a line's replies.
+pub fn Outline.branches(self, line: Size) -> List<Size> {
+  var branches = List<Size>(), next = line + 1
+  while next < @places[line].stop and @places[next].role is :branch {
+    branches.push(next)
+    next = @places[next].stop
+  }
+
+  branches
+}
+
+// Where a line's column carries on, after the line and its branches.
+pub fn Outline.after_branches(self, line: Size) -> Size {
+  if @branches(line).last() is some(last) { @places[last].stop } else { line + 1 }
+}

@@ -1,0 +1,41 @@
+// All that's worked out about a conversation before anything is drawn.
+import ./conversation { Conversation, Line }
+import ./outline { Outline, Place }
+import ./paging { LinesPerSheet, Paging }
+import ./topics
+import ./traps { Fate }
+
+// Every list here is indexed by a line's position in reading order.
+pub data Plan { outline: Outline, fates: List<Fate>, is_boxed: List<Bool>, paging: Paging }
+
+pub fn Plan.new(conversation: Conversation, limit: LinesPerSheet) -> Plan {
+  outline = Outline(conversation)
+  is_boxed = topics.find_boxes(outline)
+  Plan {
+    fates: traps.find_fates(outline.conversation),
+    paging: Paging(outline, is_boxed, limit),
+    is_boxed,
+    outline,
+  }
+}
+
+pub fn Plan.line(self, line: Size) -> read Line { @outline.conversation.lines[line] }
+
+pub fn Plan.place(self, line: Size) -> Place { @outline.places[line] }
+
+// Readers count lines and sheets from 1.
+pub fn Plan.label(self, line: Size) -> Text { "{line + 1} {@line(line).name}" }
+
+pub fn Plan.sheet_number(self, line: Size) -> Int { @paging.sheet_of[line] + 1 }
+
+// Such as "topic of 3 lines", if a box begins at this line.
+pub fn Plan.topic_note(self, line: Size) -> Text? {
+  if not @is_boxed[line] { return none }
+  "topic of {(@place(line).stop - line).with_noun("line", "lines")}"
+}
+
+pub fn Plan.summary(self) -> Text {
+  lines = @fates.size.with_noun("line", "lines")
+  boxes = @is_boxed.count(is_boxed => is_boxed).with_noun("topic", "topics")
+  "{lines}, {boxes}, {@fates.count(fate => fate is not :can_end)} with no route to an ending"
+}
