@@ -1,0 +1,193 @@
+// The rectangles that hold a sheet's words: what each one says, and how large it is.
+import ./links { link_to }
+import ./plan { Plan }
+import ./typeset { Font }
+
+pub const card_width = 264
+pub const short_reply_width = 168
+const margin = 10
+
+// Room at the left of a tag for its icon, and of a reply for its number.
+const icon_width = 22
+
+// What a panel stands for. The numbers are lines.
+pub type Subject =
+  | card(line: Size, header_height: Int)
+  | reply(line: Size, position: Size)
+  | return_tag(to: Size)
+  | signpost(to: Size)
+  | end_mark
+  | caption(line: Size)
+  | box(first: Size, is_whole: Bool)
+
+// What a piece of text is for, which decides its color.
+pub type Ink = header | speaker | speech | reply | quiet | returns | warning | accent
+
+// One row of text. It's placed by its top left corner, from that of its panel.
+pub data Label { text: Text, x: Int, y: Int, font: Font, ink: Ink }
+
+pub data Panel { subject: Subject, width: Int, height: Int = 0, labels: List<Label> = [] }
+
+// Adds wrapped text at the bottom.
+fn Panel.write(
+  edit self,
+  text: Str,
+  font: Font,
+  ink: Ink,
+  left: Int = margin,
+  right: Int = margin,
+) {
+  for row in font.wrap(text, @width - left - right) {
+    @labels.push(Label { text: row, x: left, y: @height, font, ink })
+    @height += font.row_height
+  }
+}
+
+fn badge(plan: Plan, line: Size) -> Str {
+  if plan.fates[line] is not :can_end { return "NO WAY OUT" }
+  if not plan.place(line).is_reachable { return "UNREACHABLE" }
+  if plan.place(line).is_required { "MUST PASS" } else { "" }
+}
+
+// `sources` are the lines that have a reply to this one.
+pub fn card(plan: Plan, line: Size, sources: [Size]) -> Panel {
+  var card = Panel { subject: :card(line, 0), width: card_width, height: 5 }
+  badge_text = badge(plan, line)
+  badge_room = if badge_text.is_empty() { 0 } else { Font.badge.width(badge_text) + margin }
+  card.write(plan.label(line), :heading, :header, right: margin + badge_room)
+  if badge_room > 0 {
+    card.labels.push(Label {
+      text: badge_text,
+      x: card_width - badge_room,
+      y: 6,
+      font: :badge,
+      ink: :header,
+    })
+  }
+
+  card.subject = :card(line, card.height + 4)
+  card.height += 11
+  card.write(plan.line(line).speaker, :heading, :speaker)
+  card.write(plan.line(line).text, :speech, :speech)
+
+  notes = card_notes(plan, line, sources)
+  if not notes.is_empty() { card.height += 4 }
+  for (note, ink) in notes { card.write(note, :note, ink) }
+  card.height += 7
+  card
+}
+
+fn card_notes(plan: Plan, line: Size, sources: [Size]) -> List<(Text, Ink)> {
+  var notes = List<(Text, Ink)>()
+  place = plan.place(line)
+  if place.role is :meeting and place.gate is some(gate) {
+    notes.push(("Branches from {plan.label(gate)} meet here", :quiet))
+  }
+
+  // These replies end at signposts, so no arrow shows that they come here.
+  var distant = sources.filter(from => link_to(plan, from, :line(line)) is :signpost(_))
+  distant.dedup()
+  if not distant.is_empty() {
+    numbers = distant.map(from => "{from + 1}").join(", ")
+    notes.push(
+      ("Signposted from {if distant.size == 1 { "line" } else { "lines" }} {numbers}", :quiet)
+    )
+  }
+
+  returns = sources.count(from => link_to(plan, from, :line(line)) is :return_tag(_))
+  if returns > 0 {
+    notes.push(("{returns.with_noun("reply returns", "replies return")} here", :returns))
+  }
+
+  if plan.line(line).replies.is_empty() { notes.push(("The conversation ends here", :accent)) }
+  if plan.fates[line].warning() is some(warning) { notes.push(("Warning: {warning}", :warning)) }
+  notes
+}
+
+// A short reply is narrow, unless it `has_room` to be as wide as a card at no cost.
+pub fn reply(plan: Plan, line: Size, position: Size, has_room: Bool) -> Panel {
+  text = plan.line(line).replies[position].text
+  number = "{position + 1}"
+  left = max(icon_width, Font.badge.width(number) + 14)
+  is_long = Font.reply.wrap(text, short_reply_width - left - margin).size > 3
+  width = if has_room or is_long { card_width } else { short_reply_width }
+
+  var panel = Panel { subject: :reply(line, position), width, height: 6 }
+  panel.labels.push(Label { text: number, x: 9, y: 7, font: :badge, ink: :quiet })
+  if text.is_empty() {
+    panel.write("(no words)", :reply, :quiet, left)
+  } else {
+    panel.write(text, :reply, :reply, left)
+  }
+
+  panel.height += 6
+  panel
+}
+
+// A panel that's just wide enough for one row of text.
+fn pill(subject: Subject, text: Str, font: Font, ink: Ink, left: Int = margin) -> Panel {
+  Panel {
+    subject,
+    width: left + font.width(text) + margin,
+    height: font.row_height + 6,
+    labels: [Label { text, x: left, y: 3, font, ink }],
+  }
+}
+
+pub fn return_tag(plan: Plan, from: Size, to: Size) -> Panel {
+  sheet = plan.sheet_number(to)
+  suffix = if sheet == plan.sheet_number(from) { "" } else { " · sheet {sheet}" }
+  room = short_reply_width - icon_width - margin - Font.badge.width(suffix)
+  pill(
+    :return_tag(to),
+    Font.badge.shorten(plan.label(to), room) + suffix,
+    :badge,
+    :returns,
+    icon_width,
+  )
+}
+
+pub fn end_mark() -> Panel { pill(:end_mark, "END", :badge, :header) }
+
+pub fn signpost(plan: Plan, to: Size) -> Panel {
+  var panel = Panel { subject: :signpost(to), width: short_reply_width, height: 6 }
+  panel.write(
+    Font.heading.shorten(plan.label(to), short_reply_width - 2 * margin),
+    :heading,
+    :speech,
+  )
+  if plan.topic_note(to) is some(note) { panel.write(note, :note, :quiet) }
+  if plan.fates[to].warning() is some(warning) { panel.write(warning, :note, :warning) }
+  panel.write("on sheet {plan.sheet_number(to)}", :note, :accent)
+  panel.height += 14  // It comes to a point.
+  panel
+}
+
+// Says how a player gets to the passage that begins at this line.
+pub fn caption(plan: Plan, line: Size) -> Panel {
+  place = plan.place(line)
+  gate = place.gate else return pill(
+    :caption(line),
+    if place.is_reachable { "START" } else { "NO ROUTE FROM THE START" },
+    :badge,
+    :accent,
+  )
+
+  var panel = Panel { subject: :caption(line), width: card_width, height: 6 }
+  panel.write("After {plan.label(gate)}, on sheet {plan.sheet_number(gate)}", :note, :accent)
+  if place.role is not :meeting
+      and plan.line(gate).replies.first_where(reply => reply.target == :line(line)) is some(reply) {
+    panel.write(Font.note.shorten(reply.text, card_width - 2 * margin), :note, :reply)
+  }
+
+  panel.height += 6
+  panel
+}
+
+// A box isn't whole if its column was cut, and the rest is in another passage.
+pub fn box(plan: Plan, first: Size, is_whole: Bool, width: Int, height: Int) -> Panel {
+  note = plan.topic_note(first) else panic("only a boxed topic is drawn with a box")
+  text = if is_whole { note } else { "part of {first + 1}'s topic" }
+  label = Label { text, x: 12, y: 5, font: :badge, ink: :quiet }
+  Panel { subject: :box(first, is_whole), width, height, labels: [label] }
+}

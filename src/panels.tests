@@ -1,0 +1,54 @@
+import ./parser { parse }
+import ./samples { linked }
+
+fn words(panel: Panel) -> List<Text> { panel.labels.map(label => label.text) }
+
+fn card_words(targets: [List<Int>], line: Size, limit: Int = 24) -> List<Text> {
+  plan = Plan(linked(targets), limit)
+  words(card(plan, line, plan.outline.conversation.sources()[line]))
+}
+
+test "a card says what's known about its line" {
+  expect card_words([[1, 2, -1], [0], [0]], 0)
+    == ["1 n0", "MUST PASS", "Speaker", "Line 0.", "2 replies return here"]
+  expect card_words([[1, 1], []], 1, limit: 1)[4..]
+    == ["Branches from 1 n0 meet here", "Signposted from line 1", "The conversation ends here"]
+  expect card_words([[], []], 1)[1] == "UNREACHABLE"
+}
+
+test "a line with no way out is marked, even if it's unreachable" {
+  expect card_words([[], [2], [2]], 1)
+    == ["2 n1", "NO WAY OUT", "Speaker", "Line 1.", "Warning: no route to an ending"]
+  expect card_words([[0]], 0).has("Warning: inescapable loop 1")
+}
+
+test "a tag names the sheet only if it's another one" {
+  expect words(return_tag(Plan(linked([[1], [0]]), 24), 1, 0)) == ["1 n0"]
+  expect words(return_tag(Plan(linked([[1], [0]]), 1), 1, 0)) == ["1 n0 · sheet 1"]
+}
+
+test "a topic that has moved out has a signpost to it, and a caption that leads back" {
+  plan = Plan(linked([[1, -1], [2], [0]]), 2)
+  expect words(signpost(plan, 1)) == ["2 n1", "topic of 2 lines", "on sheet 1"]
+  expect words(caption(plan, 1)) == ["After 1 n0, on sheet 1", "Reply 0/0."]
+}
+
+test "long names and texts stay inside their panels" {
+  long = "Wm".repeat(90)
+  plan = Plan(parse("== {long}: {long}\n{long}\n> {long} -> b{long}\n== b{long}\n-> {long}"), 1)
+  for panel in [
+    card(plan, 0, [1]),
+    reply(plan, 0, 0, false),
+    return_tag(plan, 1, 0),
+    signpost(plan, 1),
+    caption(plan, 1),
+  ] {
+    expect panel.width <= card_width
+    for label in panel.labels {
+      expect label.x + label.font.width(label.text) <= panel.width
+      expect label.y + label.font.row_height <= panel.height
+    }
+  }
+
+  expect words(reply(plan, 0, 0, false)).join("") == "1{long}"
+}
