@@ -14,7 +14,7 @@ const icon_width = 22
 pub type Subject =
   | card(line: Size, header_height: Int)
   | reply(line: Size, position: Size)
-  | return_tag(to: Size)
+  | return_tag(from: Size, position: Size, to: Size)
   | signpost(to: Size)
   | end_mark
   | caption(line: Size)
@@ -49,8 +49,7 @@ fn badge(plan: Plan, line: Size) -> Str {
   if plan.place(line).is_required { "MUST PASS" } else { "" }
 }
 
-// `sources` are the lines that have a reply to this one.
-pub fn card(plan: Plan, line: Size, sources: [Size]) -> Panel {
+pub fn card(plan: Plan, line: Size) -> Panel {
   var card = Panel { subject: :card(line, 0), width: card_width, height: 5 }
   badge_text = badge(plan, line)
   badge_room = if badge_text.is_empty() { 0 } else { Font.badge.width(badge_text) + margin }
@@ -70,14 +69,14 @@ pub fn card(plan: Plan, line: Size, sources: [Size]) -> Panel {
   card.write(plan.line(line).speaker, :heading, :speaker)
   card.write(plan.line(line).text, :speech, :speech)
 
-  notes = card_notes(plan, line, sources)
+  notes = card_notes(plan, line)
   if not notes.is_empty() { card.height += 4 }
   for (note, ink) in notes { card.write(note, :note, ink) }
   card.height += 7
   card
 }
 
-fn card_notes(plan: Plan, line: Size, sources: [Size]) -> List<(Text, Ink)> {
+fn card_notes(plan: Plan, line: Size) -> List<(Text, Ink)> {
   var notes = List<(Text, Ink)>()
   place = plan.place(line)
   if place.role is :meeting and place.gate is some(gate) {
@@ -85,7 +84,7 @@ fn card_notes(plan: Plan, line: Size, sources: [Size]) -> List<(Text, Ink)> {
   }
 
   // These replies end at signposts, so no arrow shows that they come here.
-  var distant = sources.filter(from => link_to(plan, from, :line(line)) is :signpost(_))
+  var distant = plan.sources[line].filter(from => link_to(plan, from, :line(line)) is :signpost(_))
   distant.dedup()
   if not distant.is_empty() {
     numbers = distant.map(from => "{from + 1}").join(", ")
@@ -94,7 +93,7 @@ fn card_notes(plan: Plan, line: Size, sources: [Size]) -> List<(Text, Ink)> {
     )
   }
 
-  returns = sources.count(from => link_to(plan, from, :line(line)) is :return_tag(_))
+  returns = plan.sources[line].count(from => link_to(plan, from, :line(line)) is :return_tag(_))
   if returns > 0 {
     notes.push(("{returns.with_noun("reply returns", "replies return")} here", :returns))
   }
@@ -134,12 +133,12 @@ fn pill(subject: Subject, text: Str, font: Font, ink: Ink, left: Int = margin) -
   }
 }
 
-pub fn return_tag(plan: Plan, from: Size, to: Size) -> Panel {
+pub fn return_tag(plan: Plan, from: Size, position: Size, to: Size) -> Panel {
   sheet = plan.sheet_number(to)
   suffix = if sheet == plan.sheet_number(from) { "" } else { " · sheet {sheet}" }
   room = short_reply_width - icon_width - margin - Font.badge.width(suffix)
   pill(
-    :return_tag(to),
+    :return_tag(from, position, to),
     Font.badge.shorten(plan.label(to), room) + suffix,
     :badge,
     :returns,
@@ -149,7 +148,12 @@ pub fn return_tag(plan: Plan, from: Size, to: Size) -> Panel {
 
 pub fn end_mark() -> Panel { pill(:end_mark, "END", :badge, :header) }
 
-pub fn signpost(plan: Plan, to: Size) -> Panel {
+fn whereabouts(plan: Plan, from: Size, to: Size) -> Text {
+  sheet = plan.sheet_number(to)
+  if sheet == plan.sheet_number(from) { "on this sheet" } else { "on sheet {sheet}" }
+}
+
+pub fn signpost(plan: Plan, from: Size, to: Size) -> Panel {
   var panel = Panel { subject: :signpost(to), width: short_reply_width, height: 6 }
   panel.write(
     Font.heading.shorten(plan.label(to), short_reply_width - 2 * margin),
@@ -158,7 +162,7 @@ pub fn signpost(plan: Plan, to: Size) -> Panel {
   )
   if plan.topic_note(to) is some(note) { panel.write(note, :note, :quiet) }
   if plan.fates[to].warning() is some(warning) { panel.write(warning, :note, :warning) }
-  panel.write("on sheet {plan.sheet_number(to)}", :note, :accent)
+  panel.write(whereabouts(plan, from, to), :note, :accent)
   panel.height += 14  // It comes to a point.
   panel
 }
@@ -174,7 +178,7 @@ pub fn caption(plan: Plan, line: Size) -> Panel {
   )
 
   var panel = Panel { subject: :caption(line), width: card_width, height: 6 }
-  panel.write("After {plan.label(gate)}, on sheet {plan.sheet_number(gate)}", :note, :accent)
+  panel.write("After {plan.label(gate)}, {whereabouts(plan, line, gate)}", :note, :accent)
   if place.role is not :meeting
       and plan.line(gate).replies.first_where(reply => reply.target == :line(line)) is some(reply) {
     panel.write(Font.note.shorten(reply.text, card_width - 2 * margin), :note, :reply)

@@ -5,7 +5,7 @@ fn words(panel: Panel) -> List<Text> { panel.labels.map(label => label.text) }
 
 fn card_words(targets: [List<Int>], line: Size, limit: Int = 24) -> List<Text> {
   plan = Plan(linked(targets), limit)
-  words(card(plan, line, plan.outline.conversation.sources()[line]))
+  words(card(plan, line))
 }
 
 test "a card says what's known about its line" {
@@ -23,24 +23,24 @@ test "a line with no way out is marked, even if it's unreachable" {
 }
 
 test "a tag names the sheet only if it's another one" {
-  expect words(return_tag(Plan(linked([[1], [0]]), 24), 1, 0)) == ["1 n0"]
-  expect words(return_tag(Plan(linked([[1], [0]]), 1), 1, 0)) == ["1 n0 · sheet 1"]
+  expect words(return_tag(Plan(linked([[1], [0]]), 24), 1, 0, 0)) == ["1 n0"]
+  expect words(return_tag(Plan(linked([[1], [0]]), 1), 1, 0, 0)) == ["1 n0 · sheet 1"]
 }
 
 test "a topic that has moved out has a signpost to it, and a caption that leads back" {
   plan = Plan(linked([[1, -1], [2], [0]]), 2)
-  expect words(signpost(plan, 1)) == ["2 n1", "topic of 2 lines", "on sheet 1"]
-  expect words(caption(plan, 1)) == ["After 1 n0, on sheet 1", "Reply 0/0."]
+  expect words(signpost(plan, 0, 1)) == ["2 n1", "topic of 2 lines", "on this sheet"]
+  expect words(caption(plan, 1)) == ["After 1 n0, on this sheet", "Reply 0/0."]
 }
 
 test "long names and texts stay inside their panels" {
   long = "Wm".repeat(90)
   plan = Plan(parse("== {long}: {long}\n{long}\n> {long} -> b{long}\n== b{long}\n-> {long}"), 1)
   for panel in [
-    card(plan, 0, [1]),
+    card(plan, 0),
     reply(plan, 0, 0, false),
-    return_tag(plan, 1, 0),
-    signpost(plan, 1),
+    return_tag(plan, 1, 0, 0),
+    signpost(plan, 0, 1),
     caption(plan, 1),
   ] {
     expect panel.width <= card_width

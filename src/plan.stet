@@ -1,12 +1,18 @@
 // All that's worked out about a conversation before anything is drawn.
 import ./conversation { Conversation, Line }
 import ./outline { Outline, Place }
-import ./paging { LinesPerSheet, Paging }
+import ./paging { LinesPerSheet, Paging, Passage }
 import ./topics
 import ./traps { Fate }
 
 // Every list here is indexed by a line's position in reading order.
-pub data Plan { outline: Outline, fates: List<Fate>, is_boxed: List<Bool>, paging: Paging }
+pub data Plan {
+  outline: Outline,
+  fates: List<Fate>,
+  is_boxed: List<Bool>,
+  paging: Paging,
+  sources: List<List<Size>>,  // the lines that have a reply to this one
+}
 
 pub fn Plan.new(conversation: Conversation, limit: LinesPerSheet) -> Plan {
   outline = Outline(conversation)
@@ -14,6 +20,7 @@ pub fn Plan.new(conversation: Conversation, limit: LinesPerSheet) -> Plan {
   Plan {
     fates: traps.find_fates(outline.conversation),
     paging: Paging(outline, is_boxed, limit),
+    sources: outline.conversation.sources(),
     is_boxed,
     outline,
   }
@@ -27,6 +34,11 @@ pub fn Plan.place(self, line: Size) -> Place { @outline.places[line] }
 pub fn Plan.label(self, line: Size) -> Text { "{line + 1} {@line(line).name}" }
 
 pub fn Plan.sheet_number(self, line: Size) -> Int { @paging.sheet_of[line] + 1 }
+
+// Whether a passage has its column from top to bottom.
+pub fn Plan.is_whole(self, passage: Passage) -> Bool {
+  passage.first == passage.head and passage.stop == @place(passage.head).stop
+}
 
 // Such as "topic of 3 lines", if a box begins at this line.
 pub fn Plan.topic_note(self, line: Size) -> Text? {
