@@ -60,6 +60,8 @@ fn unreachable_tops(links: graph.Graph, is_reachable: [Bool]) -> List<Int> {
 
   // In reverse postorder, a part comes before everything that it leads to.
   var tops = List<Int>(), is_covered = List.filled(links.node_count, false)
+
+  // allow(slow-guard): the list is checked once, before the loop.
   for line in reverse links.postorder(unreachable) {
     if is_covered[line] { continue }
     tops.push(line)
@@ -73,6 +75,8 @@ fn unreachable_tops(links: graph.Graph, is_reachable: [Bool]) -> List<Int> {
 // reverse postorder would list the last branch first, so a second one takes the rest in reverse.
 fn forward_order(links: graph.Graph, start: Size) -> List<Size> {
   var finished_at = List.filled(links.node_count, 0)
+
+  // allow(slow-guard): the list has one item.
   for at, node in links.postorder([start]) { finished_at[node] = at }
 
   forward = graph.Graph.filled_by(links.node_count, (edges, from) => {

@@ -109,7 +109,7 @@ fn check_replies(plan: Plan, sheet: Drawing, line: Size, card: Area) {
       hit = sheet.panels.filter(placed => placed.area().top_middle() == arrow.points.last())
       expect hit.size == 1
       expect match hit[0].panel.subject {
-        :card(to, _) | :signpost(to) => reply.target == :line(to)
+        :card(to, _) | :signpost(_, to) => reply.target == :line(to)
         :end_mark => reply.target == :end
         else => false
       }

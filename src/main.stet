@@ -6,24 +6,41 @@ import ./paging { LinesPerSheet }
 import ./parser
 import ./plan { Plan }
 import ./report { report }
+import ./svg
 
 const program = "dialogue-sheets"
 
 // Lays out a branching game conversation.
 data Options {
   file: cli.File,             // the conversation
+  out: cli.File?,             // save the sheets in this folder, as sheet-1.svg and so on
   lines: LinesPerSheet = 24,  // the most lines of dialogue on one sheet
 }
 
-Options is cli.Cli { file as "FILE", lines as "--lines N" }
+Options is cli.Cli {
+  file as "FILE", out as "-o --out FOLDER", lines as "--lines N"
+}
 
 type Failure = invalid(parser.Invalid) | read_failed(Text) | write_failed(Text)
 
 fn run(options: Options) {
   source = io.read_text(options.file.path()) catch e { fail Failure.read_failed(e.unquoted()) }
   conversation = parser.parse(source) catch e { fail Failure.invalid(e) }
-  findings = report(Plan(conversation, options.lines))
-  io.with_stdout(add => add(findings)) catch e { fail Failure.write_failed(e.unquoted()) }
+  plan = Plan(conversation, options.lines)
+  if options.out is some(folder) {
+    save_sheets(plan, folder.path()) catch e { fail Failure.write_failed(e.unquoted()) }
+  }
+
+  io.with_stdout(add => add(report(plan))) catch e { fail Failure.write_failed(e.unquoted()) }
+}
+
+// Sheets can be made again, so they aren't worth a sync each.
+fn save_sheets(plan: Plan, folder: Path) {
+  io.make_folders(folder)
+  painter = svg.Painter(plan)
+  for sheet in 0..plan.paging.sheets.size {
+    io.save("{folder}/{svg.file_name(sheet + 1)}", painter.sheet(sheet), durable: false)
+  }
 }
 
 fn complain(message: Str) { io.print_error(printf.replace_control_chars(message)) }

@@ -1,5 +1,5 @@
 // These tests run the real main on a simulated machine.
-import server/scenarios { CommandResult, run_command, write_file }
+import server/scenarios { CommandResult, read_file, run_command, write_file }
 
 const gate = """
   title: At the gate
@@ -46,5 +46,22 @@ test "exits with 2 for a missing file or a wrong option" with scenarios {
     expect run_command("gate --lines 0").exit_code == 2
     expect run_command("").exit_code == 2
     expect run_command("--help").stdout.contains("usage")
+  })
+}
+
+test "saves a file for each sheet" with scenarios {
+  with_tool(() => {
+    expect run_command("gate -o new/sheets --lines 1").exit_code == 0
+    expect (read_file("new/sheets/sheet-1.svg") else "").contains("Who goes there?")
+    expect (read_file("new/sheets/sheet-2.svg") else "").contains("Go on, then.")
+    expect read_file("new/sheets/sheet-3.svg") is none
+  })
+}
+
+test "exits with 3 if it can't save" with scenarios {
+  with_tool(() => {
+    write_file("taken", "")
+    result = run_command("gate -o taken")
+    expect result.exit_code == 3 and result.stdout == "" and result.stderr.contains("taken")
   })
 }

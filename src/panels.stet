@@ -15,8 +15,9 @@ pub type Subject =
   | card(line: Size, header_height: Int)
   | reply(line: Size, position: Size)
   | return_tag(from: Size, position: Size, to: Size)
-  | signpost(to: Size)
+  | signpost(from: Size, to: Size)
   | end_mark
+  | heading
   | caption(line: Size)
   | box(first: Size, is_whole: Bool)
 
@@ -154,7 +155,7 @@ fn whereabouts(plan: Plan, from: Size, to: Size) -> Text {
 }
 
 pub fn signpost(plan: Plan, from: Size, to: Size) -> Panel {
-  var panel = Panel { subject: :signpost(to), width: short_reply_width, height: 6 }
+  var panel = Panel { subject: :signpost(from, to), width: short_reply_width, height: 6 }
   panel.write(
     Font.heading.shorten(plan.label(to), short_reply_width - 2 * margin),
     :heading,
@@ -194,4 +195,18 @@ pub fn box(plan: Plan, first: Size, is_whole: Bool, width: Int, height: Int) -> 
   text = if is_whole { note } else { "part of {first + 1}'s topic" }
   label = Label { text, x: 12, y: 5, font: :badge, ink: :quiet }
   Panel { subject: :box(first, is_whole), width, height, labels: [label] }
+}
+
+// Sheets are counted from 0 here.
+pub fn heading(plan: Plan, sheet: Size, width: Int) -> Panel {
+  var panel = Panel { subject: :heading, width }
+  panel.write(plan.outline.conversation.title, :title, :accent, left: 0)
+  panel.write(
+    "Sheet {sheet + 1} of {plan.paging.sheets.size}  ·  {plan.summary}",
+    :speech,
+    :quiet,
+    left: 0,
+  )
+  panel.height += 12
+  panel
 }

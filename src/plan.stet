@@ -7,6 +7,7 @@ import ./traps { Fate }
 
 // Every list here is indexed by a line's position in reading order.
 pub data Plan {
+  summary: Text,
   outline: Outline,
   fates: List<Fate>,
   is_boxed: List<Bool>,
@@ -17,10 +18,12 @@ pub data Plan {
 pub fn Plan.new(conversation: Conversation, limit: LinesPerSheet) -> Plan {
   outline = Outline(conversation)
   is_boxed = topics.find_boxes(outline)
+  fates = traps.find_fates(outline.conversation)
   Plan {
-    fates: traps.find_fates(outline.conversation),
+    summary: summarize(fates, is_boxed),
     paging: Paging(outline, is_boxed, limit),
     sources: outline.conversation.sources(),
+    fates,
     is_boxed,
     outline,
   }
@@ -46,8 +49,8 @@ pub fn Plan.topic_note(self, line: Size) -> Text? {
   "topic of {(@place(line).stop - line).with_noun("line", "lines")}"
 }
 
-pub fn Plan.summary(self) -> Text {
-  lines = @fates.size.with_noun("line", "lines")
-  boxes = @is_boxed.count(is_boxed => is_boxed).with_noun("topic", "topics")
-  "{lines}, {boxes}, {@fates.count(fate => fate is not :can_end)} with no route to an ending"
+fn summarize(fates: [Fate], is_boxed: [Bool]) -> Text {
+  lines = fates.size.with_noun("line", "lines")
+  boxes = is_boxed.count(it => it).with_noun("topic", "topics")
+  "{lines}, {boxes}, {fates.count(fate => fate is not :can_end)} with no route to an ending"
 }

@@ -28,5 +28,5 @@ pub fn report(plan: Plan) -> Text {
   }
 
   title = printf.replace_control_chars(plan.outline.conversation.title)
-  "{title}: {plan.summary()}\n\n{unicode.format_table(rows, [:right])}"
+  "{title}: {plan.summary}\n\n{unicode.format_table(rows, [:right])}"
 }

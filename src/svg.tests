@@ -1,0 +1,29 @@
+import ./parser { parse }
+import ./samples { linked }
+
+fn paint(plan: Plan, sheet: Size) -> Text { Painter(plan).sheet(sheet) }
+
+test "text can't become markup, or break the XML" {
+  sheet = paint(Plan(parse("title: </title>\n== <a>: R&D\n<script>\u{1}\n> ]]> -> END"), 24), 0)
+  expect sheet.contains(">&lt;script&gt;\u{fffd}</text>") and sheet.contains(">R&amp;D</text>")
+  expect sheet.count("</title>") == 1 and not sheet.contains("<a>") and not sheet.contains("]]>")
+}
+
+test "cards are styled by what's known of their lines" {
+  sheet = paint(Plan(linked([[1, 2], [], [3], [3]]), 24), 0)
+  expect sheet.contains("id='line-1' class='card required ")
+  expect sheet.contains("id='line-2' class='card trapped hue")
+  expect sheet.contains("id='line-3' class='card trapped loop ")
+}
+
+test "tags and signposts are links to their lines" {
+  plan = Plan(linked([[1], [0, 1, -1]]), 1)
+  expect paint(plan, 0).contains("<a href='./sheet-2.svg#line-2'><g class='signpost ")
+  expect paint(plan, 1).contains("<a href='./sheet-1.svg#line-1'><g id='tag-2-1' ")
+  expect paint(plan, 1).contains("<a href='#line-2'><g id='tag-2-2' ")
+}
+
+test "a corner is rounded by no more than half of its shorter side" {
+  points = [(0, 0), (0, 40), (6, 40), (6, 80)].map(((x, y)) => Point { x, y })
+  expect path_through(points) == "M0 0L0 37Q0 40 3 40L3 40Q6 40 6 43L6 80"
+}
