@@ -28,20 +28,43 @@ fn run(options: Options) {
   conversation = parser.parse(source) catch e { fail Failure.invalid(e) }
   plan = Plan(conversation, options.lines)
   if options.out is some(folder) {
-    save_sheets(plan, folder.path()) catch e { fail Failure.write_failed(e.unquoted()) }
+    save_sheets(plan, folder.path(), options.file.path()) catch e {
+      fail Failure.write_failed(e.unquoted())
+    }
   }
 
   io.with_stdout(add => add(report(plan))) catch e { fail Failure.write_failed(e.unquoted()) }
 }
 
-// Sheets can be made again, so they aren't worth a sync each.
-fn save_sheets(plan: Plan, folder: Path) {
+fn save_sheets(plan: Plan, folder: Path, input: Path) {
+  count = plan.paging.sheets.size
   io.make_folders(folder)
+  for number in 1..=count {
+    if io.is_same_file("{folder}/{svg.file_name(number)}", input) { fail io.error(input, :exists) }
+  }
+
+  // Sheets can be made again, so they aren't worth a sync each.
   painter = svg.Painter(plan)
-  for sheet in 0..plan.paging.sheets.size {
+  for sheet in 0..count {
     io.save("{folder}/{svg.file_name(sheet + 1)}", painter.sheet(sheet), durable: false)
   }
+
+  remove_leftovers(folder, count)
 }
+
+// Sheets from an earlier, longer run would pass for part of this one.
+fn remove_leftovers(folder: Path, sheet_count: Int) {
+  claim before io.remove(removed, _) { is_our_sheet(removed) returned true }
+
+  for name in io.list_names(folder) {
+    path: Path = "{folder}/{name}"
+    if svg.sheet_number(name) is some(number) and number > sheet_count and is_our_sheet(path) {
+      io.remove(path, durable: false)
+    }
+  }
+}
+
+fn is_our_sheet(path: Path) -> Bool { io.stat(path)?.kind == :file and svg.is_sheet(io.read(path)) }
 
 fn complain(message: Str) { io.print_error(printf.replace_control_chars(message)) }
 

@@ -65,3 +65,24 @@ test "exits with 3 if it can't save" with scenarios {
     expect result.exit_code == 3 and result.stdout == "" and result.stderr.contains("taken")
   })
 }
+
+test "removes its own leftover sheets, and nobody else's files" with scenarios {
+  with_tool(() => {
+    expect run_command("gate -o out --lines 1").exit_code == 0
+    write_file("out/sheet-3.svg", "<svg/>")
+    write_file("out/sheet-2-copy.svg", read_file("out/sheet-2.svg") else "")
+    expect run_command("gate -o out").exit_code == 0
+    expect (read_file("out/sheet-1.svg") else "").contains("Go on, then.")
+    expect read_file("out/sheet-2.svg") is none
+    expect read_file("out/sheet-3.svg") == "<svg/>"
+    expect read_file("out/sheet-2-copy.svg") is not none
+  })
+}
+
+test "never saves a sheet over the conversation" with scenarios {
+  with_tool(() => {
+    write_file("sheet-1.svg", gate)
+    expect run_command("sheet-1.svg -o .").exit_code == 3
+    expect read_file("sheet-1.svg") == gate
+  })
+}

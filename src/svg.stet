@@ -15,7 +15,18 @@ const corner_radius = 7
 const tip_length = 8
 const hue_count = 6
 
-pub fn file_name(sheet_number: Int) -> Text { "sheet-{sheet_number}.svg" }
+pub fn file_name(number: Int) -> Text { "sheet-{number}.svg" }
+
+// The inverse of file_name.
+pub fn sheet_number(name: Str) -> Int? {
+  number = try name.trim_prefix("sheet-").trim_suffix(".svg").to_int()
+  if name == file_name(number) { number } else { none }
+}
+
+// Whether a file begins as this program's sheets do.
+pub fn is_sheet(contents: [u8]) -> Bool {
+  contents.starts_with(`<svg xmlns="http://www.w3.org/2000/svg" class="dialogue-sheet" `)
+}
 
 pub type Painter { plan: read Plan, hues: List<Int> }
 
