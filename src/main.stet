@@ -14,7 +14,7 @@ const program = "dialogue-sheets"
 data Options {
   file: cli.File,             // the conversation
   out: cli.File?,             // save the sheets in this folder, as sheet-1.svg and so on
-  lines: LinesPerSheet = 24,  // the most lines of dialogue on one sheet
+  lines: LinesPerSheet = 20,  // the most lines of dialogue on one sheet
 }
 
 Options is cli.Cli {

@@ -7,6 +7,8 @@ import graph
 import ./conversation { Conversation }
 import ./flow { Flow }
 
+const long_branch = 6  // lines
+
 pub type Role =
   | opening  // It has no gate: it's the start, or the top of an unreachable part.
   | branch   // One reply of its gate leads down to it, and it's nested beneath that reply.
@@ -29,13 +31,14 @@ pub data Outline { conversation: Conversation, places: List<Place> }
 data Node {
   children: List<Size> = [],          // in the flow's order
   size: Int = 1,                      // how many lines it guards
-  forward_replies: Int = 0,           // how many replies lead down to it
+  replies_out: Int = 0,               // how many of its replies lead down
+  replies_in: Int = 0,                // how many replies lead down to it
   is_entered_sideways: Bool = false,  // Its gate isn't the only line that leads down to it.
   returns_to_gate: Bool = false,      // A line that it guards has a reply back to its gate.
   siblings_ahead: List<Int> = [],     // the other children of its gate that it leads down to
 }
 
-fn Node.is_meeting(self) -> Bool { @forward_replies > 1 or @is_entered_sideways }
+fn Node.is_meeting(self) -> Bool { @replies_in > 1 or @is_entered_sideways }
 
 // Lists the trees below `roots`, with each line before its children.
 fn preorder(nodes: [Node], roots: [Size]) -> List<Size> {
@@ -80,7 +83,8 @@ fn follow_replies(edit nodes: List<Node>, roots: [Size], conversation: Conversat
           nodes[guards[depths[to] + 1]].returns_to_gate = true
         }
       } else if flow.gates[to] is some(gate) {
-        nodes[to].forward_replies += 1
+        nodes[from].replies_out += 1
+        nodes[to].replies_in += 1
         if from != gate {
           nodes[to].is_entered_sideways = true
           nodes[guards[depths[to]]].siblings_ahead.push(to)
@@ -94,10 +98,15 @@ fn follow_replies(edit nodes: List<Node>, roots: [Size], conversation: Conversat
 fn way_on(nodes: [Node], gate: Node, is_required: [Bool]) -> Size? {
   if gate.children.first_where(child => is_required[child]) is some(child) { return child }
 
-  // Without this share, a long story with an early way out at each step would nest ever deeper.
   child = try (gate.children.last_where(child => nodes[child].is_meeting())
-    else gate.children.first_where(child => 4 * nodes[child].size > 3 * (gate.size - 1)))
+    else gate.children.first_where(child => is_main_branch(nodes[child], gate)))
   if nodes[child].returns_to_gate { none } else { child }
+}
+
+// Branches read best side by side. But if a long story has an early way out at each step, it would
+// nest ever deeper, so a long branch that has most of the lines stays in the column.
+fn is_main_branch(branch: Node, gate: Node) -> Bool {
+  gate.replies_out == 1 or (branch.size >= long_branch and 4 * branch.size > 3 * (gate.size - 1))
 }
 
 fn role_of(node: Node, gate: Size?, is_way_on: Bool) -> Role {

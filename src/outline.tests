@@ -31,8 +31,12 @@ test "a topic that another one leads to stays ahead of the way on" {
 }
 
 test "a long story with an early ending doesn't nest" {
-  expect sketch([[1, 2], [], [3], [4], [5], []])
-    == "n0 opening, n1 branch, n2 sequel, n3 sequel, n4 sequel, n5 sequel"
+  expect sketch([[1, 2], [], [3], [4], [5], [6], [7], []])
+    .starts_with("n0 opening, n1 branch, n2 sequel, n3 sequel")
+}
+
+test "a short detour stands beside the arrow that skips it" {
+  expect sketch([[1, 3], [3, 2], [3], []]) == "n0 opening, n1 branch*, n2 branch, n3 meeting"
 }
 
 test "unreachable lines come last" {

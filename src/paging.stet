@@ -82,6 +82,10 @@ fn Cutter.cut_column(edit self, head: Size) {
     branches = @outline.branches(line)
     var whole = one_line
     for branch in branches { whole = whole.with_branch(@bulks[branch]) }
+
+    // A fork is best kept with the line where its branches meet.
+    next = @outline.after_branches(line)
+    if next < stop and @outline.places[next].role is :meeting { whole = whole.above(one_line) }
     if not used.above(whole).fits(@room) and used.fills_half_of(@room) {
       @passages.push(Passage { head, first, stop: line })
       first = line
@@ -97,7 +101,7 @@ fn Cutter.cut_column(edit self, head: Size) {
     }
 
     used = used.above(kept)
-    line = @outline.after_branches(line)
+    line = next
   }
 
   @passages.push(Passage { head, first, stop })

@@ -19,6 +19,11 @@ test "a long column is cut into passages that stand side by side" {
   expect sheets_of([[1], [2], [3], [4], [5], []], 4) == [0, 0, 0, 0, 1, 1]
 }
 
+test "a column is cut above a fork, and not between it and its meeting" {
+  outline = Outline(linked([[1], [2], [3, 4], [5], [5], []]))
+  expect Paging(outline, find_boxes(outline), 8).passage_of == [0, 0, 2, 2, 2, 2]
+}
+
 test "unreachable lines have their own sheet" { expect sheets_of([[], [0], []], 24) == [0, 1, 1] }
 
 test "each line is in one passage, and no sheet is empty or too full" (
