@@ -1,29 +1,19 @@
 #!/bin/sh
-# Tests the output and exit codes of the built program, $PROGRAM. It runs in an empty folder.
+# Runs the built program, $PROGRAM, on the example that README.md uses.
 set -eu
+example="$(dirname "$0")/../examples/ferry.txt"
 
-# Runs a command, saves what it prints in the files out and err, and checks its exit code.
-expect_exit() {
-  expected_code=$1
-  shift
-  code=0
-  "$@" > out 2> err || code=$?
-  if [ "$code" != "$expected_code" ]; then
-    echo "$*: expected exit code $expected_code, but got $code: $(cat err)"
-    exit 1
-  fi
-}
+"$PROGRAM" "$example" -o sheets > report
+grep -q '36 lines, 13 topics, 4 with no route to an ending' report
+grep -q '32 aboard  *29 fare  *must pass, branches meet' report
+grep -q '26 knees  *25 riddle_lost  *inescapable loop 1' report
+grep -q '36 discount  *-  *unreachable' report
+test "$(ls sheets | tr '\n' ' ')" = 'sheet-1.svg sheet-2.svg sheet-3.svg '
 
-expect_text() {
-  grep -qF -- "$2" "$1" || { echo "expected '$2' in $1, but got: $(cat "$1")"; exit 1; }
-}
+"$PROGRAM" "$example" -o sheets --lines 100 > report
+test "$(ls sheets | tr '\n' ' ')" = 'sheet-1.svg sheet-2.svg '
 
-printf '== a\nHello.\n' > in
-expect_exit 0 "$PROGRAM" in
-expect_text out 'a: 1 line'
-
-expect_exit 2 "$PROGRAM" missing
-expect_text err 'no such file or folder'
-
-expect_exit 0 "$PROGRAM" --help
-expect_text out usage
+code=0
+"$PROGRAM" missing 2> error || code=$?
+test "$code" = 2
+grep -q 'no such file or folder' error

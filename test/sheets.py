@@ -1,0 +1,132 @@
+#!/usr/bin/env python3
+"""Runs the built program, and checks the rules on nothing but the SVG files that it saves."""
+import os
+import re
+import subprocess
+import sys
+import xml.etree.ElementTree as xml
+from collections import defaultdict, namedtuple
+
+sys.dont_write_bytecode = True
+from invent import invent, source
+
+SVG = "{http://www.w3.org/2000/svg}"
+Panel = namedtuple("Panel", "sheet left top right bottom classes texts link")
+
+
+def numbers(text):
+    return [int(number) for number in re.findall(r"-?\d+", text)]
+
+
+def read_panel(sheet, placed):
+    link = placed.find(SVG + "a")
+    group = (placed if link is None else link)[0]
+    left, top = numbers(placed.get("transform"))
+    rect = group.find(SVG + "rect")
+    if rect is None:
+        _, _, width, _, _, height, *_ = numbers(group[0].get("d"))
+    else:
+        width, height = int(rect.get("width")), int(rect.get("height"))
+    texts = [(text.get("class"), text.text or "") for text in group.findall(SVG + "text")]
+    href = None if link is None else link.get("href")
+    return group.get("id"), Panel(sheet, left, top, left + width, top + height, group.get("class").split(), texts, href)
+
+
+def read_sheets(folder):
+    """Returns what has an id, and the panels of each sheet."""
+    named, panels = {}, defaultdict(list)
+    for name in os.listdir(folder):
+        [sheet] = numbers(name.removeprefix("sheet-"))
+        for item in xml.parse(f"{folder}/{name}").getroot().findall(SVG + "g")[1]:
+            if item.get("transform"):
+                key, value = read_panel(sheet, item)
+                panels[sheet].append(value)
+            elif item.get("id"):
+                key, value = item.get("id"), (sheet, numbers(item[0].get("d"))[:2], numbers(item[1].get("d"))[:2])
+            else:
+                continue
+            assert key is None or key not in named, f"{key} is drawn twice"
+            named[key] = value
+    return named, panels
+
+
+def inked(panel, ink):
+    return "".join(text for classes, text in panel.texts if classes == f"ink-{ink}").replace(" ", "")
+
+
+def reached(links, starts):
+    found, waiting = set(starts), list(starts)
+    while waiting:
+        for to in links[waiting.pop()]:
+            if to not in found:
+                found.add(to)
+                waiting.append(to)
+    return found
+
+
+def check(label, lines, *options):
+    with open("in.txt", "w", encoding="utf-8") as file:
+        file.write(source(lines))
+    subprocess.run([os.environ["PROGRAM"], "in.txt", "-o", "out", *options], check=True, stdout=subprocess.DEVNULL)
+    print(label, len(lines), "lines")
+    named, panels = read_sheets("out")
+
+    # The sheets number the lines in their own way, so find each one by its name.
+    cards, number_of = {}, {}
+    for key, panel in named.items():
+        if key and key.startswith("line-"):
+            line = int(re.search(r"n(\d+)", inked(panel, "header"))[1])
+            assert line not in cards
+            cards[line], number_of[line] = panel, int(key.removeprefix("line-"))
+    assert sorted(cards) == list(range(len(lines)))
+
+    def leads_to(panel, line):
+        file = "" if cards[line].sheet == panel.sheet else f"./sheet-{cards[line].sheet}.svg"
+        return panel.link == f"{file}#line-{number_of[line]}"
+
+    sources = defaultdict(list)
+    for line, (_, replies) in enumerate(lines):
+        for _, to in replies or [("", None)]:
+            sources[to].append(line)
+    can_end = reached(sources, [None])
+    tops = {(p.sheet, (p.left + p.right) // 2, p.top): p for sheet in panels.values() for p in sheet}
+
+    for line, (text, replies) in enumerate(lines):
+        card = previous = cards[line]
+        assert inked(card, "speech") == text.replace(" ", "")
+        assert ("trapped" in card.classes) == ("NOWAYOUT" in inked(card, "header")) == (line not in can_end)
+        for position, (words, to) in enumerate(replies, 1):
+            key = f"{number_of[line]}-{position}"
+            reply = named[f"reply-{key}"] if words else card
+            if words:
+                assert inked(reply, "reply") == words.replace(" ", "") and reply.sheet == card.sheet
+                assert (reply.top, reply.left) > (previous.top, previous.left)
+            previous = reply
+            assert (f"arrow-{key}" in named) != (f"tag-{key}" in named)
+            if f"tag-{key}" in named:
+                assert leads_to(named[f"tag-{key}"], to)
+                continue
+            sheet, start, tip = named[f"arrow-{key}"]
+            assert start == [(reply.left + reply.right) // 2, reply.bottom]
+            hit = tops[(sheet, *tip)]
+            assert "end" in hit.classes if to is None else hit == cards[to] or leads_to(hit, to)
+    assert sum(key.startswith(("arrow-", "tag-")) for key in named if key) == sum(len(r) for _, r in lines)
+
+    # A whole box says how many lines its topic has, and they're numbered from its top card on.
+    line_of = {number: line for line, number in number_of.items()}
+    for sheet in panels.values():
+        for box in (panel for panel in sheet if panel.classes == ["box", "whole"]):
+            inside = [p for p in sheet if "card" in p.classes and box.left < p.left < box.right and box.top < p.top < box.bottom]
+            first, *rest = [numbers(inked(card, "header"))[0] for card in sorted(inside, key=lambda card: card.top)]
+            topic = range(first, first + numbers(inked(box, "quiet").replace(",", ""))[0])
+            assert all(number in topic for number in rest)
+            assert all(number_of[line] in topic for number in topic[1:] for line in sources[line_of[number]])
+
+
+for seed in range(6):
+    check("story", invent("story", 600, seed), "--lines", str([20, 1, 7, 1000][seed % 4]))
+    check("tangle", invent("tangle", 300, seed), "--lines", str([20, 1000][seed % 2]))
+check("deepest sheet", invent("nest", 600), "--lines", "1000")
+check("nest", invent("nest", 2000))
+for shape in ["story", "chain", "menu", "tangle"]:
+    check(shape, invent(shape, 10_000))
