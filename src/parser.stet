@@ -114,7 +114,9 @@ fn Draft.add_prose(edit self, text: Str) {
 }
 
 pub fn parse(source: Str) -> Conversation {
-  rows = source.lines().map(row => classify(row.trim()))
+  // A tab has no width that could be measured for wrapping.
+  spaced = source.replace("\t", " ")
+  rows = spaced.lines().map(row => classify(row.trim()))
   var problems = List<Problem>(), draft = Draft {}
   headings = find_headings(rows, edit problems)
   for at, row in rows {

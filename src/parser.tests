@@ -45,6 +45,8 @@ test "a file from Windows reads the same" {
   expect parse("\u{feff}" + sample.replace("\n", "\r\n")) == parse(sample)
 }
 
+test "a tab is read as a space" { expect parse("==\ta\n\tOne\ttwo").lines[0].text == "One two" }
+
 test "the title is the first line's name unless one is given" {
   expect parse("== a\ntitle: b").title == "a"
   expect parse("== a\ntitle: b").lines[0].text == "title: b"

@@ -52,5 +52,6 @@ pub fn Plan.topic_note(self, line: Size) -> Text? {
 fn summarize(fates: [Fate], is_boxed: [Bool]) -> Text {
   lines = fates.size.with_noun("line", "lines")
   boxes = is_boxed.count(it => it).with_noun("topic", "topics")
-  "{lines}, {boxes}, {fates.count(fate => fate is not :can_end)} with no route to an ending"
+  trapped = fates.count(fate => fate is not :can_end).with_commas()
+  "{lines}, {boxes}, {trapped} with no route to an ending"
 }
