@@ -28,6 +28,7 @@ const bold_extra = 56
 fn char_width(c: Char) -> Int {
   if c is ' '..='~' { return ascii_widths[Int(c) - Int(' ')] }
   if c is '‘' | '’' | '“' | '”' | '·' { return 333 }
+  if c is 'æ' | 'œ' | 'ф' | 'ш' | 'щ' | 'љ' | 'њ' { return 950 }
   if c < ' ' { return 1000 }  // It's drawn as U+FFFD.
   match unicode.char_width(c) {
     0 => 0

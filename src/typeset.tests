@@ -3,6 +3,7 @@ fn without_spaces(text: Str) -> Text { unicode.words(text).join("") }
 test "narrow letters take less room" {
   expect Font.speech.width("illicit") < Font.speech.width("mummy")
   expect Font.speech.width("Hello") == 30
+  expect Font.speech.width("œœœ") > Font.speech.width("mmm")
 }
 
 test "wraps at spaces and paragraphs, and splits a word that's too wide" {
