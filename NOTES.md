@@ -13,3 +13,15 @@
 4. Each reply has exactly one arrow or return tag, and it leads where the reply does.
 5. Every line is on exactly one sheet, with all of its text and its replies' text, and nothing covers it.
 6. The line that's named as the last one on every route to another line really is that.
+
+## Other rules that a user would notice
+- Lines are numbered in reading order, not the file's: each is followed by its side topics, and then by the way on.
+- A reply is a return if it goes to its own line or an earlier one. That's a reply that closes a loop, or one from an unreachable line to an earlier one. In a loop with two ways in, the player may not have seen the line that a tag returns to.
+- If no ending can be reached, no line is called must-pass.
+- The stretch with which the story carries on isn't boxed. A single line is boxed only if it's an answer that returns to its menu.
+- A line's only reply has no slip if it has no words. Its arrow or tag hangs from the card.
+- When a sheet is full, the largest topics move to later sheets. Sheets have no fixed size, and a line's replies all stay on its sheet.
+- Names are shortened on tags and signs, and a reply in a caption, but never on a card or a slip.
+- Names are case-sensitive, and can't have `:` or `->` in them. With no title, the first line's name is used. Tabs are read as spaces, and control characters are shown as U+FFFD.
+- Saving replaces the folder's `sheet-N.svg` files, and removes higher-numbered ones that this program made. It refuses to overwrite the conversation.
+- Trapped and unreachable lines are findings and not mistakes, so the exit code is still 0.
