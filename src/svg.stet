@@ -48,11 +48,10 @@ fn Painter.classes(self, line: Size) -> Text {
   kind = match @plan.fates[line] {
     :in_loop(_) => "trapped loop"
     :before_loop => "trapped"
-    :can_end if not place.is_reachable => "unreachable"
     :can_end => if place.is_required { "required" } else { "optional" }
   }
 
-  "{kind} hue{@hues[line]}"
+  "{kind} {if place.is_reachable { "" } else { "unreachable " }}hue{@hues[line]}"
 }
 
 // Makes something a link to a line's card. A link within a sheet survives renaming its file.

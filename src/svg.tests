@@ -16,6 +16,12 @@ test "cards are styled by what's known of their lines" {
   expect sheet.contains("id='line-3' class='card trapped loop ")
 }
 
+test "an unreachable line is dashed, whether or not it has a way out" {
+  sheet = paint(Plan(linked([[], [], [2]]), 24), 1)
+  expect sheet.contains("class='card optional unreachable ")
+  expect sheet.contains("class='card trapped loop unreachable ")
+}
+
 test "tags and signposts are links to their lines" {
   plan = Plan(linked([[1], [0, 1, -1]]), 1)
   expect paint(plan, 0).contains("<a href='./sheet-2.svg#line-2'><g class='signpost ")
