@@ -22,6 +22,6 @@
 - A line's only reply has no slip if it has no words. Its arrow or tag hangs from the card.
 - When a sheet is full, the largest topics move to later sheets. Sheets have no fixed size, and a line's replies all stay on its sheet.
 - Names are shortened on tags and signs, and a reply in a caption, but never on a card or a slip.
-- Names are case-sensitive, and can't have `:` or `->` in them. With no title, the first line's name is used. Tabs are read as spaces, and control characters are shown as U+FFFD.
+- Names are case-sensitive, and can't have `:` or `->` in them. With no title, the first line's name is used. Tabs are read as spaces, a run of spaces is shown as one, and control characters are shown as U+FFFD.
 - Saving replaces the folder's `sheet-N.svg` files, and removes higher-numbered ones that this program made. It refuses to overwrite the conversation.
 - Trapped and unreachable lines are findings and not mistakes, so the exit code is still 0.

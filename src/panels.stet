@@ -202,7 +202,7 @@ pub fn heading(plan: Plan, sheet: Size, width: Int) -> Panel {
   var panel = Panel { subject: :heading, width }
   panel.write(plan.outline.conversation.title, :title, :accent, left: 0)
   panel.write(
-    "Sheet {sheet + 1} of {plan.paging.sheets.size}  ·  {plan.summary}",
+    "Sheet {sheet + 1} of {plan.paging.sheets.size} · {plan.summary}",
     :speech,
     :quiet,
     left: 0,

@@ -1,7 +1,6 @@
 // Measures and wraps text, in pixels. SVG has no wrapping of its own, so the sheets ask for
 // Helvetica or a font with the same widths, such as Arial.
 import unicode
-import extra/ucd/breaks
 
 pub table Font | size: Int | row_height: Int | is_bold: Bool {
   title        | 24        | 30              | true
@@ -37,34 +36,69 @@ fn char_width(c: Char) -> Int {
   }
 }
 
-fn Font.exact_width(self, text: Str) -> F64 {
-  var thousandths = 0
+// In thousandths of a pixel.
+fn Font.fine_width(self, text: Str) -> Int {
+  var total = 0
   for c in text.chars {
-    thousandths += char_width(c) + if @is_bold { bold_extra } else { 0 }
+    total += char_width(c) + if @is_bold { bold_extra } else { 0 }
   }
 
-  F64(thousandths * @size) / 1000.0
+  total * @size
 }
 
-pub fn Font.width(self, text: Str) -> Int {
-  @exact_width(text).ceil().to_int() else panic("a text's width is finite")
+pub fn Font.width(self, text: Str) -> Int { @fine_width(text).ceil_div(1000) }
+
+// A word that's wider than a row is split into the characters that a reader sees, which also serves
+// for scripts that have no spaces. Even one of those can be too wide, such as a long run of emoji.
+fn Font.pieces(self, word: Str, room: Int) -> List<Text> {
+  if @fine_width(word) <= room { return [word] }
+  var pieces = List<Text>()
+  for grapheme in unicode.graphemes(word) {
+    if @fine_width(grapheme) <= room {
+      pieces.push(grapheme)
+    } else {
+      for c in grapheme.chars { pieces.push("{c}") }
+    }
+  }
+
+  pieces
 }
 
-// A word that's wider than a row is split.
+// Breaks at line feeds, and between words where it can.
 pub fn Font.wrap(self, text: Str, width: Int) -> List<Text> {
-  if text.is_empty() { return [] }
-  breaks.wrap_with_measure(text, F64(width), part => @exact_width(part)).map(row => row.to_text())
+  room = 1000 * width
+  var rows = List<Text>()
+  for paragraph in text.split('\n') {
+    var row = "", used = 0
+    for word in paragraph.words() {
+      for at, piece in @pieces(word, room) {
+        gap = if at == 0 and not row.is_empty() { " " } else { "" }
+        needed = @fine_width(gap) + @fine_width(piece)
+        if row.is_empty() or used + needed <= room {
+          row.add("{gap}{piece}")
+          used += needed
+        } else {
+          rows.push(replace(edit row, piece))
+          used = @fine_width(piece)
+        }
+      }
+    }
+
+    if not row.is_empty() { rows.push(row) }
+  }
+
+  rows
 }
 
 // Cuts a text short with an ellipsis. This is only for text that's shown in full somewhere else.
 pub fn Font.shorten(self, text: Str, width: Int) -> Text {
-  var kept = "", used = 0.0, fitting = 0
+  if @width(text) <= width { return text }
+  var kept = "", used = @fine_width("…")
   for grapheme in unicode.graphemes(text) {
-    used += @exact_width(grapheme)
-    if used > F64(width) { return "{kept[..fitting].trim_end()}…" }
+    used += @fine_width(grapheme)
+    if used > 1000 * width { break }
     kept.add(grapheme)
-    if used + @exact_width("…") <= F64(width) { fitting = kept.size }
   }
 
-  kept
+  "{kept.trim_end()}…"
 }

@@ -13,14 +13,19 @@ test "wraps at spaces and paragraphs, and splits a word that's too wide" {
   expect Font.speech.wrap("", 70) == []
 }
 
+test "one character that's wider than a row is split too" {
+  text = each("a" + "\u{200d}".repeat(250), "👩\u{200d}".repeat(20))
+  rows = Font.heading.wrap(text, 140)
+  expect rows.join("") == text and rows.all(row => Font.heading.width(row) <= 140)
+}
+
 test "shortens only what doesn't fit" {
   expect Font.speech.shorten("Hello", 30) == "Hello"
   expect Font.speech.shorten("Hello there", 47) == "Hello…"
 }
 
 test "wrapping loses nothing, and every row fits" (words: List<Text>, font: Font) {
-  // A soft hyphen is meant to vanish, or to become a hyphen.
-  text = words.join(" ").replace("\u{ad}", "")
+  text = words.join(" ")
   rows = font.wrap(text, 140)
   expect without_spaces(rows.join("")) == without_spaces(text)
   for row in rows { expect font.width(row) <= 140 }
