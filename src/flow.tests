@@ -1,4 +1,4 @@
-import ./samples { has_ending, linked, reached, tangled }
+import ./samples { is_unavoidable, last_on_every_route, linked, reached, tangled }
 
 test "the gate of a line where branches meet is the line where they parted" {
   flow = Flow(linked([[1], [2, 3], [4], [4], []]))
@@ -28,18 +28,14 @@ test "matches taking out each line in turn" (picks: List<List<u8>>) {
   flow = Flow(conversation)
   count = conversation.lines.size
   playable = reached(conversation, 0)
-  without = List.filled_by(count, line => reached(conversation, 0, avoided: line))
+  gates = last_on_every_route(conversation)
 
   expect flow.order.sorted() == List.filled_by(count, line => Size(line))
   for line in 0..count {
     expect flow.is_reachable[line] == playable.has(line)
-    expect flow.is_required[line]
-      == (has_ending(conversation, playable) and not has_ending(conversation, without[line]))
-    if not playable.has(line) { continue }
-
-    // The last of the lines on every route is the one that's behind all the others.
-    on_every_route = playable.filter(other => other != line and not without[other].has(line))
-    last = on_every_route.first_where(it => on_every_route.all(other => not without[other].has(it)))
-    expect flow.gates[line].map(gate => Int(gate)) == last.map(gate => gate)
+    expect flow.is_required[line] == is_unavoidable(conversation, line)
+    if playable.has(line) {
+      expect flow.gates[line].map(gate => Int(gate)) == gates[line]
+    }
   }
 }

@@ -42,3 +42,37 @@ pub fn has_ending(conversation: Conversation, lines: [Int]) -> Bool {
     replies.size == 0 or replies.any(reply => reply.target == :end)
   })
 }
+
+// Whether the conversation can end, but not without this line.
+pub fn is_unavoidable(conversation: Conversation, line: Int) -> Bool {
+  has_ending(conversation, reached(conversation, 0))
+    and not has_ending(conversation, reached(conversation, 0, avoided: line))
+}
+
+// For each line that has routes to it, the last other line that's on all of them. That's the one
+// that's behind all the others.
+pub fn last_on_every_route(conversation: Conversation) -> List<Int?> {
+  count = conversation.lines.size
+  playable = reached(conversation, 0)
+  without = List.filled_by(count, line => reached(conversation, 0, avoided: line))
+  List.filled_by(count, line => {
+    if not playable.has(line) { return none }
+    on_every_route = playable.filter(other => other != line and not without[other].has(line))
+    on_every_route.first_where(it => on_every_route.all(other => not without[other].has(it)))
+  })
+}
+
+// One of the conversations of `count` lines in which each line has any set of replies, to the other
+// lines and to END. They're numbered from 0 up to 2 to the power of `count * count`.
+pub fn numbered(count: Size, number: Int) -> Conversation {
+  linked(List.filled_by(count, from => {
+    var targets = List<Int>()
+    for to in 0..count {
+      if (number >> (from * count + to)) % 2 == 1 {
+        targets.push(if to == from { -1 } else { to })
+      }
+    }
+
+    targets
+  }))
+}
