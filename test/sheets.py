@@ -1,5 +1,5 @@
 #!/usr/bin/env python3
-"""Runs the built program, and checks the rules on nothing but the SVG files that it saves."""
+"""Runs the built program, and checks the rules on nothing but what it prints and saves."""
 import os
 import re
 import subprocess
@@ -9,6 +9,7 @@ from collections import defaultdict, namedtuple
 
 sys.dont_write_bytecode = True
 from invent import invent, source
+from routes import Routes
 
 SVG = "{http://www.w3.org/2000/svg}"
 Panel = namedtuple("Panel", "sheet left top right bottom classes texts link")
@@ -54,20 +55,42 @@ def inked(panel, ink):
     return "".join(text for classes, text in panel.texts if classes == f"ink-{ink}").replace(" ", "")
 
 
-def reached(links, starts):
-    found, waiting = set(starts), list(starts)
-    while waiting:
-        for to in links[waiting.pop()]:
-            if to not in found:
-                found.add(to)
-                waiting.append(to)
-    return found
+def said(panel, *inks):
+    """The panel's rows in these inks, or else all of them, joined into one."""
+    return " ".join(text for classes, text in panel.texts if not inks or classes.removeprefix("ink-") in inks)
+
+
+def check_table(table, routes, cards, labels):
+    rows = [re.split(r"  +", row.strip()) + [""] for row in table.splitlines()[3:]]
+    line_of = {label: line for line, label in labels.items()}
+    assert sorted(row[1] for row in rows) == sorted(line_of)
+    for sheet, label, gate, notes, *_ in rows:
+        line = line_of[label]
+        assert sheet == str(cards[line].sheet)
+        assert gate == (labels[routes.gates[line]] if line in routes.gates else "-")
+        assert ("must pass" in notes) == (line in routes.required)
+        assert ("unreachable" in notes) == (line not in routes.playable)
+        assert ("inescapable loop" in notes) == (line in routes.in_loop)
+        assert ("no route to an ending" in notes) == (line not in routes.can_end and line not in routes.in_loop)
+
+
+def check_marks(card, line, routes, labels):
+    is_trapped, is_unreachable = line not in routes.can_end, line not in routes.playable
+    badge = "NO WAY OUT" if is_trapped else "UNREACHABLE" if is_unreachable else "MUST PASS" * (line in routes.required)
+    assert said(card, "header") == f"{labels[line]} {badge}".strip()
+    assert ("trapped" in card.classes) == bool(said(card, "warning")) == is_trapped
+    assert ("loop" in card.classes) == ("inescapable loop" in said(card, "warning")) == (line in routes.in_loop)
+    assert ("required" in card.classes) == (line in routes.required)
+    assert ("unreachable" in card.classes) == is_unreachable
+    if not is_unreachable:
+        for gate in re.findall(r"Branches from (.*) meet here", said(card, "quiet")):
+            assert gate == labels[routes.gates[line]]
 
 
 def check(label, lines, *options):
     with open("in.txt", "w", encoding="utf-8") as file:
         file.write(source(lines))
-    subprocess.run([os.environ["PROGRAM"], "in.txt", "-o", "out", *options], check=True, stdout=subprocess.DEVNULL)
+    table = subprocess.check_output([os.environ["PROGRAM"], "in.txt", "-o", "out", *options], encoding="utf-8")
     print(label, len(lines), "lines")
     named, panels = read_sheets("out")
 
@@ -84,17 +107,16 @@ def check(label, lines, *options):
         file = "" if cards[line].sheet == panel.sheet else f"./sheet-{cards[line].sheet}.svg"
         return panel.link == f"{file}#line-{number_of[line]}"
 
-    sources = defaultdict(list)
-    for line, (_, replies) in enumerate(lines):
-        for _, to in replies or [("", None)]:
-            sources[to].append(line)
-    can_end = reached(sources, [None])
+    routes = Routes(lines)
+    labels = {line: f"{number} n{line}" for line, number in number_of.items()}
+    check_table(table, routes, cards, labels)
     tops = {(p.sheet, (p.left + p.right) // 2, p.top): p for sheet in panels.values() for p in sheet}
 
     for line, (text, replies) in enumerate(lines):
         card = previous = cards[line]
         assert inked(card, "speech") == text.replace(" ", "")
-        assert ("trapped" in card.classes) == ("NOWAYOUT" in inked(card, "header")) == (line not in can_end)
+        assert ("The conversation ends here" in said(card)) == (not replies)
+        check_marks(card, line, routes, labels)
         for position, (words, to) in enumerate(replies, 1):
             key = f"{number_of[line]}-{position}"
             reply = named[f"reply-{key}"] if words else card
@@ -120,7 +142,7 @@ def check(label, lines, *options):
             first, *rest = [numbers(inked(card, "header"))[0] for card in sorted(inside, key=lambda card: card.top)]
             topic = range(first, first + numbers(inked(box, "quiet").replace(",", ""))[0])
             assert all(number in topic for number in rest)
-            assert all(number_of[line] in topic for number in topic[1:] for line in sources[line_of[number]])
+            assert all(number_of[line] in topic for number in topic[1:] for line in routes.sources[line_of[number]])
 
 
 for seed in range(6):
