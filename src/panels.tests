@@ -27,6 +27,19 @@ test "a tag names the sheet only if it's another one" {
   expect words(return_tag(Plan(linked([[1], [0]]), 1), 1, 0, 0)) == ["1 n0 · sheet 1"]
 }
 
+test "a tag names the line that it returns to, however far back that is" {
+  plan = Plan(linked([[1], [2], [3], [4], [0, 1, 2, 3, 4]]), 24)
+  to = each(0..5)
+  expect words(return_tag(plan, 4, to, to)) == ["{to + 1} n{to}"]
+}
+
+test "a name that's shortened on a tag or a sign keeps its line's number" {
+  long = "m".repeat(40)
+  plan = Plan(parse("== a{long}\n-> b{long}\n== b{long}\n-> a{long}"), 1)
+  expect words(return_tag(plan, 1, 0, 0)) == ["1 ammmmmm… · sheet 1"]
+  expect words(signpost(plan, 0, 1))[0] == "2 bmmmmmmmmmm…"
+}
+
 test "a topic that has moved out has a signpost to it, and a caption that leads back" {
   plan = Plan(linked([[1, -1], [2], [0]]), 2)
   expect words(signpost(plan, 0, 1)) == ["2 n1", "topic of 2 lines", "on this sheet"]

@@ -67,7 +67,7 @@ def invent(shape, count, seed=1):
 def source(lines):
     rows = []
     for line, (text, replies) in enumerate(lines):
-        rows += [f"== n{line}: Speaker", text]
+        rows += [f"== n{line}: Speaker {line}", text]
         rows += [f"> {words} -> {'END' if to is None else f'n{to}'}" for words, to in replies]
     return "\n".join(rows) + "\n"
 

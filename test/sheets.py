@@ -51,13 +51,17 @@ def read_sheets(folder):
     return named, panels
 
 
-def inked(panel, ink):
-    return "".join(text for classes, text in panel.texts if classes == f"ink-{ink}").replace(" ", "")
-
-
 def said(panel, *inks):
     """The panel's rows in these inks, or else all of them, joined into one."""
     return " ".join(text for classes, text in panel.texts if not inks or classes.removeprefix("ink-") in inks)
+
+
+def is_short_for(shown, whole):
+    return shown == whole or shown.endswith("…") and whole.startswith(shown[:-1]) and " " in shown
+
+
+def whereabouts(panel, card):
+    return "on this sheet" if card.sheet == panel.sheet else f"on sheet {card.sheet}"
 
 
 def check_table(table, routes, cards, labels):
@@ -98,7 +102,7 @@ def check(label, lines, *options):
     cards, number_of = {}, {}
     for key, panel in named.items():
         if key and key.startswith("line-"):
-            line = int(re.search(r"n(\d+)", inked(panel, "header"))[1])
+            line = int(re.search(r"n(\d+)", said(panel, "header"))[1])
             assert line not in cards
             cards[line], number_of[line] = panel, int(key.removeprefix("line-"))
     assert sorted(cards) == list(range(len(lines)))
@@ -114,33 +118,57 @@ def check(label, lines, *options):
 
     for line, (text, replies) in enumerate(lines):
         card = previous = cards[line]
-        assert inked(card, "speech") == text.replace(" ", "")
+        assert said(card, "speech") == text and said(card, "speaker") == f"Speaker {line}"
         assert ("The conversation ends here" in said(card)) == (not replies)
         check_marks(card, line, routes, labels)
         for position, (words, to) in enumerate(replies, 1):
             key = f"{number_of[line]}-{position}"
             reply = named[f"reply-{key}"] if words else card
             if words:
-                assert inked(reply, "reply") == words.replace(" ", "") and reply.sheet == card.sheet
+                assert said(reply) == f"{position} {words}" and reply.sheet == card.sheet
                 assert (reply.top, reply.left) > (previous.top, previous.left)
-            previous = reply
+            previous, middle = reply, (reply.left + reply.right) // 2
             assert (f"arrow-{key}" in named) != (f"tag-{key}" in named)
             if f"tag-{key}" in named:
-                assert leads_to(named[f"tag-{key}"], to)
+                tag = named[f"tag-{key}"]
+                name, _, sheet = said(tag).partition(" · sheet ")
+                assert leads_to(tag, to) and is_short_for(name, labels[to])
+                assert sheet == ("" if cards[to].sheet == tag.sheet else str(cards[to].sheet))
+                assert tag.sheet == card.sheet and ((tag.left + tag.right) // 2, tag.top) == (middle, reply.bottom + 6)
                 continue
             sheet, start, tip = named[f"arrow-{key}"]
-            assert start == [(reply.left + reply.right) // 2, reply.bottom]
+            assert sheet == card.sheet and start == [middle, reply.bottom]
             hit = tops[(sheet, *tip)]
-            assert "end" in hit.classes if to is None else hit == cards[to] or leads_to(hit, to)
+            if to is None:
+                assert "end" in hit.classes and said(hit) == "END"
+            elif hit != cards[to]:
+                assert "signpost" in hit.classes and leads_to(hit, to)
+                assert said(hit, "speech") == labels[to] and said(hit, "accent") == whereabouts(hit, cards[to])
+                assert bool(said(hit, "warning")) == (to not in routes.can_end)
     assert sum(key.startswith(("arrow-", "tag-")) for key in named if key) == sum(len(r) for _, r in lines)
 
-    # A whole box says how many lines its topic has, and they're numbered from its top card on.
+    # A caption is about the card that's painted next, and names the last line on every route to it.
     line_of = {number: line for line, number in number_of.items()}
+    for sheet in panels.values():
+        for at, caption in enumerate(sheet):
+            if "caption" not in caption.classes:
+                continue
+            card = next(panel for panel in sheet[at:] if "card" in panel.classes)
+            line = line_of[numbers(said(card, "header"))[0]]
+            assert (said(caption) == "START") == (line == 0)
+            if line in routes.gates:
+                gate = routes.gates[line]
+                assert said(caption, "accent") == f"After {labels[gate]}, {whereabouts(caption, cards[gate])}"
+                assert leads_to(caption, gate)
+                quote = said(caption, "reply")
+                assert not quote or any(to == line and is_short_for(quote, words) for words, to in lines[gate][1])
+
+    # A whole box says how many lines its topic has, and they're numbered from its top card on.
     for sheet in panels.values():
         for box in (panel for panel in sheet if panel.classes == ["box", "whole"]):
             inside = [p for p in sheet if "card" in p.classes and box.left < p.left < box.right and box.top < p.top < box.bottom]
-            first, *rest = [numbers(inked(card, "header"))[0] for card in sorted(inside, key=lambda card: card.top)]
-            topic = range(first, first + numbers(inked(box, "quiet").replace(",", ""))[0])
+            first, *rest = [numbers(said(card, "header"))[0] for card in sorted(inside, key=lambda card: card.top)]
+            topic = range(first, first + numbers(said(box).replace(",", ""))[0])
             assert all(number in topic for number in rest)
             assert all(number_of[line] in topic for number in topic[1:] for line in routes.sources[line_of[number]])
 
