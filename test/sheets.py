@@ -9,14 +9,10 @@ from collections import defaultdict, namedtuple
 
 sys.dont_write_bytecode = True
 from invent import invent, source
+from page import SVG, check_page, numbers
 from routes import Routes
 
-SVG = "{http://www.w3.org/2000/svg}"
 Panel = namedtuple("Panel", "sheet left top right bottom classes texts link")
-
-
-def numbers(text):
-    return [int(number) for number in re.findall(r"-?\d+", text)]
 
 
 def read_panel(sheet, placed):
@@ -38,7 +34,9 @@ def read_sheets(folder):
     named, panels = {}, defaultdict(list)
     for name in os.listdir(folder):
         [sheet] = numbers(name.removeprefix("sheet-"))
-        for item in xml.parse(f"{folder}/{name}").getroot().findall(SVG + "g")[1]:
+        root = xml.parse(f"{folder}/{name}").getroot()
+        check_page(root)
+        for item in root.findall(SVG + "g")[1]:
             if item.get("transform"):
                 key, value = read_panel(sheet, item)
                 panels[sheet].append(value)
