@@ -1,6 +1,8 @@
 // These check the rules on the finished geometry, and not on the decisions that led to it.
-import ./conversation { Line, Reply }
+import ./conversation { Conversation, Line, Reply }
 import ./drawing { Placed }
+import ./panels { Ink }
+import ./parser { parse }
 import ./samples { linked, tangled }
 
 data Area { left: Int, top: Int, right: Int, bottom: Int }
@@ -36,12 +38,33 @@ fn Area.runs_along(self, other: Area) -> Bool {
   (across > 0 and down == 0) or (down > 0 and across == 0)
 }
 
+fn Placed.label_areas(self) -> List<Area> {
+  @panel.labels.map(label => {
+    (left, top) = (@at.x + label.x, @at.y + label.y)
+    Area { left, top, right: left + label.font.width(label.text), bottom: top + label.font.size }
+  })
+}
+
+fn check_labels(placed: Placed) {
+  areas = placed.label_areas()
+  for at, area in areas {
+    expect placed.area().holds(area) and not areas[..at].any(other => other.overlaps(area))
+  }
+}
+
 fn check_nothing_is_covered(sheet: Drawing) {
   bounds = Area { left: sheet.left, top: 0, right: sheet.right, bottom: sheet.height }
-  solid = sheet.panels
-    .filter(placed => placed.panel.subject is not :box(_, _))
-    .map(placed => placed.area())
-  for placed in sheet.panels { expect bounds.holds(placed.area()) }
+
+  // Of a box, only the words have to stay clear.
+  solid = sheet.panels.flat_map(placed => {
+    if placed.panel.subject is :box(_, _) { placed.label_areas() } else { [placed.area()] }
+  })
+
+  for placed in sheet.panels {
+    expect bounds.holds(placed.area())
+    check_labels(placed)
+  }
+
   for at, area in solid { expect not solid[..at].any(other => other.overlaps(area)) }
 
   // A stem counts as going to line -1, and an arrow to END to line -2.
@@ -62,6 +85,12 @@ fn check_nothing_is_covered(sheet: Drawing) {
 
 // A box surrounds its topic's cards and no others, and arrows from outside go to its first line.
 fn check_boxes(plan: Plan, sheet: Drawing) {
+  for placed in sheet.panels {
+    if placed.panel.subject is :card(line, _) and plan.is_boxed[line] {
+      expect sheet.panels.count(box => box.panel.subject is :box(first, _) and first == line) >= 1
+    }
+  }
+
   for box in sheet.panels {
     :box(first, is_whole) = box.panel.subject else continue
     var inside = List<Size>()
@@ -72,6 +101,11 @@ fn check_boxes(plan: Plan, sheet: Drawing) {
       }
     }
 
+    // The topic's cards on this sheet are in the box, unless they're in another passage.
+    for line in first..plan.place(first).stop {
+      expect inside.has(line) == (plan.paging.passage_of[line] == plan.paging.passage_of[inside[0]])
+    }
+
     expect plan.is_boxed[first] and (inside.has(first) or not is_whole)
     for arrow in sheet.arrows {
       // A topic inside this one may have moved out, and its signposts are still the topic's own.
@@ -79,6 +113,19 @@ fn check_boxes(plan: Plan, sheet: Drawing) {
       if arrow.to is some(to) and inside.has(to) and is_outsider { expect to == first }
     }
   }
+}
+
+fn without_spaces(text: Str) -> Text { text.words().list().join("") }
+
+// A word can be split between rows, so spaces are left out.
+fn Placed.words(self, ink: Ink) -> Text {
+  without_spaces(@panel.labels.filter(label => label.ink == ink).map(label => label.text).join(""))
+}
+
+fn check_card(line: Line, number: Int, card: Placed) {
+  expect card.words(:header).starts_with(without_spaces("{number} {line.name}"))
+  expect card.words(:speaker) == without_spaces(line.speaker)
+  expect card.words(:speech) == without_spaces(line.text)
 }
 
 fn check_replies(plan: Plan, sheet: Drawing, line: Size, card: Area) {
@@ -91,6 +138,8 @@ fn check_replies(plan: Plan, sheet: Drawing, line: Size, card: Area) {
     if not is_silent {
       expect area.top > previous.bottom or (area.top == previous.top and area.left > previous.right)
     }
+
+    for slip in shown { expect slip.words(:reply) == without_spaces(reply.text) }
 
     previous = area
     arrows = sheet.arrows.filter(arrow => arrow.from == line and arrow.position == position)
@@ -126,6 +175,7 @@ fn check_sheets(plan: Plan) {
     for placed in sheet.panels {
       :card(line, _) = placed.panel.subject else continue
       expect plan.sheet_number(line) == number + 1
+      check_card(plan.line(line), line + 1, placed)
       check_replies(plan, sheet, line, placed.area())
       drawn.push(line)
     }
@@ -191,4 +241,35 @@ type Tangle = List<Replies> where it.size <= 50
 
 test "every rule holds for tangled conversations" (picks: Tangle, size: u8) {
   check_sheets(Plan(tangled(picks), 40 - Int(size) % 40))
+}
+
+type Growth = List<(u8, u8, u8)> where it.size <= 12
+type Phrase = Text where it.size <= 40
+type Phrases = List<Phrase> where 1 <= it.size <= 8
+
+test "every rule holds whatever the lines say" (picks: Growth, phrases: Phrases, size: u8) {
+  // The texts come in many lengths, from none to several rows. The parser trims them.
+  texts = List.filled_by(7, at => phrases[at % phrases.size].trim().repeat(at * at))
+  plain = linked(grown(picks))
+  lines = List.filled_by(plain.lines.size, at => Line {
+    name: "n{at}{texts[at % 7]}",
+    speaker: texts[(at + 2) % 7],
+    text: texts[(at + 4) % 7],
+    replies: List.filled_by(plain.lines[at].replies.size, position => Reply {
+      ..plain.lines[at].replies[position],
+      text: texts[(at + 3 * position) % 7],
+    }),
+  })
+
+  check_sheets(Plan(Conversation { ..plain, lines }, 12 - Int(size) % 12))
+}
+
+test "a long speech and a long reply are shown in full" {
+  speech = List.filled_by(600, at => "word{at}").join(" ")
+  check_sheets(Plan(parse("== a: {speech}\n{speech}\n\n{speech}\n> {speech} -> a\n> b -> END"), 20))
+}
+
+test "a reply that looks blank still has room for its number" {
+  blank = each(" ", "\t", "\u{b}", "\u{c}", "\r", "\u{85}", "\u{a0}", "\u{200b}", "\u{3000}")
+  check_sheets(Plan(parse("== a\n> {blank}{blank} -> a\n> {blank} -> END"), 20))
 }
