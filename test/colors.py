@@ -1,0 +1,148 @@
+#!/usr/bin/env python3
+"""Applies each saved sheet's styles, and checks that it looks as README.md's key says it does."""
+import colorsys
+import os
+import re
+import subprocess
+import sys
+import xml.etree.ElementTree as xml
+from pathlib import Path
+
+sys.dont_write_bytecode = True
+from page import SVG
+
+DEFAULTS = {"fill": "#000", "fill-opacity": "1", "stroke": "none", "stroke-width": "1", "stroke-dasharray": "none", "color": "#000"}
+
+# These can't hide anything. A property that's in neither list has to be thought about first.
+HARMLESS = {"font-family", "font-kerning", "white-space", "stroke-linecap", "stroke-linejoin"}
+
+
+def read_rules(css):
+    """Returns (selector, properties), weakest first. A selector is a list of sets of names."""
+    rules = []
+    for selectors, body in re.findall(r"([^{}]+)\{([^{}]*)\}", css):
+        properties = dict(map(str.strip, declaration.split(":")) for declaration in body.split(";"))
+        assert set(properties) <= set(DEFAULTS) | HARMLESS, properties
+        for selector in selectors.split(","):
+            assert re.fullmatch(r"[\w\s.-]+", selector.replace(":target", "")), selector
+            strength = (len(re.findall(r"[.:]", selector)), len(re.findall(r"(?:^|\s)\w", selector)))
+            rules.append((strength, [set(re.findall(r"[.:]?[\w-]+", part)) for part in selector.split()], properties))
+    return [rule[1:] for rule in sorted(rules, key=lambda rule: rule[0])]
+
+
+def apply_styles(element, rules, ancestors=(), inherited=DEFAULTS):
+    """Gives the element, and all that's in it, an attribute for each property that it ends up with."""
+    assert not set(element.attrib) & {*DEFAULTS, "style", "display", "opacity", "visibility"}
+    names = {element.tag.removeprefix(SVG), *(f".{name}" for name in element.get("class", "").split())}
+    style = dict(inherited)
+    for (*outer, own), properties in rules:
+        remaining = iter(ancestors)
+        if own <= names and all(any(part <= ancestor for ancestor in remaining) for part in outer):
+            style.update(properties)
+    element.attrib.update({name: style["color"] if value == "currentColor" else value for name, value in style.items()})
+    for child in element:
+        apply_styles(child, rules, (*ancestors, names), style)
+
+
+def channels(color):
+    digits = color[1:] if len(color) == 7 else "".join(2 * digit for digit in color[1:])
+    return [value / 255 for value in bytes.fromhex(digits)]
+
+
+def color_name(color):
+    hue, lightness, saturation = colorsys.rgb_to_hls(*channels(color))
+    if saturation < 0.35:
+        return "gray"
+    if not 15 < 360 * hue < 345:
+        return "pink" if lightness > 0.7 else "red"
+    if 35 < 360 * hue < 65 and lightness > 0.7:
+        return "yellow"
+    return "navy" if 200 < 360 * hue < 250 and lightness < 0.35 else "another color"
+
+
+def contrast(one, other):
+    """The ratio that WCAG defines, from 1 to 21."""
+    def luminance(color):
+        linear = [c / 12.92 if c <= 0.04045 else ((c + 0.055) / 1.055) ** 2.4 for c in channels(color)]
+        return 0.2126 * linear[0] + 0.7152 * linear[1] + 0.0722 * linear[2] + 0.05
+
+    return max(luminance(one), luminance(other)) / min(luminance(one), luminance(other))
+
+
+def check_readable(texts, background):
+    for text in texts:
+        assert contrast(text.get("fill"), background) >= 4 and text.get("fill-opacity") == "1", text.attrib
+
+
+def check_stroke(shape, paper):
+    assert shape.get("stroke") != "none" and float(shape.get("stroke-width")) >= 1, shape.attrib
+    assert contrast(shape.get("stroke"), paper) >= 1.5, shape.attrib
+
+
+def is_dashed(shape):
+    return shape.get("stroke-dasharray") != "none"
+
+
+def check_card(card, words, paper):
+    """The words say what kind of card it is, and sheets.py checks that they're right."""
+    body, head, edge, *texts = card
+    color = "gray"
+    if "inescapable loop" in words:
+        color = "red"
+    elif "no route to an ending" in words:
+        color = "pink"
+    elif "MUST PASS" in words or "on every route to an ending" in words:
+        color = "navy"
+    is_unreachable = "unreachable" in card.get("class")
+
+    assert color_name(head.get("fill")) == color, (words, head.attrib)
+    assert color_name(edge.get("stroke")) == ("red" if color == "pink" else color), (words, edge.attrib)
+    assert edge.get("fill") == "none" and is_dashed(edge) == is_unreachable
+    check_stroke(edge, paper)
+    for text in texts:
+        check_readable([text], (head if text.get("class") == "ink-header" else body).get("fill"))
+    return f"dashed {color} card" if is_unreachable else f"{color} card"
+
+
+def check_sheet(root):
+    """Returns the kinds of things that were on it."""
+    apply_styles(root, read_rules(root.find(SVG + "style").text))
+    _title, _style, background, heading, _drawing, _rule, key = root
+    paper, seen = background.get("fill"), set()
+    check_readable([*heading.iter(SVG + "text"), *key.iter(SVG + "text")], paper)
+    meanings = {swatch: meaning.text for swatch, meaning in key}
+
+    for item in root.iter():
+        kind = item.get("class", "").split(" ")[0]
+        texts = item.findall(SVG + "text")
+        seen.add(kind)
+        if kind == "card":
+            seen.add(check_card(item, meanings.get(item) or " ".join(text.text for text in texts), paper))
+        elif kind in ("reply", "tag", "signpost", "caption", "end"):
+            check_readable(texts, item[0].get("fill"))
+            assert kind != "reply" or color_name(item[0].get("fill")) == "yellow"
+        elif kind == "box":
+            check_readable(texts, paper)
+            check_stroke(item[0], paper)
+            assert float(item[0].get("fill-opacity")) <= 0.1
+            assert is_dashed(item[0]) == any(text.text.startswith("part of") for text in texts)
+            seen.add("dashed box" if is_dashed(item[0]) else "solid box")
+        elif kind in ("shaft", "stem"):
+            check_stroke(item, paper)
+            assert item.get("fill") == "none"
+        elif kind == "tip":
+            assert contrast(item.get("fill"), paper) >= 3
+    return seen
+
+
+example = (Path(__file__).parent / "../examples/ferry.txt").read_text(encoding="utf-8")
+Path("in.txt").write_text(example + "== lost\n-> stuck\n== stuck\n-> stuck\n", encoding="utf-8")
+seen = set()
+for limit in ["3", "20"]:
+    subprocess.run([os.environ["PROGRAM"], "in.txt", "-o", limit, "--lines", limit], check=True, stdout=subprocess.DEVNULL)
+    for path in Path(limit).iterdir():
+        seen |= check_sheet(xml.parse(path).getroot())
+
+cards = {f"{look} card" for look in ["gray", "navy", "pink", "red", "dashed gray", "dashed pink", "dashed red"]}
+missing = {*cards, "reply", "tag", "signpost", "caption", "end", "solid box", "dashed box", "shaft", "stem", "tip"} - seen
+assert not missing, missing
