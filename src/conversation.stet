@@ -105,6 +105,21 @@ pub spec fn Conversation.is_way_out(self, from: Int, route: Route) -> Bool {
   @is_route(route) and route.lines[0] == from and @is_ending(route.lines[route.lines.size - 1])
 }
 
+pub spec fn Conversation.is_route_to(self, line: Int, route: Route) -> Bool {
+  @is_route(route) and route.lines[0] == 0 and route.lines[route.lines.size - 1] == line
+}
+
+pub spec fn Conversation.can_reach(self, line: Int) -> Bool {
+  any route: Route { @is_route_to(line, route) }
+}
+
+// Whether a player can't get from the start to `line` without seeing `guard`.
+pub spec fn Conversation.guards(self, guard: Int, line: Int) -> Bool {
+  every route: Route {
+    if @is_route_to(line, route) { route.lines.has(guard) }
+  }
+}
+
 // Whether a line still has its words, and the same replies in the same order, going to the same
 // lines at their new positions.
 spec fn is_moved(before: Line, after: Line, positions: [Size]) -> Bool {

@@ -5,6 +5,7 @@
 // are a range of positions, and a reply is a return exactly when it doesn't go to a later line.
 import graph
 import ./conversation { Conversation }
+import ./audit
 import ./flow { Flow }
 
 const long_branch = 6  // lines
@@ -24,8 +25,9 @@ pub data Place {
   is_reachable: Bool,
 }
 
-pub data Outline { conversation: Conversation, places: List<Place> }
+pub type Outline { pub readonly conversation: Conversation, pub readonly places: List<Place> }
   where places.size == conversation.lines.size, places.all(place => place.stop <= places.size)
+  claim every line, place in @places { audit.is_true_of(@conversation, line, place) }
 
 // A line in the tree of gates. Lines still have the positions that they had in the file.
 data Node {
@@ -145,9 +147,9 @@ pub fn Outline.new(conversation: Conversation) -> Outline {
   var positions = List.filled(order.size, Size(0))
   for position, line in order { positions[line] = position }
 
-  Outline {
-    conversation: conversation.reordered(order, positions),
-    places: order.map(line => Place {
+  checked(
+    conversation.reordered(order, positions),
+    order.map(line => Place {
       gate: flow.gates[line].map(gate => positions[gate]),
       role: roles[line],
       stop: positions[line] + nodes[line].size,
@@ -155,7 +157,12 @@ pub fn Outline.new(conversation: Conversation) -> Outline {
       is_required: flow.is_required[line],
       is_reachable: flow.is_reachable[line],
     }),
-  }
+  )
+}
+
+fn checked(take conversation: Conversation, take places: List<Place>) -> Outline {
+  if not audit.confirms(conversation, places) { panic("the findings agree with the replies") }
+  Outline { conversation, places }
 }
 
 // A single line only counts as a topic if it's an answer that goes back to its menu.

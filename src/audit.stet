@@ -1,0 +1,102 @@
+// Checks an outline's findings against the replies themselves. The check is proved, so nothing has
+// to be proved about how the findings were made or renumbered.
+//
+// A line's *range* is the lines from itself up to its `stop`. The check establishes that those are
+// the lines that it guards. The start's range is all the lines that a player can reach.
+part proofs/audit
+
+import ./conversation { Conversation, Route }
+import ./outline { Place }
+
+// Whether what a place says about its line is true.
+pub spec fn is_true_of(conversation: Conversation, line: Int, place: Place) -> Bool {
+  place.is_reachable == conversation.can_reach(line)
+    and if place.is_reachable {
+      match place.gate {
+        some(gate) => gate != line and conversation.guards(gate, line)
+        none => line == 0
+      }
+    }
+}
+
+pub fn confirms(conversation: Conversation, places: [Place]) -> Bool {
+  require places.size == conversation.lines.size
+  claim if result {
+    every line, place in places { is_true_of(conversation, line, place) }
+  }
+
+  if not ranges_nest(places) { return false }
+  sources = conversation.sources()
+  if not replies_respect_gates(conversation, places, sources) { return false }
+
+  count = places[0].stop
+  prove every line in 0..places.size { conversation.can_reach(line) == (line < count) } by {
+    reachable_lines_come_first(conversation, places, line)
+  }
+
+  prove every line in 1..count {
+    if places[line].gate is some(gate) { conversation.guards(gate, line) }
+  } by {
+    if places[line].gate is some(gate) { range_is_guarded(conversation, places, gate, line) }
+  }
+
+  for line, place in places {
+    if place.is_reachable != (line < count) { return false }
+  }
+
+  true
+}
+
+// Whether each reachable line's gate is the nearest line whose range it's in.
+fn ranges_nest(places: [Place]) -> Bool {
+  require places.size > 0
+  claim if result { is_tree(places) }
+
+  count = places[0].stop
+  if places[0].gate is not none or not 1 <= count <= places.size { return false }
+  for line in 1..count {
+    invariant every earlier in 1..line { is_nested(places, earlier) }
+
+    var outer = line - 1
+    while places[outer].stop <= line {
+      invariant 0 <= outer < line and every other in outer + 1..line { places[other].stop <= line }
+
+      outer = places[outer].gate else return false
+    }
+
+    place = places[line]
+    if place.gate != outer or not line < place.stop <= places[outer].stop { return false }
+  }
+
+  true
+}
+
+// Whether an earlier line leads to each line in the start's range, and a player can only come to it
+// from its gate's range, and can't come to any other line at all.
+fn replies_respect_gates(
+  conversation: Conversation,
+  places: [Place],
+  sources: [List<Size>],
+) -> Bool {
+  proved require is_tree(places) and lists_sources(conversation, sources)
+  proved require places.size == conversation.lines.size
+  claim if result { is_sound(conversation, places) }
+
+  count = places[0].stop
+  for line in 1..places.size {
+    invariant every earlier in 1..line { is_entered_properly(conversation, places, earlier) }
+
+    if line >= count {
+      if sources[line].any(from => from < count) { return false }
+      continue
+    }
+
+    gate = places[line].gate else return false
+    if not sources[line].any(from => from < line) { return false }
+    if not sources[line].all(from => from >= count or gate <= from < places[gate].stop) {
+      return false
+    }
+  }
+
+  true
+}
