@@ -5,6 +5,7 @@
 // the lines that it guards. The start's range is all the lines that a player can reach.
 part proofs/audit
 
+import ./approaches { Approaches, are_approaches }
 import ./conversation { Conversation, Route }
 import ./outline { Place }
 
@@ -13,7 +14,7 @@ pub spec fn is_true_of(conversation: Conversation, line: Int, place: Place) -> B
   place.is_reachable == conversation.can_reach(line)
     and if place.is_reachable {
       match place.gate {
-        some(gate) => gate != line and conversation.guards(gate, line)
+        some(gate) => conversation.is_last_on_every_route(gate, line)
         none => line == 0
       }
     }
@@ -26,8 +27,8 @@ pub fn confirms(conversation: Conversation, places: [Place]) -> Bool {
   }
 
   if not ranges_nest(places) { return false }
-  sources = conversation.sources()
-  if not replies_respect_gates(conversation, places, sources) { return false }
+  if not replies_respect_gates(conversation, places) { return false }
+  if not gates_are_last(conversation, places) { return false }
 
   count = places[0].stop
   prove every line in 0..places.size { conversation.can_reach(line) == (line < count) } by {
@@ -35,9 +36,9 @@ pub fn confirms(conversation: Conversation, places: [Place]) -> Bool {
   }
 
   prove every line in 1..count {
-    if places[line].gate is some(gate) { conversation.guards(gate, line) }
+    if places[line].gate is some(gate) { conversation.is_last_on_every_route(gate, line) }
   } by {
-    if places[line].gate is some(gate) { range_is_guarded(conversation, places, gate, line) }
+    gate_is_last(conversation, places, line)
   }
 
   for line, place in places {
@@ -73,15 +74,11 @@ fn ranges_nest(places: [Place]) -> Bool {
 
 // Whether an earlier line leads to each line in the start's range, and a player can only come to it
 // from its gate's range, and can't come to any other line at all.
-fn replies_respect_gates(
-  conversation: Conversation,
-  places: [Place],
-  sources: [List<Size>],
-) -> Bool {
-  proved require is_tree(places) and lists_sources(conversation, sources)
-  proved require places.size == conversation.lines.size
+fn replies_respect_gates(conversation: Conversation, places: [Place]) -> Bool {
+  proved require is_tree(places) and places.size == conversation.lines.size
   claim if result { is_sound(conversation, places) }
 
+  sources = conversation.sources()
   count = places[0].stop
   for line in 1..places.size {
     invariant every earlier in 1..line { is_entered_properly(conversation, places, earlier) }
@@ -96,6 +93,46 @@ fn replies_respect_gates(
     if not sources[line].all(from => from >= count or gate <= from < places[gate].stop) {
       return false
     }
+  }
+
+  true
+}
+
+// Whether no line guards anything outside its range. A line that came after another's gate on every
+// route would guard both of its approaches, so they have to be in different parts of the gate's
+// range.
+fn gates_are_last(conversation: Conversation, places: [Place]) -> Bool {
+  proved require is_sound(conversation, places)
+  claim if result { is_complete(conversation, places) }
+
+  count = places[0].stop
+  var children = List.filled(count, List<Size>())
+  for line in 1..count {
+    if places[line].gate is some(gate) { children[gate].push(line) }
+  }
+
+  found = Approaches(conversation)
+  for line in 1..count {
+    invariant every earlier in 1..line { is_pinned(places, found, earlier) }
+
+    gate = places[line].gate else return false
+    if not found.has(line) { return false }
+    (parent, earliest) = (found.parents[line], found.earliest[line])
+    if parent >= count or earliest >= count { return false }
+    proof gate_brings_its_line(places, line, gate)
+    if parent == gate { continue }
+
+    // Of the lines with the same gate, this is the one whose range has the parent.
+    siblings = children[gate]
+    rival = siblings.get(siblings.partition_point(it => it <= parent) - 1) else return false
+    stop = places[rival].stop
+    if places[rival].gate != gate or not rival <= parent < stop { return false }
+    if rival <= earliest < stop { return false }
+    proof range_spans_rival(places, rival, parent, earliest)
+  }
+
+  prove every line in 0..count { guards_hold_it(conversation, places, line) } by {
+    guards_hold_pinned_line(conversation, places, found, line)
   }
 
   true

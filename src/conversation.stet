@@ -120,6 +120,13 @@ pub spec fn Conversation.guards(self, guard: Int, line: Int) -> Bool {
   }
 }
 
+// Whether `gate` is on every route to `line`, and any other such line has come before it.
+pub spec fn Conversation.is_last_on_every_route(self, gate: Int, line: Int) -> Bool {
+  gate != line and @guards(gate, line) and every other in 0..@lines.size {
+    if other != line and @guards(other, line) { @guards(other, gate) }
+  }
+}
+
 // Whether a line still has its words, and the same replies in the same order, going to the same
 // lines at their new positions.
 spec fn is_moved(before: Line, after: Line, positions: [Size]) -> Bool {

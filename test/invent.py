@@ -44,6 +44,8 @@ SHAPES = {
     "chain": lambda n, _: [[i + 1] for i in range(n - 1)] + [[]],
     "menu": lambda n, _: [list(range(1, n)) + [None]] + [[0]] * (n - 1),
     "nest": lambda n, _: [[1, None]] + [[i + 1, i - 1] for i in range(1, n - 1)] + [[n - 2]],
+    "ring": lambda n, _: [[(i + 1) % n, (i - 1) % n] + [None] * (i == n // 2) for i in range(n)],
+    "recap": lambda n, _: [[1, n // 2]] + [[i + 1] for i in range(1, n - 1)] + [[*range(1, n // 2), None]],
     "tangle": lambda n, rng: [
         [rng.randrange(n) for _ in range(rng.choice([0, 1, 1, 2, 2, 3, 4]) if i else 3)] for i in range(n)
     ],

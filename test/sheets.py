@@ -176,5 +176,7 @@ for seed in range(6):
     check("tangle", invent("tangle", 300, seed), "--lines", str([20, 1000][seed % 2]))
 check("deepest sheet", invent("nest", 600), "--lines", "1000")
 check("nest", invent("nest", 2000))
+for shape in ["ring", "recap"]:
+    check(shape, invent(shape, 500))
 for shape in ["story", "chain", "menu", "tangle"]:
     check(shape, invent(shape, 10_000))

@@ -1,18 +1,6 @@
 // Why the checks in audit.stet are enough.
 part of audit
 
-spec fn lists_sources(conversation: Conversation, sources: [List<Size>]) -> Bool {
-  sources.size == conversation.lines.size
-    and (every to in 0..sources.size {
-      every from in sources[to] { conversation.leads(from, to) }
-    })
-    and (every from in 0..sources.size {
-      every to in 0..sources.size {
-        if conversation.leads(from, to) { sources[to].has(from) }
-      }
-    })
-}
-
 // The ranges.
 
 spec fn is_in_range(places: [Place], outer: Int, line: Int) -> Bool {
@@ -143,6 +131,98 @@ proof fn reachable_lines_come_first(conversation: Conversation, places: [Place],
       if conversation.is_route_to(line, route) { line < places[0].stop }
     } by {
       route_enters_at_top(conversation, places, 0, route, route.lines.size - 1)
+    }
+  }
+}
+
+// A line guards nothing but its range.
+
+spec fn guards_hold_it(conversation: Conversation, places: [Place], line: Int) -> Bool {
+  every guard in 0..places.size {
+    if conversation.guards(guard, line) { is_in_range(places, guard, line) }
+  }
+}
+
+spec fn is_complete(conversation: Conversation, places: [Place]) -> Bool {
+  places.size > 0 and every line in 0..places[0].stop { guards_hold_it(conversation, places, line) }
+}
+
+// Whether the line has approaches in the start's range, and any range that has them has the line.
+spec fn is_pinned(places: [Place], found: Approaches, line: Int) -> Bool {
+  0 <= line < found.ranks.size
+    and line < found.parents.size
+    and line < found.earliest.size
+    and found.ranks[line] < found.ranks.size
+    and is_in_range(places, 0, found.parents[line])
+    and is_in_range(places, 0, found.earliest[line])
+    and every outer in 0..places.size {
+      if is_in_range(places, outer, found.parents[line])
+          and is_in_range(places, outer, found.earliest[line]) {
+        is_in_range(places, outer, line)
+      }
+    }
+}
+
+proof fn gate_brings_its_line(places: [Place], line: Int, gate: Int) {
+  require is_tree(places), 0 < line < places[0].stop
+  require places[line].gate is some(own) and own == gate
+  claim every outer in 0..places.size {
+    if is_in_range(places, outer, gate) { is_in_range(places, outer, line) }
+  } by {
+    prove is_nested(places, line)
+    inner_range_ends_first(places, outer, gate)
+  }
+}
+
+// A range that has one line inside the rival's range and one outside it has the rival's gate too.
+proof fn range_spans_rival(places: [Place], rival: Int, inside: Int, outside: Int) {
+  require is_tree(places), 0 < rival, inside < places[0].stop
+  require is_in_range(places, rival, inside), not is_in_range(places, rival, outside)
+  claim every outer in 0..places.size {
+    if is_in_range(places, outer, inside) and is_in_range(places, outer, outside) {
+      places[rival].gate is some(gate) and is_in_range(places, outer, gate)
+    }
+  } by {
+    prove is_nested(places, rival)
+    if outer >= rival { inner_range_ends_first(places, rival, outer) }
+  }
+}
+
+proof fn guards_hold_pinned_line(
+  conversation: Conversation,
+  places: [Place],
+  found: Approaches,
+  line: Int,
+) {
+  require is_sound(conversation, places), 0 <= line < places[0].stop
+  require are_approaches(conversation, found.ranks, found.parents)
+  require are_approaches(conversation, found.ranks, found.earliest)
+  require every other in 1..places[0].stop { is_pinned(places, found, other) }
+  claim guards_hold_it(conversation, places, line)
+  decreases found.ranks[line]
+
+  if line == 0 {
+    prove conversation.is_route_to(0, Route { lines: [0] })
+  } else {
+    prove is_pinned(places, found, line) and is_nested(places, line)
+    guards_hold_pinned_line(conversation, places, found, found.parents[line])
+    guards_hold_pinned_line(conversation, places, found, found.earliest[line])
+  }
+}
+
+proof fn gate_is_last(conversation: Conversation, places: [Place], line: Int) {
+  require is_sound(conversation, places), is_complete(conversation, places)
+  require 0 < line < places[0].stop
+  claim places[line].gate is some(gate) and conversation.is_last_on_every_route(gate, line)
+
+  prove is_nested(places, line) and guards_hold_it(conversation, places, line)
+
+  if places[line].gate is some(gate) {
+    range_is_guarded(conversation, places, gate, line)
+    prove every other in 0..places.size {
+      if other != line and conversation.guards(other, line) { conversation.guards(other, gate) }
+    } by {
+      range_is_guarded(conversation, places, other, gate)
     }
   }
 }
