@@ -12,6 +12,7 @@ import ./outline { Place }
 // Whether what a place says about its line is true.
 pub spec fn is_true_of(conversation: Conversation, line: Int, place: Place) -> Bool {
   place.is_reachable == conversation.can_reach(line)
+    and place.is_required == conversation.must_pass(line)
     and if place.is_reachable {
       match place.gate {
         some(gate) => conversation.is_last_on_every_route(gate, line)
@@ -45,7 +46,7 @@ pub fn confirms(conversation: Conversation, places: [Place]) -> Bool {
     if place.is_reachable != (line < count) { return false }
   }
 
-  true
+  required_lines_guard_endings(conversation, places)
 }
 
 // Whether each reachable line's gate is the nearest line whose range it's in.
@@ -133,6 +134,33 @@ fn gates_are_last(conversation: Conversation, places: [Place]) -> Bool {
 
   prove every line in 0..count { guards_hold_it(conversation, places, line) } by {
     guards_hold_pinned_line(conversation, places, found, line)
+  }
+
+  true
+}
+
+// Whether the required lines are the ones whose ranges have every ending that a player can reach.
+fn required_lines_guard_endings(conversation: Conversation, places: [Place]) -> Bool {
+  proved require is_sound(conversation, places) and is_complete(conversation, places)
+  claim if result {
+    every line, place in places { place.is_required == conversation.must_pass(line) }
+  }
+
+  reachable = conversation.lines[..places[0].stop]
+  first = reachable.find_where(line => line.can_end_here())
+  last = reachable.find_last_where(line => line.can_end_here())
+  prove every line in 0..reachable.size {
+    reachable[line].can_end_here() == conversation.is_ending(line)
+  }
+
+  for line, place in places {
+    invariant every earlier in 0..line {
+      places[earlier].is_required == conversation.must_pass(earlier)
+    }
+
+    proof must_pass_by_range(conversation, places, line)
+    has_endings = first is some(low) and last is some(high) and line <= low and high < place.stop
+    if place.is_required != has_endings { return false }
   }
 
   true

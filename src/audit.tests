@@ -33,6 +33,14 @@ test "refuses a gate that's on every route, but isn't the last" {
   expect not confirms(outline.conversation, places)
 }
 
+test "refuses a line that's wrongly called must-pass, or optional" {
+  outline = each(diamond(), Outline(linked([[1, 2], [3], [3], [0], []])))
+  var places = copy outline.places
+  line = each(0..5)
+  places[line].is_required = not places[line].is_required
+  expect not confirms(outline.conversation, places)
+}
+
 fn check_gates(written: Conversation) {
   outline = Outline(written)
   gates = last_on_every_route(outline.conversation)

@@ -127,6 +127,13 @@ pub spec fn Conversation.is_last_on_every_route(self, gate: Int, line: Int) -> B
   }
 }
 
+// Whether a player can finish the conversation, but not without seeing this line.
+pub spec fn Conversation.must_pass(self, line: Int) -> Bool {
+  (any route: Route { @is_way_out(0, route) }) and every route: Route {
+    if @is_way_out(0, route) { route.lines.has(line) }
+  }
+}
+
 // Whether a line still has its words, and the same replies in the same order, going to the same
 // lines at their new positions.
 spec fn is_moved(before: Line, after: Line, positions: [Size]) -> Bool {

@@ -226,3 +226,45 @@ proof fn gate_is_last(conversation: Conversation, places: [Place], line: Int) {
     }
   }
 }
+
+// A line is must-pass if it guards every ending that a player can reach.
+
+proof fn must_pass_guards_ending(conversation: Conversation, line: Int, ending: Int) {
+  require conversation.is_ending(ending), conversation.can_reach(ending)
+  claim any route: Route { conversation.is_way_out(0, route) }
+  claim if conversation.must_pass(line) { conversation.guards(line, ending) }
+
+  prove every route: Route {
+    if conversation.is_route_to(ending, route) { conversation.is_way_out(0, route) }
+  }
+}
+
+proof fn must_pass_by_range(conversation: Conversation, places: [Place], line: Int) {
+  require is_sound(conversation, places), is_complete(conversation, places)
+  require 0 <= line < places.size
+  claim conversation.must_pass(line)
+    == ((any ending in 0..places[0].stop { conversation.is_ending(ending) })
+      and every ending in 0..places[0].stop {
+        if conversation.is_ending(ending) { is_in_range(places, line, ending) }
+      })
+
+  prove every ending in 0..places[0].stop {
+    if conversation.is_ending(ending) {
+      (any route: Route { conversation.is_way_out(0, route) })
+        and if conversation.must_pass(line) { is_in_range(places, line, ending) }
+    }
+  } by {
+    reachable_lines_come_first(conversation, places, ending)
+    must_pass_guards_ending(conversation, line, ending)
+    prove guards_hold_it(conversation, places, ending)
+  }
+
+  prove every route: Route {
+    if conversation.is_way_out(0, route) {
+      ending = route.lines[route.lines.size - 1]
+      ending < places[0].stop and if is_in_range(places, line, ending) { route.lines.has(line) }
+    }
+  } by {
+    route_enters_at_top(conversation, places, line, route, route.lines.size - 1)
+  }
+}
