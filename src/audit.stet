@@ -15,7 +15,7 @@ pub spec fn is_true_of(conversation: Conversation, line: Int, place: Place) -> B
     and place.is_required == conversation.must_pass(line)
     and if place.is_reachable {
       match place.gate {
-        some(gate) => conversation.is_last_on_every_route(gate, line)
+        some(gate) => line > 0 and conversation.is_last_on_every_route(gate, line)
         none => line == 0
       }
     }

@@ -64,6 +64,8 @@ pub fn Conversation.reordered(self, order: [Size], positions: [Size]) -> Convers
     is_moved(@lines[line], result.lines[positions[line]], positions)
   }
 
+  claim is_renumbered_by(self, result, positions)
+
   Conversation { title: @title, lines: order.map(line => @lines[line].retargeted(positions)) }
 }
 
@@ -132,6 +134,24 @@ pub spec fn Conversation.must_pass(self, line: Int) -> Bool {
   (any route: Route { @is_way_out(0, route) }) and every route: Route {
     if @is_way_out(0, route) { route.lines.has(line) }
   }
+}
+
+// Whether this is the written conversation with the same start, and each line at a place of its
+// own.
+pub spec fn Conversation.is_renumbering_of(self, written: Conversation) -> Bool {
+  any positions: List<Size> { is_renumbered_by(written, self, positions) }
+}
+
+spec fn is_renumbered_by(before: Conversation, after: Conversation, positions: [Size]) -> Bool {
+  after.title == before.title
+    and after.lines.size == before.lines.size
+    and positions.size == before.lines.size
+    and positions[0] == 0
+    and every line, position in positions {
+      position < after.lines.size
+        and is_moved(before.lines[line], after.lines[position], positions)
+        and every other in 0..line { positions[other] != position }
+    }
 }
 
 // Whether a line still has its words, and the same replies in the same order, going to the same

@@ -124,6 +124,8 @@ fn role_of(node: Node, gate: Size?, is_way_on: Bool) -> Role {
 }
 
 pub fn Outline.new(conversation: Conversation) -> Outline {
+  claim result.conversation.is_renumbering_of(conversation)
+
   flow = Flow(conversation)
   roots = flow.order.filter(line => flow.gates[line] is none).sorted_by(line => line != 0)
   var nodes = gate_tree(flow)

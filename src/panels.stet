@@ -1,6 +1,7 @@
 // The rectangles that hold a sheet's words: what each one says, and how large it is.
 import ./links { link_to }
 import ./plan { Plan }
+import ./traps { has_way_out, must_pass_is_on_a_way_out }
 import ./typeset { Font }
 
 pub const card_width = 264
@@ -45,6 +46,13 @@ fn Panel.write(
 }
 
 fn badge(plan: Plan, line: Size) -> Str {
+  spec conversation = plan.outline.conversation
+  claim (result == "NO WAY OUT") == not has_way_out(conversation, line)
+  claim (result == "MUST PASS") == conversation.must_pass(line)
+  claim (result == "UNREACHABLE")
+    == (has_way_out(conversation, line) and not conversation.can_reach(line))
+
+  proof must_pass_is_on_a_way_out(conversation, line)
   if plan.fates[line] is not :can_end { return "NO WAY OUT" }
   if not plan.place(line).is_reachable { return "UNREACHABLE" }
   if plan.place(line).is_required { "MUST PASS" } else { "" }

@@ -1,21 +1,39 @@
 // All that's worked out about a conversation before anything is drawn.
-import ./conversation { Conversation, Line }
+import ./conversation { Conversation, Line, Route }
 import ./outline { Outline, Place }
 import ./paging { LinesPerSheet, Paging, Passage }
 import ./topics
-import ./traps { Fate }
+import ./traps { Fate, has_way_out }
 
 // Every list here is indexed by a line's position in reading order.
-pub data Plan {
-  summary: Text,
-  outline: Outline,
-  fates: List<Fate>,
-  is_boxed: List<Bool>,
-  paging: Paging,
-  sources: List<List<Size>>,  // the lines that have a reply to this one
+pub type Plan {
+  pub readonly summary: Text,
+  pub readonly outline: Outline,
+  pub readonly fates: List<Fate>,
+  pub readonly is_boxed: List<Bool>,
+  pub readonly paging: Paging,
+  pub readonly sources: List<List<Size>>,  // the lines that have a reply to this one
 }
+  claim @fates.size == @outline.places.size and @is_boxed.size == @outline.places.size
+  claim every line, fate in @fates {
+    (fate is :can_end) == has_way_out(@outline.conversation, line)
+  }
+
+  // The start is in no box, and a player can't get into one without seeing its first line.
+  claim not @is_boxed[0]
+  claim every first, place in @outline.places {
+    every route: Route {
+      if @is_boxed[first]
+          and @outline.conversation.is_route(route)
+          and topics.enters(route, first, place.stop) {
+        route.lines.has(first)
+      }
+    }
+  }
 
 pub fn Plan.new(conversation: Conversation, limit: LinesPerSheet) -> Plan {
+  claim result.outline.conversation.is_renumbering_of(conversation)
+
   outline = Outline(conversation)
   is_boxed = topics.find_boxes(outline)
   fates = traps.find_fates(outline.conversation)

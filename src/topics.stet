@@ -12,7 +12,7 @@ spec fn is_sealed(conversation: Conversation, first: Int, stop: Int) -> Bool {
   }
 }
 
-spec fn enters(route: Route, first: Int, stop: Int) -> Bool {
+pub spec fn enters(route: Route, first: Int, stop: Int) -> Bool {
   not (first <= route.lines[0] < stop) and first <= route.lines[route.lines.size - 1] < stop
 }
 

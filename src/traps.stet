@@ -17,7 +17,7 @@ pub fn Fate.warning(self) -> Text? {
   }
 }
 
-spec fn has_way_out(conversation: Conversation, line: Int) -> Bool {
+pub spec fn has_way_out(conversation: Conversation, line: Int) -> Bool {
   any route: Route { conversation.is_way_out(line, route) }
 }
 
@@ -171,4 +171,22 @@ proof fn route_is_flagged(conversation: Conversation, can_end: [Bool], route: Ro
   decreases route.lines.size - step
 
   if step + 1 < route.lines.size { route_is_flagged(conversation, can_end, route, step + 1) }
+}
+
+// So the mark for a trapped or an unreachable line never hides that a line is must-pass.
+pub proof fn must_pass_is_on_a_way_out(conversation: Conversation, line: Int) {
+  claim if conversation.must_pass(line) {
+    has_way_out(conversation, line) and conversation.can_reach(line)
+  }
+
+  prove every route: Route {
+    every step in 0..route.lines.size {
+      if conversation.is_way_out(0, route) and route.lines[step] == line {
+        has_way_out(conversation, line) and conversation.can_reach(line)
+      }
+    }
+  } by {
+    route_shows_way_out(conversation, line, Route { lines: route.lines[step..] })
+    prove conversation.is_route_to(line, Route { lines: route.lines[..step + 1] })
+  }
 }
