@@ -57,11 +57,7 @@ fn depth_first(conversation: Conversation) -> Search {
   var parents = List.filled(count, Size(0))
   var waiting: List<(Size, Size)> = [(0, 0)]
   while waiting.pop() is some((parent, line)) {
-    invariant is_search(conversation, order, ranks, parents)
     invariant are_waiting(conversation, ranks, waiting)
-    invariant if order.size == 0 {
-      every step in waiting { step.1 == 0 }
-    }
 
     if ranks[line] < count { continue }
     if order.size >= count { panic("no line is ranked twice") }
@@ -69,8 +65,6 @@ fn depth_first(conversation: Conversation) -> Search {
     parents[line] = parent
     order.push(line)
     for reply in conversation.lines[line].replies {
-      invariant are_waiting(conversation, ranks, waiting)
-
       if reply.target is :line(to) {
         prove conversation.leads(line, to)
         waiting.push((line, to))
@@ -91,13 +85,11 @@ fn find_earliest(conversation: Conversation, search: Search) -> List<Size> {
   var earliest = copy search.parents
   var shortcuts = search.parents.map(parent => Shortcut { above: parent, earliest: parent })
   for rank in reverse 1..search.order.size {
-    invariant are_approaches(conversation, ranks, earliest)
     invariant are_shortcuts(conversation, ranks, rank, shortcuts)
 
     line = search.order[rank]
     var best = search.parents[line]
     for from in sources[line] {
-      invariant are_shortcuts(conversation, ranks, rank, shortcuts)
       invariant best < ranks.size and ranks[best] < rank
       invariant shares_guards_below(conversation, ranks, rank, best, line)
 
@@ -137,7 +129,6 @@ fn climb(
     invariant are_shortcuts(conversation, ranks, rank, shortcuts)
     invariant line < ranks.size and ranks[line] < ranks.size
     invariant shares_guards_below(conversation, ranks, rank, line, from)
-    invariant shares_guards_below(conversation, ranks, rank, best, from)
 
     own = shortcuts[line]
     if ranks[own.above] > rank {

@@ -82,8 +82,6 @@ fn replies_respect_gates(conversation: Conversation, places: [Place]) -> Bool {
   sources = conversation.sources()
   count = places[0].stop
   for line in 1..places.size {
-    invariant every earlier in 1..line { is_entered_properly(conversation, places, earlier) }
-
     if line >= count {
       if sources[line].any(from => from < count) { return false }
       continue
@@ -114,6 +112,7 @@ fn gates_are_last(conversation: Conversation, places: [Place]) -> Bool {
 
   found = Approaches(conversation)
   for line in 1..count {
+    // This is what the checks below are for. The rest is an induction on the lines' ranks.
     invariant every earlier in 1..line { is_pinned(places, found, earlier) }
 
     gate = places[line].gate else return false
@@ -129,6 +128,8 @@ fn gates_are_last(conversation: Conversation, places: [Place]) -> Bool {
     stop = places[rival].stop
     if places[rival].gate != gate or not rival <= parent < stop { return false }
     if rival <= earliest < stop { return false }
+
+    // So a line whose range has both approaches is the gate, or comes before it.
     proof range_spans_rival(places, rival, parent, earliest)
   }
 
@@ -149,15 +150,8 @@ fn required_lines_guard_endings(conversation: Conversation, places: [Place]) -> 
   reachable = conversation.lines[..places[0].stop]
   first = reachable.find_where(line => line.can_end_here())
   last = reachable.find_last_where(line => line.can_end_here())
-  prove every line in 0..reachable.size {
-    reachable[line].can_end_here() == conversation.is_ending(line)
-  }
 
   for line, place in places {
-    invariant every earlier in 0..line {
-      places[earlier].is_required == conversation.must_pass(earlier)
-    }
-
     proof must_pass_by_range(conversation, places, line)
     has_endings = first is some(low) and last is some(high) and line <= low and high < place.stop
     if place.is_required != has_endings { return false }

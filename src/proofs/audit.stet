@@ -27,7 +27,6 @@ proof fn inner_range_ends_first(places: [Place], outer: Int, line: Int) {
   decreases line
 
   if outer < line and places[line].gate is some(gate) {
-    prove is_nested(places, line)
     inner_range_ends_first(places, outer, gate)
   }
 }
@@ -71,9 +70,6 @@ proof fn route_enters_at_top(
   line = route.lines[step]
   if step > 0 and line > 0 {
     route_enters_at_top(conversation, places, outer, route, step - 1)
-    prove conversation.leads(route.lines[step - 1], line)
-    prove is_entered_properly(conversation, places, line)
-    prove is_nested(places, line)
     if outer < line and is_in_range(places, outer, line) and places[line].gate is some(gate) {
       inner_range_ends_first(places, outer, gate)
     }
@@ -169,7 +165,6 @@ proof fn gate_brings_its_line(places: [Place], line: Int, gate: Int) {
   claim every outer in 0..places.size {
     if is_in_range(places, outer, gate) { is_in_range(places, outer, line) }
   } by {
-    prove is_nested(places, line)
     inner_range_ends_first(places, outer, gate)
   }
 }
@@ -204,7 +199,6 @@ proof fn guards_hold_pinned_line(
   if line == 0 {
     prove conversation.is_route_to(0, Route { lines: [0] })
   } else {
-    prove is_pinned(places, found, line) and is_nested(places, line)
     guards_hold_pinned_line(conversation, places, found, found.parents[line])
     guards_hold_pinned_line(conversation, places, found, found.earliest[line])
   }
@@ -217,27 +211,10 @@ proof fn gate_is_last(conversation: Conversation, places: [Place], line: Int) {
 
   prove is_nested(places, line) and guards_hold_it(conversation, places, line)
 
-  if places[line].gate is some(gate) {
-    range_is_guarded(conversation, places, gate, line)
-    prove every other in 0..places.size {
-      if other != line and conversation.guards(other, line) { conversation.guards(other, gate) }
-    } by {
-      range_is_guarded(conversation, places, other, gate)
-    }
-  }
+  if places[line].gate is some(gate) { range_is_guarded(conversation, places, gate, line) }
 }
 
 // A line is must-pass if it guards every ending that a player can reach.
-
-proof fn must_pass_guards_ending(conversation: Conversation, line: Int, ending: Int) {
-  require conversation.is_ending(ending), conversation.can_reach(ending)
-  claim any route: Route { conversation.is_way_out(0, route) }
-  claim if conversation.must_pass(line) { conversation.guards(line, ending) }
-
-  prove every route: Route {
-    if conversation.is_route_to(ending, route) { conversation.is_way_out(0, route) }
-  }
-}
 
 proof fn must_pass_by_range(conversation: Conversation, places: [Place], line: Int) {
   require is_sound(conversation, places), is_complete(conversation, places)
@@ -255,8 +232,6 @@ proof fn must_pass_by_range(conversation: Conversation, places: [Place], line: I
     }
   } by {
     reachable_lines_come_first(conversation, places, ending)
-    must_pass_guards_ending(conversation, line, ending)
-    prove guards_hold_it(conversation, places, ending)
   }
 
   prove every route: Route {
