@@ -33,3 +33,15 @@ test "a corner is rounded by no more than half of its shorter side" {
   points = [(0, 0), (0, 40), (6, 40), (6, 80)].map(((x, y)) => Point { x, y })
   expect path_through(points) == "M0 0L0 37Q0 40 3 40L3 40Q6 40 6 43L6 80"
 }
+
+// The layout's tests find that a label fits, which only helps if it's painted as it was measured.
+test "a label is painted at its place, and in its font" {
+  expect text(Label { text: "Hi", x: 10, y: 20, font: :speech, ink: :speech }).xml()
+    == "<text x='10' y='33' font-size='13' font-weight='400' class='ink-speech'>Hi</text>"
+  expect text(Label { text: "Hi", x: 22, y: 3, font: :badge, ink: :quiet }).xml()
+    == "<text x='22' y='13' font-size='10' font-weight='700' class='ink-quiet'>Hi</text>"
+}
+
+test "each sheet says which one it is" {
+  expect paint(Plan(linked([[1], [2], []]), 1), 1).contains(">Sheet 2 of 3 · 3 lines, ")
+}

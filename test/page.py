@@ -69,6 +69,12 @@ def check_panel(shapes):
     for column in rows.values():
         assert all(above.bottom <= below.top for above, below in zip(column, column[1:]))
 
+    # The inks of a card's head and of its body can't be read on each other.
+    for head in (area for shape, area in shapes if shape.get("class") == "head"):
+        for shape, area in shapes:
+            if shape.tag == SVG + "text":
+                assert head.holds(area) if shape.get("class") == "ink-header" else area.top >= head.bottom
+
 
 def check_page(root):
     _title, _style, paper, heading, drawing, rule, key = root
@@ -96,8 +102,9 @@ def check_page(root):
                 if "box" not in item[0].get("class", "").split():
                     solid[band].append(area)
         elif item.get("id"):
-            # An arrow's shaft runs down and across, and ends in its tip.
+            # An arrow's shaft runs down and across, and ends in its tip. Only its corners are curved.
             shaft, tip = item
             points = path_points(shaft)
-            assert all(a[1] <= b[1] for a, b in zip(points, points[1:]))
+            for command, a, b in zip(re.findall("[LQ]", shaft.get("d")), points, points[1:]):
+                assert a[1] <= b[1] and (command == "Q" or a[0] == b[0] or a[1] == b[1])
             assert extent(tip).holds(around(points[-1:]))
