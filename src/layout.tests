@@ -106,6 +106,19 @@ fn check_boxes(plan: Plan, sheet: Drawing) {
       expect inside.has(line) == (plan.paging.passage_of[line] == plan.paging.passage_of[inside[0]])
     }
 
+    // A solid box has all of its topic's column, and a dashed one says whose part it has.
+    stop = plan.place(first).stop
+    is_cut =
+      plan.paging.sheets.any(passages => passages.any(it => it.head == first and it.stop < stop))
+    expect is_whole == not is_cut
+    expect box.words(:quiet) == without_spaces(
+      if is_cut {
+        "part of {first + 1}'s topic"
+      } else {
+        "topic of {stop - first} line{if stop - first == 1 { "" } else { "s" }}"
+      }
+    )
+
     expect plan.is_boxed[first] and (inside.has(first) or not is_whole)
     for arrow in sheet.arrows {
       // A topic inside this one may have moved out, and its signposts are still the topic's own.
@@ -166,12 +179,22 @@ fn check_replies(plan: Plan, sheet: Drawing, line: Size, card: Area) {
   }
 }
 
+// Passages are read left to right and then down, in the order of their lines.
+fn check_passage_order(sheet: Drawing) {
+  captions = sheet.panels.filter_map(placed => {
+    if placed.panel.subject is :caption(line) { (placed.at.y, placed.at.x, line) } else { none }
+  })
+
+  expect captions.sorted().map(caption => caption.2).is_sorted()
+}
+
 fn check_sheets(plan: Plan) {
   var drawn = List<Int>()
   for number in 0..plan.paging.sheets.size {
     sheet = draw_sheet(plan, number)
     check_nothing_is_covered(sheet)
     check_boxes(plan, sheet)
+    check_passage_order(sheet)
     for placed in sheet.panels {
       :card(line, _) = placed.panel.subject else continue
       expect plan.sheet_number(line) == number + 1
@@ -197,6 +220,10 @@ test "a long menu wraps into rows" {
   plan = Plan(linked([menu] + List.filled(20, [0, 21]) + [[]]), each(3, 24, 1000))
   check_sheets(plan)
   expect draw_sheet(plan, 0).width() < row_width + 100
+}
+
+test "a topic that's too long for a sheet is boxed in parts" {
+  check_sheets(Plan(linked([[1, -1], [2], [3], [4], [5], [6], [0]]), each(1, 4, 6)))
 }
 
 test "answers that all offer each other again" {

@@ -113,6 +113,7 @@ def check(label, lines, *options):
     labels = {line: f"{number} n{line}" for line, number in number_of.items()}
     check_table(table, routes, cards, labels)
     tops = {(p.sheet, (p.left + p.right) // 2, p.top): p for sheet in panels.values() for p in sheet}
+    signposted_from, returns_to = defaultdict(set), defaultdict(int)
 
     for line, (text, replies) in enumerate(lines):
         card = previous = cards[line]
@@ -133,6 +134,7 @@ def check(label, lines, *options):
                 assert leads_to(tag, to) and is_short_for(name, labels[to])
                 assert sheet == ("" if cards[to].sheet == tag.sheet else str(cards[to].sheet))
                 assert tag.sheet == card.sheet and ((tag.left + tag.right) // 2, tag.top) == (middle, reply.bottom + 6)
+                returns_to[to] += 1
                 continue
             sheet, start, tip = named[f"arrow-{key}"]
             assert sheet == card.sheet and start == [middle, reply.bottom]
@@ -143,7 +145,13 @@ def check(label, lines, *options):
                 assert "signpost" in hit.classes and leads_to(hit, to)
                 assert said(hit, "speech") == labels[to] and said(hit, "accent") == whereabouts(hit, cards[to])
                 assert bool(said(hit, "warning")) == (to not in routes.can_end)
+                signposted_from[to].add(number_of[line])
     assert sum(key.startswith(("arrow-", "tag-")) for key in named if key) == sum(len(r) for _, r in lines)
+
+    # No arrow shows that a tag or a sign leads to a card, so the card says so.
+    for line, card in cards.items():
+        assert numbers(said(card, "quiet").partition("Signposted from")[2]) == sorted(signposted_from[line])
+        assert sum(numbers(said(card, "returns").replace(",", ""))) == returns_to[line]
 
     # A caption is about the card that's painted next, and names the last line on every route to it.
     line_of = {number: line for line, number in number_of.items()}
