@@ -71,3 +71,58 @@ test "a damaged file is read or refused, without a panic" (position: u16, new_by
     return
   }
 }
+
+test "a comment doesn't start a paragraph, or hide the start of one" {
+  expect parse("== a\nOne\n// no\ntwo\n\n// no\nthree").lines[0].text == "One two\nthree"
+}
+
+test "a second title is a mistake" {
+  expect problems_of("title: a\ntitle: b\n== c") == [(2, :before_first_line)]
+}
+
+// Words that could be taken for part of the format. There are few, so that replies often repeat.
+table Word  | text: Str {
+  plain     | "Hello"
+  heading   | "=="
+  reply     | ">"
+  arrow     | "->"
+  comment   | "//"
+  backslash | "\\"
+  colon     | "title:"
+  end       | "END"
+}
+
+type Words = List<Word> where it.size <= 3
+
+data Written { speaker: Words, paragraphs: List<(Word, Words)>, replies: List<(Words, u8)> }
+
+fn spell(words: [Word]) -> Text { words.map(word => word.text).join(" ") }
+
+test "whatever is written as README.md says is read back" (first: Written, rest: List<Written>) {
+  all = [first] + rest
+  var source = "", lines = List<Line>()
+  for at, written in all {
+    source.add("== line {at}: {spell(written.speaker)}\n")
+    paragraphs = written.paragraphs.map(((word, more)) => spell([word] + more))
+    for paragraph in paragraphs {
+      is_escaped = ["==", ">", "->", "//", "\\"].any(mark => paragraph.starts_with(mark))
+      source.add("{if is_escaped { "\\" } else { "" }}{paragraph}\n\n")
+    }
+
+    var replies = List<Reply>()
+    for (words, pick) in written.replies {
+      to = Int(pick) % (all.size + 1)
+      name: Text = if to == all.size { "END" } else { "line {to}" }
+      source.add("> {spell(words)} -> {name}\n")
+      replies.push(Reply {
+        text: spell(words),
+        target: if to == all.size { :end } else { :line(to) },
+      })
+    }
+
+    speaker = spell(written.speaker)
+    lines.push(Line { name: "line {at}", speaker, text: paragraphs.join("\n"), replies })
+  }
+
+  expect parse(source) == Conversation { title: "line 0", lines }
+}
