@@ -86,3 +86,22 @@ test "never saves a sheet over the conversation" with scenarios {
     expect read_file("sheet-1.svg") == gate
   })
 }
+
+test "saves nothing if a later sheet would replace the conversation" with scenarios {
+  with_tool(() => {
+    write_file("sheet-2.svg", gate)
+    expect run_command("sheet-2.svg -o . --lines 1").exit_code == 3
+    expect read_file("sheet-2.svg") == gate and read_file("sheet-1.svg") is none
+  })
+}
+
+test "keeps a renamed copy of a sheet, and a folder that's named like one" with scenarios {
+  with_tool(() => {
+    expect run_command("gate -o out/sheet-9.svg").exit_code == 0
+    sheet = read_file("out/sheet-9.svg/sheet-1.svg") else panic("it was just saved")
+    copies = ["out/2.svg", "out/sheet-2", "out/sheet-02.svg", "out/sheet-+2.svg"]
+    for name in copies { write_file(name, sheet) }
+    expect run_command("gate -o out").exit_code == 0
+    for name in copies[..] + ["out/sheet-9.svg/sheet-1.svg"] { expect read_file(name) == sheet }
+  })
+}
