@@ -13,15 +13,16 @@
 4. Each reply has exactly one arrow or return tag, and it leads where the reply does.
 5. Every line is on exactly one sheet, with all of its text and its replies' text, and nothing covers it.
 6. The line that's named as the last one on every route to another line really is that.
+7. A line is called must-pass exactly when an ending can be reached, and every route to one uses it.
 
 ## Other rules that a user would notice
 - Lines are numbered in reading order, not the file's: each is followed by its side topics, and then by the way on.
 - A reply is a return if it goes to its own line or an earlier one. That's a reply that closes a loop, or one from an unreachable line to an earlier one. In a loop with two ways in, the player may not have seen the line that a tag returns to.
-- If no ending can be reached, no line is called must-pass.
+- An unreachable line has no "only through" line in the table. On its sheet, "After" and "Branches from" read as if play began at the top of its unreachable part.
 - The stretch with which the story carries on isn't boxed. A single line is boxed only if it's an answer that returns to its menu.
 - A line's only reply has no slip if it has no words. Its arrow or tag hangs from the card.
 - When a sheet is full, the largest topics move to later sheets. Sheets have no fixed size, and a line's replies all stay on its sheet.
 - Names are shortened on tags and signs, and a reply in a caption, but never on a card or a slip.
-- Names are case-sensitive, and can't have `:` or `->` in them. With no title, the first line's name is used. Tabs are read as spaces, a run of spaces is shown as one, and control characters are shown as U+FFFD.
+- Names are case-sensitive, and can't have `:` or `->` in them. With no title, the first line's name is used. Tabs are read as spaces. On a sheet, a run of spaces, form feeds and carriage returns in a line or a reply is shown as one space, and other characters that XML doesn't allow are shown as U+FFFD.
 - Saving replaces the folder's `sheet-N.svg` files, and removes higher-numbered ones that this program made. It refuses to overwrite the conversation.
 - Trapped and unreachable lines are findings and not mistakes, so the exit code is still 0.

@@ -49,16 +49,26 @@ In a browser, tags and signs are links.
 
 ## What's proved and what's tested
 
+The proofs begin once the file has been read, and stop before anything is laid out or printed.
+
 Proved, for every conversation:
-- A line is found to have no route to an ending exactly when it has none.
+- A line is found to have no route to an ending, and its card's badge says NO WAY OUT, exactly when it has none.
 - Every route into a topic that's chosen for a box uses the topic's first line.
-- Renumbering the lines keeps each one's text, and its replies' words, order and targets. That the numbering leaves out no line is checked on every run.
+- The findings are about the conversation that was read. Renumbering keeps the start, each line's text, and its replies' words, order and targets. That the numbering leaves out no line is checked on every run.
 - Each reply is given exactly one link, in the written order and to its own target. A return tag never leads to a later line, and an arrow to a line always does.
 - A leftover file is removed only after it has passed the check for this program's sheets. That check is only tested.
 
+Checked on every run, by a check that's proved (src/audit.stet):
+- The line under "only through" is on every route to its row's line, and is the last such line. There's a `-` just for the start and for unreachable lines.
+- A line is called must-pass, in the table's notes and on its badge, exactly when the conversation can end and every route to an ending uses the line.
+- The table's notes call a line unreachable exactly when no route from the start reaches it.
+
+If one of those findings were wrong, the program would stop with exit code 101 before it printed or saved anything. That it never has to stop is only tested: on every way of linking up to four lines, with the replies in one order, and on larger generated conversations.
+
 Only tested:
-- Reading the file.
-- The must-pass lines, the last line on every route, and which trapped lines form a loop. These are compared with slow searches on generated conversations.
-- The drawing: that the marks, boxes, arrows, tags and full text reach the sheets, and that nothing overlaps. The geometry is checked on generated conversations, and a script checks the saved files again at up to 10,000 lines.
+- Reading the file. Generated conversations are written out and read back.
+- Which trapped lines form a loop, how a line's number and name are written, and putting the cells into the table. The printed table is compared with slow searches of the written conversation.
+- The drawing: that the marks, boxes, arrows, tags and full text reach the sheets, that each tag, sign and caption names the right line, and that everything is on the page with nothing covering it. The geometry is checked on generated conversations, and a script checks the saved files and the table again at up to 10,000 lines.
+- The colors and dashes in the key above, and that text can be read on its background. A script applies the styles to the example's sheets. No test uses a browser.
 
 Text is wrapped by Helvetica's widths, and by a generous guess outside ASCII. In a viewer with no Helvetica, Arial or Liberation Sans, a row may spill over its card.
