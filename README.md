@@ -63,7 +63,7 @@ Checked on every run, by a check that's proved (src/audit.stet):
 - A line is called must-pass, in the table's notes and on its badge, exactly when the conversation can end and every route to an ending uses the line.
 - The table's notes call a line unreachable exactly when no route from the start reaches it.
 
-If one of those findings were wrong, the program would stop with exit code 101 before it printed or saved anything. That it never has to stop is only tested: on every way of linking up to four lines, with the replies in one order, and on larger generated conversations.
+If one of those findings were wrong, the program would stop with exit code 101 before it printed or saved anything. That it never has to stop is only tested: on every way of linking up to four lines to each other and to END, with the replies in one order, and on larger generated conversations.
 
 Only tested:
 - Reading the file. Generated conversations are written out and read back.
