@@ -126,3 +126,12 @@ test "whatever is written as README.md says is read back" (first: Written, rest:
 
   expect parse(source) == Conversation { title: "line 0", lines }
 }
+
+test "a reply that's indented with no-break spaces is still a reply" {
+  expect parse("== a\nAgain?\n\u{a0}\u{a0}> Yes. -> a").lines[0].replies
+    == [Reply { text: "Yes.", target: :line(0) }]
+}
+
+test "two files from Windows can be joined" {
+  expect parse("\u{feff}== a\r\nBye.\r\n" + "\u{feff}== b\r\n-> a\r\n").lines.size == 2
+}
