@@ -1,3 +1,5 @@
+import unicode
+
 const sample = """
   title: At the gate
   // A comment.
@@ -134,4 +136,33 @@ test "a reply that's indented with no-break spaces is still a reply" {
 
 test "two files from Windows can be joined" {
   expect parse("\u{feff}== a\r\nBye.\r\n" + "\u{feff}== b\r\n-> a\r\n").lines.size == 2
+}
+
+// All the characters that leave no mark in an editor, apart from the two that end a row.
+fn unseen_chars() -> List<Char> {
+  var chars = List<Char>()
+  for code in 0..0x11_0000 {
+    c = Char.of(u32(code)) else continue
+    if c is '\n' | '\r' { continue }
+    if c.is_space() or unicode.is_default_ignorable(c) { chars.push(c) }
+  }
+
+  chars
+}
+
+test "what can't be seen doesn't change what a row is, or which line it names" {
+  // Each ~ is a place where a space would make no difference.
+  rows = [
+    "~title: T", "~// No.", "~==~a~: A", "One", "~", "~\\> Two", "~> Go ->~b~", "~->~END~", "~",
+    "~==~b~",
+  ]
+  marked = rows.join("\n")
+  expected = parse(marked.replace("~", ""))
+  for c in unseen_chars() { expect parse(marked.replace("~", "{c} {c}")) == expected }
+}
+
+test "a line's text and a reply's words keep what can't be seen" {
+  words = each("\u{3000}はい", "\u{202b}שלום!\u{202c}", "❤\u{fe0f}")
+  line = parse("== a\n{words}\n> {words} -> a").lines[0]
+  expect line.text == words and line.replies[0].text == words
 }
