@@ -1,5 +1,6 @@
 // Reads the text format that README.md describes. To keep "line" for a line of dialogue, a line of
 // the file is called a row here.
+import unicode
 import ./conversation { Conversation, Line, Reply, Target }
 
 // The name that a reply goes to when it ends the conversation.
@@ -38,20 +39,29 @@ type Row =
   | reply(text: Str, target: Str)
   | prose(Str)
 
-fn classify(row: Str) -> Row {
+// Text that's pasted or joined brings no-break spaces, byte order marks and direction marks with
+// it. They stay in the dialogue, but mean nothing before a row's mark or around a name.
+fn is_invisible(c: Char) -> Bool { c.is_space() or unicode.is_default_ignorable(c) }
+
+fn unindented(row: Str) -> Str { unicode.split_prefix_where(row, is_invisible).1 }
+
+fn bare_name(name: Str) -> Str { unicode.trim_where(name, is_invisible) }
+
+fn classify(written: Str) -> Row {
+  row = unindented(written)
   if row.is_empty() { return :blank }
   if row.starts_with("//") { return :comment }
   if row.strip_prefix("==") is some(heading) {
     (name, speaker) = heading.cut(':')
-    return :heading(name.trim(), (speaker else "").trim())
+    return :heading(bare_name(name), (speaker else "").trim())
   }
 
   if row.starts_with(">") or row.starts_with("->") {
     (text, target) = row.trim_prefix(">").cut_last_text("->")
-    return :reply(text.trim(), (target else "").trim())
+    return :reply(text.trim(), bare_name(target else ""))
   }
 
-  :prose(row.trim_prefix("\\"))
+  :prose(row.strip_prefix("\\") else written)
 }
 
 // A line's position in the conversation, and the row of its heading.
@@ -99,7 +109,9 @@ fn Draft.add(edit self, row: Row, headings: Map<Text, Heading>) {
 }
 
 fn Draft.add_prose(edit self, text: Str) {
-  if @lines.is_empty() and @title.is_empty() and text.strip_prefix("title:") is some(title) {
+  if @lines.is_empty()
+      and @title.is_empty()
+      and unindented(text).strip_prefix("title:") is some(title) {
     @title = title.trim()
     return
   }

@@ -1,5 +1,3 @@
-import unicode
-
 const sample = """
   title: At the gate
   // A comment.
