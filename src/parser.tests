@@ -164,3 +164,7 @@ test "a line's text and a reply's words keep what can't be seen" {
   line = parse("== a\n{words}\n> {words} -> a").lines[0]
   expect line.text == words and line.replies[0].text == words
 }
+
+test "rows that end in a carriage return alone are still rows" {
+  expect parse("== a: Guard\rHalt!\r-> b\r== b\r-> b\r").lines.size == 2
+}
