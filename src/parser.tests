@@ -168,3 +168,27 @@ test "a line's text and a reply's words keep what can't be seen" {
 test "rows that end in a carriage return alone are still rows" {
   expect parse("== a: Guard\rHalt!\r-> b\r== b\r-> b\r").lines.size == 2
 }
+
+// The last is what CR LF becomes if it's converted for Windows a second time.
+table RowEnd | text: Str {
+  lf         | "\n"
+  cr_lf      | "\r\n"
+  cr         | "\r"
+  cr_cr_lf   | "\r\r\n"
+}
+
+// Ends the rows in each of these ways in turn. An empty row is given a space, or a CR before it
+// could join with its LF.
+fn with_row_ends(source: Str, ends: [RowEnd]) -> Text {
+  var text = ""
+  for at, row in source.lines() { text.add("{row.pad_end(1)}{ends[at % ends.size].text}") }
+  text
+}
+
+test "however the rows end, they're read and counted the same" (first: RowEnd, rest: List<RowEnd>) {
+  ends = [first] + rest
+  expect parse(with_row_ends(sample, ends)) == parse(sample)
+
+  faulty = "\n== a\n\n\n-> b\nHello\n== a"
+  expect problems_of(with_row_ends(faulty, ends)) == problems_of(faulty)
+}
