@@ -26,7 +26,7 @@ The printed table gives each line's sheet and, under "only through", the last li
     == pass: Guard
     Go on, then.
 
-- The file is UTF-8. `== name: Speaker` begins a line. The speaker and the title are optional.
+- The file is UTF-8, and its rows end in LF, CR LF or CR. `== name: Speaker` begins a line. The speaker and the title are optional.
 - The line's text follows. Its rows are joined, and a blank row starts a paragraph. Put `\` before a row of text that starts with `==`, `>`, `->`, `//` or `\`.
 - `> words -> name` is a reply, on one row. `-> name` moves on with no words.
 - A reply to `END` is an ending, and so is a line with no replies.

@@ -297,6 +297,6 @@ test "a long speech and a long reply are shown in full" {
 }
 
 test "a reply that looks blank still has room for its number" {
-  blank = each(" ", "\t", "\u{b}", "\u{c}", "\r", "\u{85}", "\u{a0}", "\u{200b}", "\u{3000}")
+  blank = each(" ", "\t", "\u{b}", "\u{c}", "\u{85}", "\u{a0}", "\u{200b}", "\u{3000}")
   check_sheets(Plan(parse("== a\n> {blank}{blank} -> a\n> {blank} -> END"), 20))
 }

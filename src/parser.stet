@@ -125,10 +125,15 @@ fn Draft.add_prose(edit self, text: Str) {
   line.text.add(text)
 }
 
+// A row ends at LF or CR. Any CRs just before an LF are part of the same row's end.
+fn split_rows(source: Str) -> List<Str> {
+  source.lines().flat_map(row => row.trim_end_chars("\r").split('\r').list())
+}
+
 pub fn parse(source: Str) -> Conversation {
   // A tab has no width that could be measured for wrapping.
   spaced = source.replace("\t", " ")
-  rows = spaced.lines().map(row => classify(row.trim()))
+  rows = split_rows(spaced).map(row => classify(row.trim()))
   var problems = List<Problem>(), draft = Draft {}
   headings = find_headings(rows, edit problems)
   for at, row in rows {

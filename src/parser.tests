@@ -58,6 +58,7 @@ test "each mistake is reported with its row" {
   expect problems_of("Hello\n> Hi -> a\n== a") == [(1, :before_first_line), (2, :before_first_line)]
   expect problems_of(each("==", "== : Guard", "== END", "== a -> b")) == [(1, :bad_name)]
   expect problems_of(each("== a\n> Hi", "== a\n> Hi ->")) == [(2, :no_target)]
+  expect problems_of("== a\n> \r\r -> a") == [(2, :no_target)]
   expect problems_of("== a\n-> a\nHello") == [(3, :text_after_replies)]
   expect problems_of("== a\n-> b\n== a") == [(2, :unknown_target("b")), (3, :repeated_name("a", 1))]
 }
