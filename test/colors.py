@@ -9,7 +9,8 @@ import xml.etree.ElementTree as xml
 from pathlib import Path
 
 sys.dont_write_bytecode = True
-from page import SVG
+from invent import invent, source
+from page import SVG, painted
 
 DEFAULTS = {"fill": "#000", "fill-opacity": "1", "stroke": "none", "stroke-width": "1", "stroke-dasharray": "none", "color": "#000"}
 
@@ -67,6 +68,24 @@ def contrast(one, other):
         return 0.2126 * linear[0] + 0.7152 * linear[1] + 0.0722 * linear[2] + 0.05
 
     return max(luminance(one), luminance(other)) / min(luminance(one), luminance(other))
+
+
+def blend(shape, behind):
+    """The color that a shape's fill ends up with."""
+    share = float(shape.get("fill-opacity"))
+    mixed = (share * own + (1 - share) * other for own, other in zip(channels(shape.get("fill")), channels(behind)))
+    return "#" + bytes(round(255 * value) for value in mixed).hex()
+
+
+def find_boxes(drawing, paper):
+    """Each box's area and the color inside it, from back to front."""
+    boxes = []
+    for item in drawing:
+        if item.get("transform") and "box" in item[0].get("class", "").split():
+            shape, area = painted(item)[0]
+            around = [color for outer, color in boxes if outer.holds(area)]
+            boxes.append((area, blend(shape, [paper, *around][-1])))
+    return boxes
 
 
 def check_readable(texts, background):
@@ -146,3 +165,12 @@ for limit in ["3", "20"]:
 cards = {f"{look} card" for look in ["gray", "navy", "pink", "red", "dashed gray", "dashed pink", "dashed red"]}
 missing = {*cards, "reply", "tag", "signpost", "caption", "end", "solid box", "dashed box", "shaft", "stem", "tip"} - seen
 assert not missing, missing
+
+# The innermost of nine boxes still has an edge.
+Path("in.txt").write_text(source(invent("nest", 10)), encoding="utf-8")
+subprocess.run([os.environ["PROGRAM"], "in.txt", "-o", "nest"], check=True, stdout=subprocess.DEVNULL)
+root = xml.parse("nest/sheet-1.svg").getroot()
+check_sheet(root)
+_title, _style, background, _heading, drawing, _rule, _key = root
+*_, (_, color) = find_boxes(drawing, background.get("fill"))
+check_stroke(drawing.findall(".//*[@class='box whole']")[-1][0], color)
