@@ -90,19 +90,20 @@ def find_boxes(drawing, paper):
 
 def check_readable(texts, background):
     for text in texts:
-        assert contrast(text.get("fill"), background) >= 4 and text.get("fill-opacity") == "1", text.attrib
+        assert contrast(text.get("fill"), background) >= 4 and text.get("fill-opacity") == "1", (background, text.attrib)
 
 
-def check_stroke(shape, paper):
+def check_stroke(shape, backgrounds):
     assert shape.get("stroke") != "none" and float(shape.get("stroke-width")) >= 1, shape.attrib
-    assert contrast(shape.get("stroke"), paper) >= 1.5, shape.attrib
+    for background in backgrounds:
+        assert contrast(shape.get("stroke"), background) >= 1.5, (background, shape.attrib)
 
 
 def is_dashed(shape):
     return shape.get("stroke-dasharray") != "none"
 
 
-def check_card(card, words, paper):
+def check_card(card, words, backgrounds):
     """The words say what kind of card it is, and sheets.py checks that they're right."""
     body, head, edge, *texts = card
     color = "gray"
@@ -117,7 +118,7 @@ def check_card(card, words, paper):
     assert color_name(head.get("fill")) == color, (words, head.attrib)
     assert color_name(edge.get("stroke")) == ("red" if color == "pink" else color), (words, edge.attrib)
     assert edge.get("fill") == "none" and is_dashed(edge) == is_unreachable
-    check_stroke(edge, paper)
+    check_stroke(edge, backgrounds)
     for text in texts:
         check_readable([text], (head if text.get("class") == "ink-header" else body).get("fill"))
     return f"dashed {color} card" if is_unreachable else f"{color} card"
@@ -126,51 +127,53 @@ def check_card(card, words, paper):
 def check_sheet(root):
     """Returns the kinds of things that were on it."""
     apply_styles(root, read_rules(root.find(SVG + "style").text))
-    _title, _style, background, heading, _drawing, _rule, key = root
+    _title, _style, background, heading, drawing, _rule, key = root
     paper, seen = background.get("fill"), set()
     check_readable([*heading.iter(SVG + "text"), *key.iter(SVG + "text")], paper)
     meanings = {swatch: meaning.text for swatch, meaning in key}
+
+    # An arrow can run through any of the boxes, so what's drawn has to show up on them all.
+    backgrounds = {paper, *(color for _, color in find_boxes(drawing, paper))}
 
     for item in root.iter():
         kind = item.get("class", "").split(" ")[0]
         texts = item.findall(SVG + "text")
         seen.add(kind)
         if kind == "card":
-            seen.add(check_card(item, meanings.get(item) or " ".join(text.text for text in texts), paper))
+            seen.add(check_card(item, meanings.get(item) or " ".join(text.text for text in texts), backgrounds))
         elif kind in ("reply", "tag", "signpost", "caption", "end"):
             check_readable(texts, item[0].get("fill"))
             assert kind != "reply" or color_name(item[0].get("fill")) == "yellow"
         elif kind == "box":
-            check_readable(texts, paper)
-            check_stroke(item[0], paper)
+            for color in backgrounds:
+                check_readable(texts, color)
+            check_stroke(item[0], backgrounds)
             assert float(item[0].get("fill-opacity")) <= 0.1
             assert is_dashed(item[0]) == any(text.text.startswith("part of") for text in texts)
             seen.add("dashed box" if is_dashed(item[0]) else "solid box")
         elif kind in ("shaft", "stem"):
-            check_stroke(item, paper)
+            check_stroke(item, backgrounds)
             assert item.get("fill") == "none"
         elif kind == "tip":
-            assert contrast(item.get("fill"), paper) >= 3
+            assert all(contrast(item.get("fill"), color) >= 3 for color in backgrounds)
     return seen
 
 
-example = (Path(__file__).parent / "../examples/ferry.txt").read_text(encoding="utf-8")
-Path("in.txt").write_text(example + "== lost\n-> stuck\n== stuck\n-> stuck\n", encoding="utf-8")
-seen = set()
-for limit in ["3", "20"]:
-    subprocess.run([os.environ["PROGRAM"], "in.txt", "-o", limit, "--lines", limit], check=True, stdout=subprocess.DEVNULL)
-    for path in Path(limit).iterdir():
-        seen |= check_sheet(xml.parse(path).getroot())
+def check(conversation, limit):
+    """Returns the kinds of things that were on its sheets."""
+    Path("in.txt").write_text(conversation, encoding="utf-8")
+    subprocess.run([os.environ["PROGRAM"], "in.txt", "-o", "out", "--lines", str(limit)], check=True, stdout=subprocess.DEVNULL)
+    return {kind for path in Path("out").iterdir() for kind in check_sheet(xml.parse(path).getroot())}
 
+
+example = (Path(__file__).parent / "../examples/ferry.txt").read_text(encoding="utf-8")
+example += "== lost\n-> stuck\n== stuck\n-> stuck\n"
+seen = check(example, 3) | check(example, 20)
 cards = {f"{look} card" for look in ["gray", "navy", "pink", "red", "dashed gray", "dashed pink", "dashed red"]}
 missing = {*cards, "reply", "tag", "signpost", "caption", "end", "solid box", "dashed box", "shaft", "stem", "tip"} - seen
 assert not missing, missing
 
-# The innermost of nine boxes still has an edge.
-Path("in.txt").write_text(source(invent("nest", 10)), encoding="utf-8")
-subprocess.run([os.environ["PROGRAM"], "in.txt", "-o", "nest"], check=True, stdout=subprocess.DEVNULL)
-root = xml.parse("nest/sheet-1.svg").getroot()
-check_sheet(root)
-_title, _style, background, _heading, drawing, _rule, _key = root
-*_, (_, color) = find_boxes(drawing, background.get("fill"))
-check_stroke(drawing.findall(".//*[@class='box whole']")[-1][0], color)
+check(source(invent("nest", 10)), 20)
+check(source(invent("nest", 100)), 1000)
+for seed in range(3):
+    check(source(invent("story", 200, seed)), 1000)
