@@ -36,7 +36,7 @@ text { white-space: pre; fill: #1d2430; font-kerning: none }
 .caption rect { fill: #e8edf6 }
 .signpost path { fill: #e8edf6; stroke: #22365c }
 .signpost.trapped path { fill: #fff4f2; stroke: #b3261e }
-.box rect { fill: #4a7fa8; fill-opacity: .07; stroke: #9db7cb }
+.box rect { fill: #eaeff1; stroke: #9db7cb }
 .box.part rect { stroke-dasharray: 8 5 }
 
 .tag rect { fill: currentColor }

@@ -148,7 +148,6 @@ def check_sheet(root):
             for color in backgrounds:
                 check_readable(texts, color)
             check_stroke(item[0], backgrounds)
-            assert float(item[0].get("fill-opacity")) <= 0.1
             assert is_dashed(item[0]) == any(text.text.startswith("part of") for text in texts)
             seen.add("dashed box" if is_dashed(item[0]) else "solid box")
         elif kind in ("shaft", "stem"):

@@ -89,17 +89,25 @@ def check_page(root):
     for shape, area in painted(drawing):
         assert middle.holds(area), f"a {shape.tag} at {area} is outside {middle}"
 
+    # Panels are opaque, so the strokes are painted after them all.
+    is_stroke = [not item.get("transform") for item in drawing]
+    assert is_stroke == sorted(is_stroke)
+
     # Only a box may be behind another panel. Panels are filed by height, since a sheet can have
     # thousands.
-    solid = defaultdict(list)
+    solid, boxes = defaultdict(list), []
     for item in drawing:
         if item.get("transform"):
             shapes = painted(item)
             check_panel(shapes)
             area = shapes[0][1]
+            is_box = "box" in item[0].get("class", "").split()
+            if is_box:
+                assert all(box.holds(area) for box in boxes if box.overlaps(area)), f"{area} covers a box"
+                boxes.append(area)
             for band in range(area.top // 200, area.bottom // 200 + 1):
                 assert not any(area.overlaps(other) for other in solid[band]), f"{area} covers a panel"
-                if "box" not in item[0].get("class", "").split():
+                if not is_box:
                     solid[band].append(area)
         elif item.get("id"):
             # An arrow's shaft runs down and across, and ends in its tip. Only its corners are curved.
