@@ -31,3 +31,14 @@ test "wrapping loses nothing, and every row fits" (words: List<Text>, font: Font
   for row in rows { expect font.width(row) <= 140 }
   expect font.width(font.shorten(text, 140)) <= 140
 }
+
+// Noto Color Emoji draws each of these 1.25 times as wide as the font's size.
+test "a row of hearts or keycaps fits as it's drawn" {
+  emoji = each("❤\u{fe0f}", "1\u{fe0f}\u{20e3}")
+  for row in Font.reply.wrap(emoji.repeat(30), 136) { expect 15 * row.count(emoji) <= 136 }
+}
+
+// U+0092 is what an apostrophe from Windows-1252 becomes if it's converted as Latin-1.
+test "a stray control character takes room, since it's drawn as a box" {
+  expect Font.speech.width("I\u{92}m") > Font.speech.width("I'm")
+}
