@@ -42,3 +42,21 @@ test "a row of hearts or keycaps fits as it's drawn" {
 test "a stray control character takes room, since it's drawn as a box" {
   expect Font.speech.width("I\u{92}m") > Font.speech.width("I'm")
 }
+
+// The tests above measure rows as the code does, so this one holds the measure up to Unicode's
+// data.
+test "whatever is drawn is given room, and an emoji is given an emoji's" {
+  for code in 0..0x11_0000 {
+    c = Char.of(u32(code)) else continue
+    category = unicode.category(c)
+    is_part_of_another = category is :nonspacing_mark | :enclosing_mark | :format
+      or (unicode.script(c) is :hangul and unicode.char_width(c) == 0)
+    if not is_part_of_another { expect char_width(c) > 0 }
+
+    // After a variation selector, what's otherwise a narrow sign or a digit is a picture.
+    picture = "{c}\u{fe0f}"
+    if unicode.display_width(picture) > unicode.char_width(c) {
+      expect Font.reply.width(picture) >= 15
+    }
+  }
+}
