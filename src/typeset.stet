@@ -28,8 +28,9 @@ fn char_width(c: Char) -> Int {
   if c is ' '..='~' { return ascii_widths[Int(c) - Int(' ')] }
   if c is '‘' | '’' | '“' | '”' | '·' { return 333 }
   if c is 'æ' | 'œ' | 'ф' | 'ш' | 'щ' | 'љ' | 'њ' { return 950 }
-  if c < ' ' { return 1000 }  // It's drawn as U+FFFD.
+  if c is '\u{fe0f}' { return 1000 }  // It widens the sign or digit before it into an emoji.
   match unicode.char_width(c) {
+    0 if unicode.category(c) is :control | :unassigned => 1000  // It's drawn as a box or as U+FFFD.
     0 => 0
     2 => if unicode.is_letter(c) { 1000 } else { 1300 }
     else => if unicode.is_lower(c) { 750 } else { 1000 }
