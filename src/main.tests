@@ -105,3 +105,13 @@ test "keeps a renamed copy of a sheet, and a folder that's named like one" with 
     for name in copies[..] + ["out/sheet-9.svg/sheet-1.svg"] { expect read_file(name) == sheet }
   })
 }
+
+test "keeps a sheet that someone has saved under another number" with scenarios {
+  with_tool(() => {
+    expect run_command("gate -o out").exit_code == 0
+    draft = read_file("out/sheet-1.svg") else panic("it was just saved")
+    write_file("out/sheet-2026.svg", draft)
+    expect run_command("gate -o out").exit_code == 0
+    expect read_file("out/sheet-2026.svg") == draft
+  })
+}
