@@ -115,3 +115,41 @@ test "keeps a sheet that someone has saved under another number" with scenarios 
     expect read_file("out/sheet-2026.svg") == draft
   })
 }
+
+// What's in the folder under one sheet's name, before a run.
+type Found = nothing | sheet(u8) | drawing | empty_file | folder
+type Folder = List<Found> where it.size <= 12
+
+test "removes just the files that a longer run saved under those names" (found: Folder)
+    with scenarios {
+  with_tool(() => {
+    // The title looks like the end of another sheet's.
+    lines = List.filled_by(12, at => "== n{at}\n").join("")
+    write_file("long", "title: Draft, sheet 3</title>\n{lines}")
+    expect run_command("long -o earlier --lines 1").exit_code == 0
+
+    // The run below saves sheet 1.
+    var expected = List<(Text, Text?)>()
+    for at, item in found {
+      number = at + 2
+      var path = "out/sheet-{number}.svg", contents = "", is_leftover = false
+      match item {
+        :nothing => continue
+        :sheet(pick) => {
+          saved_as = (number - 1 + Int(pick) % 3) % 12 + 1
+          contents = read_file("earlier/sheet-{saved_as}.svg") else panic("it was just saved")
+          is_leftover = saved_as == number
+        }
+        :drawing => contents = "<svg><title>Map, sheet {number}</title></svg>"
+        :empty_file => {}
+        :folder => path.add("/notes")
+      }
+
+      write_file(path, contents)
+      expected.push((path, if is_leftover { none } else { contents }))
+    }
+
+    expect run_command("gate -o out").exit_code == 0
+    for (path, contents) in expected { expect read_file(path) == contents }
+  })
+}
