@@ -54,17 +54,22 @@ fn save_sheets(plan: Plan, folder: Path, input: Path) {
 
 // Sheets from an earlier, longer run would pass for part of this one.
 fn remove_leftovers(folder: Path, sheet_count: Int) {
-  claim before io.remove(removed, _) { is_our_sheet(removed) returned true }
+  claim before io.remove(removed, _) { is_our_sheet(removed, _) returned true }
 
   for name in io.list_names(folder) {
     path: Path = "{folder}/{name}"
-    if svg.sheet_number(name) is some(number) and number > sheet_count and is_our_sheet(path) {
+    if svg.sheet_number(name) is some(number)
+        and number > sheet_count
+        and is_our_sheet(path, number) {
       io.remove(path, durable: false)
     }
   }
 }
 
-fn is_our_sheet(path: Path) -> Bool { io.stat(path)?.kind == :file and svg.is_sheet(io.read(path)) }
+// A sheet under another number is a copy that someone has kept.
+fn is_our_sheet(path: Path, number: Int) -> Bool {
+  io.stat(path)?.kind == :file and svg.is_sheet(io.read(path), number)
+}
 
 fn complain(message: Str) { io.print_error(printf.replace_control_chars(message)) }
 

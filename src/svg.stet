@@ -23,9 +23,10 @@ pub fn sheet_number(name: Str) -> Int? {
   if name == file_name(number) { number } else { none }
 }
 
-// Whether a file begins as this program's sheets do.
-pub fn is_sheet(contents: [u8]) -> Bool {
+// Whether a file begins as this program's sheets do, and its title has this number.
+pub fn is_sheet(contents: [u8], number: Int) -> Bool {
   contents.starts_with(`<svg xmlns="http://www.w3.org/2000/svg" class="dialogue-sheet" `)
+    and contents.contains(", sheet {number}</title>")
 }
 
 pub type Painter { plan: read Plan, hues: List<Int> }
