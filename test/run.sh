@@ -13,6 +13,13 @@ test "$(ls sheets | tr '\n' ' ')" = 'sheet-1.svg sheet-2.svg sheet-3.svg '
 "$PROGRAM" "$example" -o sheets --lines 100 > report
 test "$(ls sheets | tr '\n' ' ')" = 'sheet-1.svg sheet-2.svg '
 
+# A link isn't a leftover, wherever it leads, and the real ones are still removed.
+"$PROGRAM" "$example" -o linked > report
+ln -s ../report linked/sheet-10.svg
+ln -s sheet-11.svg linked/sheet-11.svg
+"$PROGRAM" "$example" -o linked --lines 100 > report
+test "$(LC_ALL=C ls linked | tr '\n' ' ')" = 'sheet-1.svg sheet-10.svg sheet-11.svg sheet-2.svg '
+
 code=0
 "$PROGRAM" missing 2> error || code=$?
 test "$code" = 2
