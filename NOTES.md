@@ -25,5 +25,5 @@
 - Names are shortened on tags and signs, and a reply in a caption, but never on a card or a slip.
 - Names are case-sensitive, and can't have `:` or `->` in them. With no title, the first line's name is used. Tabs are read as spaces. On a sheet, a run of spaces and form feeds in a line or a reply is shown as one space, and other characters that XML doesn't allow are shown as U+FFFD.
 - Spaces of any kind and other invisible characters, such as a byte order mark, are ignored before a row's mark and around a name, and a row of nothing else is blank.
-- Saving replaces the folder's `sheet-N.svg` files, and removes higher-numbered ones that this program saved under those names. A copy under a higher number that isn't its own is kept. It refuses to overwrite the conversation.
+- Saving replaces the folder's `sheet-N.svg` files, and removes higher-numbered ones that this program saved under those names. A copy under a higher number that isn't its own is kept, and so is a link. It refuses to overwrite the conversation.
 - Trapped and unreachable lines are findings and not mistakes, so the exit code is still 0.

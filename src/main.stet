@@ -1,5 +1,6 @@
 // The command, which is the only module that touches files.
 import cli
+import file_details
 import io
 import printf
 import ./paging { LinesPerSheet }
@@ -68,7 +69,7 @@ fn remove_leftovers(folder: Path, sheet_count: Int) {
 
 // A sheet under another number is a copy that someone has kept.
 fn is_our_sheet(path: Path, number: Int) -> Bool {
-  io.stat(path)?.kind == :file and svg.is_sheet(io.read(path), number)
+  file_details.metadata(path, follow: false)?.kind == :file and svg.is_sheet(io.read(path), number)
 }
 
 fn complain(message: Str) { io.print_error(printf.replace_control_chars(message)) }
