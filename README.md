@@ -56,7 +56,7 @@ Proved, for every conversation:
 - Every route into a topic that's chosen for a box uses the topic's first line.
 - The findings are about the conversation that was read. Renumbering keeps the start, each line's text, and its replies' words, order and targets. That the numbering leaves out no line is checked on every run.
 - Each reply is given exactly one link, in the written order and to its own target. A return tag never leads to a later line, and an arrow to a line always does.
-- A leftover file is removed only after it has passed the check for this program's sheets. That check is only tested.
+- A leftover file is removed only after it has passed the check for this program's sheets. That says nothing of the files that new sheets replace.
 
 Checked on every run, by a check that's proved (src/audit.stet):
 - The line under "only through" is on every route to its row's line, and is the last such line. There's a `-` just for the start and for unreachable lines.
@@ -67,8 +67,9 @@ If one of those findings were wrong, the program would stop with exit code 101 b
 
 Only tested:
 - Reading the file. Generated conversations are written out and read back.
+- Which topics are chosen for a box, and which files count as leftovers.
 - Which trapped lines form a loop, how a line's number and name are written, and putting the cells into the table. The printed table is compared with slow searches of the written conversation.
 - The drawing: that the marks, boxes, arrows, tags and full text reach the sheets, that each tag, sign and caption names the right line, and that everything is on the page with nothing covering it. The geometry is checked on generated conversations, and a script checks the saved files and the table again at up to 10,000 lines.
-- The colors and dashes in the key above, and that text can be read on its background. A script applies the styles to the example's sheets. No test uses a browser.
+- The colors and dashes in the key above, and that text, arrows and boxes show up on what's behind them. A script applies the styles to the example's sheets and to generated ones, with boxes up to 99 deep. No test uses a browser.
 
-Text is wrapped by Helvetica's widths, and by a generous guess outside ASCII. In a viewer with no Helvetica, Arial or Liberation Sans, a row may spill over its card.
+Text is wrapped by Helvetica's widths, and by a generous guess outside ASCII. In a viewer with no Helvetica, Arial or Liberation Sans, a row may spill over its card. So may a row that's full of unusually wide characters, such as ⟹.
