@@ -153,3 +153,54 @@ test "removes just the files that a longer run saved under those names" (found: 
     for (path, contents) in expected { expect read_file(path) == contents }
   })
 }
+
+// A menu, and a line with these rows after its text. The first of them is row 8.
+fn talk(rows: Str) -> Text {
+  menu = "== menu: Odda\nWell?\n> Your knees? -> knees\n> Goodbye. -> END\n"
+  "{menu}\n== knees: Odda\nThey ache.\n{rows}\n"
+}
+
+const talk_table = """
+  2 lines, 1 topic, 0 with no route to an ending
+
+  sheet  line     only through  notes
+      1  1 menu   -             must pass, ending
+      1  2 knees  1 menu        topic of 1 line
+
+  """
+
+test "refuses a reply whose '>' was forgotten, and saves nothing" with scenarios {
+  (source, row) = each(
+    (talk("Go on. -> knees"), 8),
+    ("== menu: Odda\nWell?\nGoodbye.->END\n> Say that again. -> menu\n", 3),
+  )
+  message = `this looks like a reply; begin it with '>', or with '\' if it's text`
+  with_tool(() => {
+    write_file("talk.txt", source)
+    expect run_command(each("talk.txt", "talk.txt -o out"))
+      == CommandResult { exit_code: 1, stderr: "talk.txt:{row}: {message}\n" }
+    expect read_file("out/sheet-1.svg") is none
+  })
+}
+
+test "a title, a comment, escaped text and an arrow to nowhere aren't replies" with scenarios {
+  source = """
+    title: menu -> knees
+    == menu: Odda
+    Well?
+    > Your knees? -> knees
+    > Goodbye. -> END
+
+    // Go on. -> knees // was -> menu
+    == knees: Odda
+    The sign says Abbey -> two miles
+    \\Ankles -> knees
+    > Go on. -> menu
+
+    """
+
+  with_tool(() => {
+    write_file("talk.txt", source)
+    expect run_command("talk.txt") == CommandResult { stdout: "menu -> knees: {talk_table}" }
+  })
+}
