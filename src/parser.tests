@@ -193,3 +193,57 @@ test "however the rows end, they're read and counted the same" (first: RowEnd, r
   faulty = "\n== a\n\n\n-> b\nHello\n== a"
   expect problems_of(with_row_ends(faulty, ends)) == problems_of(faulty)
 }
+
+// The problems as the writer is told of them.
+fn complaints_of(source: Str) -> List<(Int, Text)> {
+  problems_of(source).map(((row, mistake)) => (row, mistake.message()))
+}
+
+const looks_like_reply = `this looks like a reply; begin it with '>', or with '\' if it's text`
+
+// What a row of the line `here` may end with, after an arrow.
+table Tail     | text: Str       | is_target: Bool {
+  end          | "END"           | true
+  earlier_line | "earlier"       | true
+  own_line     | "here"          | true
+  later_line   | "further on"    | true
+  nothing      | ""              | false
+  other_words  | "two miles"     | false
+  other_case   | "end"           | false
+  part_of_name | "further"       | false
+  not_last     | "here -> there" | false
+  punctuated   | "here."         | false
+}
+
+// A conversation with this as its row 5, in the text of the line `here`.
+fn among_text(row: Str) -> Text {
+  "== earlier\n-> here\n== here\nBefore.\n{row}\nAfter.\n== further on"
+}
+
+test "a row that ends as a reply does is never text, unless it's escaped" (words: Words) {
+  tail = each(Tail.all)
+  gap = each("", " ", "\u{a0}\u{200b}")
+  row = "Say {spell(words)}{gap}->{gap}{tail.text}{gap}".trim()
+  text = "Before. {row} After."
+  expect parse(among_text("{gap}\\{row}")).lines[1].text == text
+  if tail.is_target {
+    expect complaints_of(among_text("{gap}{row}")) == [(5, looks_like_reply)]
+  } else {
+    expect parse(among_text(row)).lines[1].text == text
+  }
+}
+
+const ferry: Str = embed "../examples/ferry.txt"
+
+test "no reply in the example can lose its '>' unnoticed" {
+  rows = ferry.lines()
+  var tried = 0
+  for at, row in rows {
+    rest = row.strip_prefix(">") else continue
+    source = (rows[..at] + [rest] + rows[at + 1..]).join("\n")
+    expect problems_of(source).map(problem => problem.0) == [at + 1]
+    tried += 1
+  }
+
+  expect tried == 45
+}
