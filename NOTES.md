@@ -17,6 +17,7 @@
 5. Every line is on exactly one sheet, with all of its text and its replies' text, and nothing covers it.
 6. The line that's named as the last one on every route to another line really is that.
 7. A line is called must-pass exactly when an ending can be reached, and every route to one uses it.
+8. A row that ends in `-> name`, for `END` or one of my lines, never becomes a line's text unless I put `\` before it.
 
 ## Other rules that a user would notice
 - Lines are numbered in reading order, not the file's: each is followed by its side topics, and then by the way on.

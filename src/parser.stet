@@ -14,6 +14,7 @@ pub type Mistake =
   | no_target
   | unknown_target(Text)
   | text_after_replies
+  | unmarked_reply
 
 pub data Problem { row: Int, mistake: Mistake }
 
@@ -29,6 +30,7 @@ pub fn Mistake.message(self) -> Text {
     :no_target => "a reply has to end with '-> name' or '-> {end_name}'"
     :unknown_target(name) => "no line is named '{name}'"
     :text_after_replies => "a line's text has to come before its replies"
+    :unmarked_reply => `this looks like a reply; begin it with '>', or with '\' if it's text`
   }
 }
 
@@ -37,7 +39,7 @@ type Row =
   | comment
   | heading(name: Str, speaker: Str)
   | reply(text: Str, target: Str)
-  | prose(Str)
+  | prose(text: Str, is_escaped: Bool)
 
 // Text that's pasted or joined brings no-break spaces, byte order marks and direction marks with
 // it. They stay in the dialogue, but mean nothing before a row's mark or around a name.
@@ -46,6 +48,12 @@ fn is_invisible(c: Char) -> Bool { c.is_space() or unicode.is_default_ignorable(
 fn unindented(row: Str) -> Str { unicode.split_prefix_where(row, is_invisible).1 }
 
 fn bare_name(name: Str) -> Str { unicode.trim_where(name, is_invisible) }
+
+// Splits a row into a reply's words and the name of its target, which is empty if there's no arrow.
+fn cut_target(row: Str) -> (Str, Str) {
+  (words, target) = row.cut_last_text("->")
+  (words.trim(), bare_name(target else ""))
+}
 
 fn classify(written: Str) -> Row {
   row = unindented(written)
@@ -57,11 +65,11 @@ fn classify(written: Str) -> Row {
   }
 
   if row.starts_with(">") or row.starts_with("->") {
-    (text, target) = row.trim_prefix(">").cut_last_text("->")
-    return :reply(text.trim(), bare_name(target else ""))
+    (text, target) = cut_target(row.trim_prefix(">"))
+    return :reply(text, target)
   }
 
-  :prose(row.strip_prefix("\\") else written)
+  if row.strip_prefix("\\") is some(text) { :prose(text, true) } else { :prose(written, false) }
 }
 
 // A line's position in the conversation, and the row of its heading.
@@ -91,6 +99,11 @@ fn find_target(headings: Map<Text, Heading>, name: Str) -> Target {
   :line(heading.line)
 }
 
+fn ends_as_reply(text: Str, headings: Map<Text, Heading>) -> Bool {
+  (_, name) = cut_target(text)
+  name == end_name or headings.has(name)
+}
+
 // The conversation so far.
 type Draft { title: Text = "", lines: List<Line> = [], is_after_blank: Bool = false }
 
@@ -98,7 +111,7 @@ fn Draft.add(edit self, row: Row, headings: Map<Text, Heading>) {
   match row {
     :blank | :comment => {}
     :heading(name, speaker) => @lines.push(Line { name, speaker, text: "", replies: [] })
-    :prose(text) => @add_prose(text)
+    :prose(text, is_escaped) => @add_prose(text, is_escaped, headings)
     :reply(text, target) => {
       edit line = @lines.last() else fail Mistake.before_first_line
       line.replies.push(Reply { text, target: find_target(headings, target) })
@@ -108,7 +121,7 @@ fn Draft.add(edit self, row: Row, headings: Map<Text, Heading>) {
   if row is not :comment { @is_after_blank = row is :blank }
 }
 
-fn Draft.add_prose(edit self, text: Str) {
+fn Draft.add_prose(edit self, text: Str, is_escaped: Bool, headings: Map<Text, Heading>) {
   if @lines.is_empty()
       and @title.is_empty()
       and unindented(text).strip_prefix("title:") is some(title) {
@@ -118,6 +131,7 @@ fn Draft.add_prose(edit self, text: Str) {
 
   edit line = @lines.last() else fail Mistake.before_first_line
   if not line.replies.is_empty() { fail Mistake.text_after_replies }
+  if not is_escaped and ends_as_reply(text, headings) { fail Mistake.unmarked_reply }
   if not line.text.is_empty() {
     line.text.add(if @is_after_blank { "\n" } else { " " })
   }

@@ -107,6 +107,7 @@ test "whatever is written as README.md says is read back" (first: Written, rest:
     paragraphs = written.paragraphs.map(((word, more)) => spell([word] + more))
     for paragraph in paragraphs {
       is_escaped = ["==", ">", "->", "//", "\\"].any(mark => paragraph.starts_with(mark))
+        or paragraph.ends_with("-> END")
       source.add("{if is_escaped { "\\" } else { "" }}{paragraph}\n\n")
     }
 
@@ -246,4 +247,14 @@ test "no reply in the example can lose its '>' unnoticed" {
   }
 
   expect tried == 45
+}
+
+test "an unmarked reply is listed among the other mistakes, unless it's one of them" {
+  expect problems_of("Hi -> a\n== a\ntitle: b -> a\n== a\nHi -> END\n-> a\nHi -> a") == [
+    (1, :before_first_line),
+    (3, :unmarked_reply),
+    (4, :repeated_name("a", 2)),
+    (5, :unmarked_reply),
+    (7, :text_after_replies),
+  ]
 }
