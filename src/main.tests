@@ -204,3 +204,20 @@ test "a title, a comment, escaped text and an arrow to nowhere aren't replies" w
     expect run_command("talk.txt") == CommandResult { stdout: "menu -> knees: {talk_table}" }
   })
 }
+
+test "refuses a reply with a comment that names another target, and saves nothing" with scenarios {
+  with_tool(() => {
+    write_file("talk.txt", talk("> Go on. -> knees // was -> menu"))
+    expect run_command(each("talk.txt", "talk.txt -o out"))
+      == CommandResult { exit_code: 1, stderr: "talk.txt:8: a comment needs a row of its own\n" }
+    expect read_file("out/sheet-1.svg") is none
+  })
+}
+
+test "a reply can have arrows in its words, and slashes before them" with scenarios {
+  replies = "> Left -> knees, right -> knees? -> menu\n> Left // right -> both? -> menu"
+  with_tool(() => {
+    write_file("talk.txt", talk(replies))
+    expect run_command("talk.txt") == CommandResult { stdout: "menu: {talk_table}" }
+  })
+}
