@@ -258,3 +258,29 @@ test "an unmarked reply is listed among the other mistakes, unless it's one of t
     (7, :text_after_replies),
   ]
 }
+
+fn has_comment_after_arrow(words: [Word]) -> Bool {
+  words.find(:arrow) is some(at) and words[at..].has(:comment)
+}
+
+test "a reply is refused just when its last arrow could be part of a comment" (drawn: List<Word>) {
+  // A reply with no '>' begins with an arrow. Each beginning of the list is tried, so that a long
+  // one gives replies of both kinds.
+  mark = each(">", "")
+  all: List<Word> = if mark == "" { [Word.arrow] + drawn } else { drawn }
+  gap = each(" ", "")
+  for size in all.size - drawn.size..=all.size {
+    words = all[..size].map(word => word.text).join(gap)
+    source = "== a\n{mark}{words}{gap}->{gap}b\n== b"
+    if has_comment_after_arrow(all[..size]) {
+      expect complaints_of(source) == [(2, "a comment needs a row of its own")]
+    } else {
+      expect parse(source).lines[0].replies == [Reply { text: words, target: :line(1) }]
+    }
+  }
+}
+
+test "no comment after a reply goes unnoticed" (comment: Words) {
+  row = "{each("> Go on. ", "")}-> a // {spell(comment)} {each("", "b", "-> b", "-> END")}"
+  expect problems_of("== a\n{row}\n== b").map(problem => problem.0) == [2]
+}
