@@ -28,7 +28,8 @@ The printed table gives each line's sheet and, under "only through", the last li
 
 - The file is UTF-8, and its rows end in LF, CR LF or CR. `== name: Speaker` begins a line. The speaker and the title are optional.
 - The line's text follows. Its rows are joined, and a blank row starts a paragraph. Put `\` before a row of text that starts with `==`, `>`, `->`, `//` or `\`, or that ends in `-> END` or in `->` and a line's name. Without it, a row that ends that way is refused, as a reply whose `>` was forgotten. `Abbey -> two miles` names no line, so it's text.
-- `> words -> name` is a reply, on one row. `-> name` moves on with no words.
+- `> words -> name` is a reply, on one row. `-> name` moves on with no words. A reply goes to the name after its last `->`.
+- A row that begins with `//` is a comment. A comment needs a row of its own, so a reply with `//` between two `->` is refused.
 - A reply to `END` is an ending, and so is a line with no replies.
 - If there are several greetings, begin with a line that has no text and a reply for each, such as `> (quest done) -> thanks`.
 

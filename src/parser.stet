@@ -15,6 +15,7 @@ pub type Mistake =
   | unknown_target(Text)
   | text_after_replies
   | unmarked_reply
+  | comment_in_reply
 
 pub data Problem { row: Int, mistake: Mistake }
 
@@ -31,6 +32,7 @@ pub fn Mistake.message(self) -> Text {
     :unknown_target(name) => "no line is named '{name}'"
     :text_after_replies => "a line's text has to come before its replies"
     :unmarked_reply => `this looks like a reply; begin it with '>', or with '\' if it's text`
+    :comment_in_reply => "a comment needs a row of its own"
   }
 }
 
@@ -115,6 +117,11 @@ fn Draft.add(edit self, row: Row, headings: Map<Text, Heading>) {
     :reply(text, target) => {
       edit line = @lines.last() else fail Mistake.before_first_line
       line.replies.push(Reply { text, target: find_target(headings, target) })
+
+      // The reply is kept, so that any text after it is reported too.
+      if text.cut_text("->").1 is some(between) and between.contains("//") {
+        fail Mistake.comment_in_reply
+      }
     }
   }
 

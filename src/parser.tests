@@ -113,6 +113,7 @@ test "whatever is written as README.md says is read back" (first: Written, rest:
 
     var replies = List<Reply>()
     for (words, pick) in written.replies {
+      if has_comment_after_arrow(words) { continue }
       to = Int(pick) % (all.size + 1)
       name: Text = if to == all.size { "END" } else { "line {to}" }
       source.add("> {spell(words)} -> {name}\n")
@@ -283,4 +284,15 @@ test "a reply is refused just when its last arrow could be part of a comment" (d
 test "no comment after a reply goes unnoticed" (comment: Words) {
   row = "{each("> Go on. ", "")}-> a // {spell(comment)} {each("", "b", "-> b", "-> END")}"
   expect problems_of("== a\n{row}\n== b").map(problem => problem.0) == [2]
+}
+
+test "a comment in a reply is listed among the other mistakes, and hides none of them" {
+  rows = ["-> a // -> a", "== a", "-> a // -> b", "-> a // ->", "-> a // -> a", "Hello"]
+  expect problems_of(rows.join("\n")) == [
+    (1, :before_first_line),
+    (3, :unknown_target("b")),
+    (4, :no_target),
+    (5, :comment_in_reply),
+    (6, :text_after_replies),
+  ]
 }
