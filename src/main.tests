@@ -1,5 +1,5 @@
 // These tests run the real main on a simulated machine.
-import server/scenarios { CommandResult, read_file, run_command, write_file }
+import server/scenarios { CommandResult, main_host, read_file, run_command, write_file }
 
 const gate = """
   title: At the gate
@@ -219,5 +219,31 @@ test "a reply can have arrows in its words, and slashes before them" with scenar
   with_tool(() => {
     write_file("talk.txt", talk(replies))
     expect run_command("talk.txt") == CommandResult { stdout: "menu: {talk_table}" }
+  })
+}
+
+// Everything in the folder `out`, with details that change even if a file is saved as it was.
+fn listing() -> List<(Text, io.Stat?)> {
+  main_host().run_function(() => {
+    io.list_names("out").map(name => (copy name, io.stat_no_follow("out/{name}")))
+  })
+}
+
+test "spares a drawing that has a sheet's name, and refuses only if it needs that name"
+    with scenarios {
+  drawing = `<svg xmlns="http://www.w3.org/2000/svg"><title>My own map</title></svg>` + "\n"
+  with_tool(() => {
+    write_file("talk.txt", talk("> Go on. -> menu"))
+    write_file("out/sheet-2.svg", drawing)
+    before = listing()
+    result = run_command("talk.txt -o out --lines 1")
+    expect read_file("out/sheet-2.svg") == drawing and listing() == before
+    expect result.exit_code == 3 and result.stdout == "" and result.stderr.contains("sheet-2.svg")
+
+    // The second run replaces the first one's sheet.
+    for _ in 0..2 {
+      expect run_command("talk.txt -o out") == CommandResult { stdout: "menu: {talk_table}" }
+      expect read_file("out/sheet-2.svg") == drawing
+    }
   })
 }
