@@ -11,6 +11,14 @@ import ./svg
 
 const program = "dialogue-sheets"
 
+// A file is only ever replaced or removed once it has been found to be one of our sheets.
+claim before io.save(path, _) {
+  io.exists(path) returned false or is_our_sheet(path, _) returned true
+}
+
+claim before io.remove(path, _) { is_our_sheet(path, _) returned true }
+claim never uses files except [files.read, io.make_folders, io.save, io.remove]
+
 // Lays out a branching game conversation.
 data Options {
   file: cli.File,             // the conversation
@@ -55,8 +63,6 @@ fn save_sheets(plan: Plan, folder: Path, input: Path) {
 
 // Sheets from an earlier, longer run would pass for part of this one.
 fn remove_leftovers(folder: Path, sheet_count: Int) {
-  claim before io.remove(removed, _) { is_our_sheet(removed, _) returned true }
-
   for name in io.list_names(folder) {
     path: Path = "{folder}/{name}"
     if svg.sheet_number(name) is some(number)

@@ -1,4 +1,5 @@
 // These tests run the real main on a simulated machine.
+import system
 import server/scenarios { CommandResult, main_host, read_file, run_command, write_file }
 
 const gate = """
@@ -116,44 +117,6 @@ test "keeps a sheet that someone has saved under another number" with scenarios 
   })
 }
 
-// What's in the folder under one sheet's name, before a run.
-type Found = nothing | sheet(u8) | drawing | empty_file | folder
-type Folder = List<Found> where it.size <= 12
-
-test "removes just the files that a longer run saved under those names" (found: Folder)
-    with scenarios {
-  with_tool(() => {
-    // The title looks like the end of another sheet's.
-    lines = List.filled_by(12, at => "== n{at}\n").join("")
-    write_file("long", "title: Draft, sheet 3</title>\n{lines}")
-    expect run_command("long -o earlier --lines 1").exit_code == 0
-
-    // The run below saves sheet 1.
-    var expected = List<(Text, Text?)>()
-    for at, item in found {
-      number = at + 2
-      var path = "out/sheet-{number}.svg", contents = "", is_leftover = false
-      match item {
-        :nothing => continue
-        :sheet(pick) => {
-          saved_as = (number - 1 + Int(pick) % 3) % 12 + 1
-          contents = read_file("earlier/sheet-{saved_as}.svg") else panic("it was just saved")
-          is_leftover = saved_as == number
-        }
-        :drawing => contents = "<svg><title>Map, sheet {number}</title></svg>"
-        :empty_file => {}
-        :folder => path.add("/notes")
-      }
-
-      write_file(path, contents)
-      expected.push((path, if is_leftover { none } else { contents }))
-    }
-
-    expect run_command("gate -o out").exit_code == 0
-    for (path, contents) in expected { expect read_file(path) == contents }
-  })
-}
-
 // A menu, and a line with these rows after its text. The first of them is row 8.
 fn talk(rows: Str) -> Text {
   menu = "== menu: Odda\nWell?\n> Your knees? -> knees\n> Goodbye. -> END\n"
@@ -244,6 +207,86 @@ test "spares a drawing that has a sheet's name, and refuses only if it needs tha
     for _ in 0..2 {
       expect run_command("talk.txt -o out") == CommandResult { stdout: "menu: {talk_table}" }
       expect read_file("out/sheet-2.svg") == drawing
+    }
+  })
+}
+
+// What's in the folder under one sheet's name, before a run.
+type Found =
+  | nothing
+  | own_sheet
+  | other_sheet(u8)
+  | drawing
+  | empty_file
+  | folder
+  | pipe
+  | link(LinkTarget)
+
+// A link leads to its own name, with this before it.
+table LinkTarget | prefix: Str {
+  sheet_inside   | "kept-"
+  sheet_outside  | "../earlier/"
+  missing        | "missing-"
+  itself         | ""
+}
+
+type Folder = List<Found> where it.size <= 12
+
+// A conversation of this many lines. Its title looks like the end of a sheet's.
+fn long(line_count: Int) -> Text {
+  "title: Draft, sheet 3</title>\n" + List.filled_by(line_count, at => "== n{at}\n").join("")
+}
+
+// Puts something in the folder `out`. The folder `earlier` has to hold 13 sheets.
+fn plant(item: Found, number: Int) {
+  name = "sheet-{number}.svg"
+  path: Path = "out/{name}"
+  match item {
+    :nothing => {}
+    :own_sheet => io.copy_file("earlier/{name}", path)
+    :other_sheet(pick) => io.copy_file("earlier/sheet-{(number + pick % 12) % 13 + 1}.svg", path)
+    :drawing => io.save(path, "<svg><title>Map, sheet {number}</title></svg>")
+    :empty_file => io.save(path, "")
+    :folder => io.make_folders(path)
+    :pipe => file_details.make_pipe(path, 0o644)
+    :link(target) => {
+      io.copy_file("earlier/{name}", "out/kept-{name}")
+      file_details.make_symlink(system.any_path("{target.prefix}{name}"), path)
+    }
+  }
+}
+
+test "saving changes just its own sheets, or nothing if a name is taken" (drawn: Folder, pick: u8)
+    with scenarios {
+  // A single sheet with its name free is always saved, whatever else is there.
+  (found, count) = each(([Found.nothing] + drawn, 1), (drawn, pick % 13 + 1))
+  with_tool(() => {
+    write_file("long", long(13))
+    expect run_command("long -o earlier --lines 1").exit_code == 0
+    main_host().run_function(() => {
+      io.make_folders("out")
+      for at, item in found { plant(item, at + 1) }
+    })
+
+    write_file("long", long(count))
+    before = listing()
+    result = run_command("long -o out --lines 1")
+    after = listing()
+    if found.first_items(count).find_where(item => item is not :nothing | :own_sheet) is some(at) {
+      expect after == before and result.exit_code == 3 and result.stdout == ""
+      expect result.stderr.contains("/sheet-{at + 1}.svg:") and result.stderr.count(".svg") == 1
+      return
+    }
+
+    expect result.exit_code == 0
+    var others = copy before
+    for at, item in found {
+      if item is :own_sheet { others.retain(entry => entry.0 != "sheet-{at + 1}.svg") }
+    }
+
+    expect after.size == others.size + count and others.all(entry => after.has(entry))
+    for number in 1..=count {
+      expect (read_file("out/sheet-{number}.svg") else "").contains(">Sheet {number} of {count} ")
     }
   })
 }
