@@ -18,6 +18,8 @@
 6. The line that's named as the last one on every route to another line really is that.
 7. A line is called must-pass exactly when an ending can be reached, and every route to one uses it.
 8. A row that ends in `-> name`, for `END` or one of my lines, never becomes a line's text unless I put `\` before it.
+9. Saving never changes or removes a file that isn't one of this program's sheets under its own number.
+10. When saving is refused, the folder is just as it was.
 
 ## Other rules that a user would notice
 - Lines are numbered in reading order, not the file's: each is followed by its side topics, and then by the way on.
@@ -29,5 +31,5 @@
 - Names are shortened on tags and signs, and a reply in a caption, but never on a card or a slip.
 - Names are case-sensitive, and can't have `:` or `->` in them. With no title, the first line's name is used. Tabs are read as spaces. On a sheet, a run of spaces and form feeds in a line or a reply is shown as one space, and other characters that XML doesn't allow are shown as U+FFFD.
 - Spaces of any kind and other invisible characters, such as a byte order mark, are ignored before a row's mark and around a name, and a row of nothing else is blank.
-- Saving replaces the folder's `sheet-N.svg` files, and removes higher-numbered ones that this program saved under those names. A copy under a higher number that isn't its own is kept, and so is a link. It refuses to overwrite the conversation.
+- A file passes for a sheet if it begins as this program's sheets do, and its title has the number in its name.
 - Trapped and unreachable lines are findings and not mistakes, so the exit code is still 0.

@@ -8,6 +8,8 @@ Lays out a game conversation as SVG sheets. It finds the lines that players must
 
 The printed table gives each line's sheet and, under "only through", the last line that every route to it must pass through. A sheet holds up to 20 lines, or 1 to 1000 with `--lines N`. The exit code is 1 for mistakes in the conversation, which are all listed, 2 for a wrong option or an unreadable file, and 3 if the output can't be written.
 
+Saving replaces the sheets that this program saved in the folder under the same numbers, and removes its higher-numbered ones. If anything else has a name that the run needs, such as your own drawing, an empty file, a sheet copied from another number, a folder or a link, the run names the lowest-numbered one and exits with 3. It then prints no table, and changes nothing. A name that the run doesn't need is no obstacle.
+
 ## Writing a conversation
 
     title: At the gate
@@ -57,7 +59,7 @@ Proved, for every conversation:
 - Every route into a topic that's chosen for a box uses the topic's first line.
 - The findings are about the conversation that was read. Renumbering keeps the start, each line's text, and its replies' words, order and targets. That the numbering leaves out no line is checked on every run.
 - Each reply is given exactly one link, in the written order and to its own target. A return tag never leads to a later line, and an arrow to a line always does.
-- A leftover file is removed only after it has passed the check for this program's sheets. That says nothing of the files that new sheets replace.
+- A file is removed only after it has passed the check for this program's sheets, and is written only after it has passed that check or its name was found free. A run that's refused for a taken name has written and removed no file.
 
 Checked on every run, by a check that's proved (src/audit.stet):
 - The line under "only through" is on every route to its row's line, and is the last such line. There's a `-` just for the start and for unreachable lines.
@@ -67,8 +69,8 @@ Checked on every run, by a check that's proved (src/audit.stet):
 If one of those findings were wrong, the program would stop with exit code 101 before it printed or saved anything. That it never has to stop is only tested: on every way of linking up to four lines to each other and to END, with the replies in one order, and on larger generated conversations.
 
 Only tested:
-- Reading the file. Generated conversations are written out and read back.
-- Which topics are chosen for a box, and which files count as leftovers.
+- Reading the file, and refusing mistyped replies. Generated conversations are written out and read back.
+- Which topics are chosen for a box, and which files pass for sheets. Saving is tried on generated folders, which also shows that it's refused just when it should be, and names the right file.
 - Which trapped lines form a loop, how a line's number and name are written, and putting the cells into the table. The printed table is compared with slow searches of the written conversation.
 - The drawing: that the marks, boxes, arrows, tags and full text reach the sheets, that each tag, sign and caption names the right line, and that everything is on the page with nothing covering it. The geometry is checked on generated conversations, and a script checks the saved files and the table again at up to 10,000 lines.
 - The colors and dashes in the key above, and that text, arrows and boxes show up on what's behind them. A script applies the styles to the example's sheets and to generated ones, with boxes up to 99 deep. No test uses a browser.

@@ -12,12 +12,13 @@ import ./svg
 const program = "dialogue-sheets"
 
 // A file is only ever replaced or removed once it has been found to be one of our sheets.
-claim before io.save(path, _) {
-  io.exists(path) returned false or is_our_sheet(path, _) returned true
-}
-
+claim before io.save(path, _) { was_free_or_ours(path) }
 claim before io.remove(path, _) { is_our_sheet(path, _) returned true }
 claim never uses files except [files.read, io.make_folders, io.save, io.remove]
+
+spec fn was_free_or_ours(path: Path) -> Bool {
+  io.exists(path) returned false or is_our_sheet(path, _) returned true
+}
 
 // Lays out a branching game conversation.
 data Options {
@@ -32,31 +33,49 @@ Options is cli.Cli {
 
 type Failure = invalid(parser.Invalid) | read_failed(Text) | write_failed(Text)
 
+// Something else has the name that this sheet needs.
+type NameTaken { number: Int }
+
+fn NameTaken.message(self, folder: Str) -> Text {
+  path = "{folder.trim_end_chars("/")}/{svg.file_name(@number)}"
+  "{path}: this isn't a sheet that was saved under that name, so nothing was saved"
+}
+
 fn run(options: Options) {
   source = io.read_text(options.file.path()) catch e { fail Failure.read_failed(e.unquoted()) }
   conversation = parser.parse(source) catch e { fail Failure.invalid(e) }
   plan = Plan(conversation, options.lines)
   if options.out is some(folder) {
-    save_sheets(plan, folder.path(), options.file.path()) catch e {
-      fail Failure.write_failed(e.unquoted())
+    save_sheets(plan, folder.path()) catch e {
+      fail Failure.write_failed(match e {
+        NameTaken(taken) => taken.message(folder.text())
+        io.Error(error) => error.unquoted()
+      })
     }
   }
 
   io.with_stdout(add => add(report(plan))) catch e { fail Failure.write_failed(e.unquoted()) }
 }
 
-fn save_sheets(plan: Plan, folder: Path, input: Path) {
+fn sheet_path(folder: Path, number: Int) -> Path { "{folder}/{svg.file_name(number)}" }
+
+fn save_sheets(plan: Plan, folder: Path) {
+  claim if fails NameTaken(_) { io.save never called and io.remove never called }
+
   count = plan.paging.sheets.size
   io.make_folders(folder)
-  for number in 1..=count {
-    if io.is_same_file("{folder}/{svg.file_name(number)}", input) { fail io.error(input, :exists) }
+  paths = List.filled_by(count, sheet => sheet_path(folder, sheet + 1))
+  for sheet, path in paths {
+    invariant every done in paths[..sheet] { was_free_or_ours(done) }
+
+    if io.exists(path) and not is_our_sheet(path, sheet + 1) {
+      fail NameTaken { number: sheet + 1 }
+    }
   }
 
   // Sheets can be made again, so they aren't worth a sync each.
   painter = svg.Painter(plan)
-  for sheet in 0..count {
-    io.save("{folder}/{svg.file_name(sheet + 1)}", painter.sheet(sheet), durable: false)
-  }
+  for sheet, path in paths { io.save(path, painter.sheet(sheet), durable: false) }
 
   remove_leftovers(folder, count)
 }

@@ -290,3 +290,31 @@ test "saving changes just its own sheets, or nothing if a name is taken" (drawn:
     }
   })
 }
+
+test "replaces a sheet from an earlier version, even one that has been written on" with scenarios {
+  old_sheet = """
+    <svg xmlns="http://www.w3.org/2000/svg" class="dialogue-sheet" width="960" height="478">
+    <title>Another conversation, sheet 1</title>
+    <text>Redo this.</text></svg>
+    """
+
+  with_tool(() => {
+    write_file("out/sheet-1.svg", old_sheet)
+    expect run_command("gate -o out").exit_code == 0
+    expect (read_file("out/sheet-1.svg") else "").contains("Who goes there?")
+  })
+}
+
+test "a file that passes for a sheet can't also be the conversation" with scenarios {
+  with_tool(() => {
+    expect run_command("gate -o out").exit_code == 0
+    sheet = read_file("out/sheet-1.svg") else panic("it was just saved")
+    write_file("out/sheet-1.svg", sheet.replace("\n", " ") + "\n== halt")
+    before = listing()
+    expect run_command("out/sheet-1.svg -o out").exit_code == 1 and listing() == before
+  })
+}
+
+test "two runs can save a conversation in one folder at once" with scenarios {
+  with_tool(() => scenarios.check_concurrent("gate -o out --lines 1", "gate -o out --lines 1"))
+}
