@@ -218,6 +218,7 @@ type Found =
   | other_sheet(u8)
   | drawing
   | empty_file
+  | unreadable_file
   | folder
   | pipe
   | link(LinkTarget)
@@ -247,6 +248,10 @@ fn plant(item: Found, number: Int) {
     :other_sheet(pick) => io.copy_file("earlier/sheet-{(number + pick % 12) % 13 + 1}.svg", path)
     :drawing => io.save(path, "<svg><title>Map, sheet {number}</title></svg>")
     :empty_file => io.save(path, "")
+    :unreadable_file => {
+      io.save(path, "<svg/>")
+      file_details.chmod(path, 0)
+    }
     :folder => io.make_folders(path)
     :pipe => file_details.make_pipe(path, 0o644)
     :link(target) => {
@@ -317,4 +322,13 @@ test "a file that passes for a sheet can't also be the conversation" with scenar
 
 test "two runs can save a conversation in one folder at once" with scenarios {
   with_tool(() => scenarios.check_concurrent("gate -o out --lines 1", "gate -o out --lines 1"))
+}
+
+test "a file that can't be read is no obstacle under a name that isn't needed" with scenarios {
+  with_tool(() => {
+    expect run_command("gate -o out --lines 1").exit_code == 0
+    main_host().run_function(() => plant(:unreadable_file, 10))
+    expect run_command("gate -o out").exit_code == 0
+    expect listing().map(entry => entry.0) == ["sheet-1.svg", "sheet-10.svg"]
+  })
 }
