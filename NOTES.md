@@ -31,5 +31,5 @@
 - Names are shortened on tags and signs, and a reply in a caption, but never on a card or a slip.
 - Names are case-sensitive, and can't have `:` or `->` in them. With no title, the first line's name is used. Tabs are read as spaces. On a sheet, a run of spaces and form feeds in a line or a reply is shown as one space, and other characters that XML doesn't allow are shown as U+FFFD.
 - Spaces of any kind and other invisible characters, such as a byte order mark, are ignored before a row's mark and around a name, and a row of nothing else is blank.
-- A file passes for a sheet if it begins as this program's sheets do, and its title has the number in its name.
+- A file passes for a sheet if it begins as this program's sheets do, and its title has the number in its name. One that may not be read doesn't pass, so it's an obstacle if its name is needed, and is otherwise left alone.
 - Trapped and unreachable lines are findings and not mistakes, so the exit code is still 0.

@@ -83,12 +83,13 @@ fn save_sheets(plan: Plan, folder: Path) {
 // Sheets from an earlier, longer run would pass for part of this one.
 fn remove_leftovers(folder: Path, sheet_count: Int) {
   for name in io.list_names(folder) {
-    path: Path = "{folder}/{name}"
-    if svg.sheet_number(name) is some(number)
-        and number > sheet_count
-        and is_our_sheet(path, number) {
-      io.remove(path, durable: false)
-    }
+    number = svg.sheet_number(name) else continue
+    if number <= sheet_count { continue }
+
+    // A file that we may not read could be anyone's.
+    path = sheet_path(folder, number)
+    is_ours = is_our_sheet(path, number) catch io.Error { reason: :denied, .. } { false }
+    if is_ours { io.remove(path, durable: false) }
   }
 }
 
