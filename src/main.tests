@@ -332,3 +332,17 @@ test "a file that can't be read is no obstacle under a name that isn't needed" w
     expect listing().map(entry => entry.0) == ["sheet-1.svg", "sheet-10.svg"]
   })
 }
+
+test "a run that was killed can be run again" with scenarios {
+  with_tool(() => {
+    write_file("long", long(3))
+    expect run_command("long -o out --lines 1").exit_code == 0
+    killed = scenarios.start_command("gate -o out --lines 1")
+    scenarios.wait(Duration.from_ms(each(0..30)))
+    killed.signal(:kill)
+    _ = killed.wait_for_exit(1s)
+    expect run_command("gate -o out --lines 1").exit_code == 0
+    expect listing().map(entry => entry.0) == ["sheet-1.svg", "sheet-2.svg"]
+    expect (read_file("out/sheet-2.svg") else "").contains("Go on, then.")
+  })
+}
