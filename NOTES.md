@@ -1,13 +1,7 @@
 # Notes
 
 ## Open questions
-- **What do conversations look like as files?** The spec names no format, and every game has its own. The program reads one small text format, which README.md describes.
-- **What is an ending?** Here it's a line with no replies, or a reply that goes to `END`. So a line whose replies were forgotten counts as an ending, and is labeled as one.
-- **Do conditions close routes?** Here they don't. A condition is just part of a reply's text, and any reply can be chosen. A loop whose only way out needs an item isn't marked.
-- **Does a line that no player can reach count as a route into a topic?** Here it does, which is the safer reading: a topic isn't boxed if such a line has a reply into its middle. So one cut line can take away several boxes, and nothing says why.
-- **Should a row that looks like a mistyped reply be refused?** Here it isn't. `More -> menu`, with its `>` forgotten, is text if no reply is above it, so its line may pass for an ending. A reply goes to the name after its last `->`, even in `> Bye -> END // was -> menu`. Refusing such rows would also refuse dialogue that has `->` in it.
-- **Should saving spare a file that it didn't make?** Here it replaces any `sheet-N.svg` whose name it needs, and it can't tell that a leftover sheet was written on, or belongs to another conversation. It could refuse such a folder instead. A run that's killed or fails partway leaves some old sheets among the new.
-- **Do the sheets have to show Arabic and Hebrew?** Here every row is set left to right. Closing punctuation lands at the wrong end, and the phrases on either side of a Latin word change places.
+- **Should running it again also recover from a power cut?** Here it may not. Sheets aren't synced, so a power cut can leave one empty or damaged. The next run then takes it for someone's file, and refuses until it's removed. Syncing each sheet would prevent that, but made a run 3 times slower for 42 sheets, and 20 times for 6,000.
 
 ## Rules that must always hold
 1. If I see a box around a topic, every route into it uses its first line.

@@ -50,9 +50,19 @@ Saving replaces the sheets that this program saved in the folder under the same 
 
 In a browser, tags and signs are links.
 
+## Limits
+
+- This text format is the only one that's read. A line with no replies is an ending, even if its replies were forgotten.
+- A mistyped reply that the rules on a forgotten `>` and on `//` don't catch is read as it's written. So `Go on. -> knes`, with no `>` and a name that no line has, is text.
+- A reply from an unreachable line into a topic's middle takes the topic's box away.
+- Conditions are only text, and any reply can be chosen. A loop whose only way out needs an item isn't marked.
+- A folder is for one conversation. Sheets there from another, or edited ones that still pass for sheets, are replaced or removed. Names are checked once, before the first sheet is saved, so don't put a file under one while a run is saving.
+- An interrupted run can leave old sheets among the new, so run it again. A power cut can also leave a sheet empty or damaged, and then you have to remove it first.
+- Every row is set left to right, so Arabic and Hebrew may be out of order.
+
 ## What's proved and what's tested
 
-The proofs begin once the file has been read, and stop before anything is laid out or printed.
+The proofs begin once the file has been read. Apart from those on saving, they stop before anything is laid out or printed.
 
 Proved, for every conversation:
 - A line is found to have no route to an ending, and its card's badge says NO WAY OUT, exactly when it has none.
