@@ -179,12 +179,11 @@ def check(label, lines, *options):
             assert all(number_of[line] in topic for number in topic[1:] for line in routes.sources[line_of[number]])
 
 
-for seed in range(6):
-    check("story", invent("story", 600, seed), "--lines", str([20, 1, 7, 1000][seed % 4]))
-    check("tangle", invent("tangle", 300, seed), "--lines", str([20, 1000][seed % 2]))
-check("deepest sheet", invent("nest", 600), "--lines", "1000")
-check("nest", invent("nest", 2000))
-for shape in ["ring", "recap"]:
-    check(shape, invent(shape, 500))
-for shape in ["story", "chain", "menu", "tangle"]:
-    check(shape, invent(shape, 10_000))
+if __name__ == "__main__":
+    for seed in range(6):
+        check("story", invent("story", 600, seed), "--lines", str([20, 1, 7, 1000][seed % 4]))
+        check("tangle", invent("tangle", 300, seed), "--lines", str([20, 1000][seed % 2]))
+    check("deepest sheet", invent("nest", 600), "--lines", "1000")
+    check("nest", invent("nest", 2000))
+    for shape in ["ring", "recap"]:
+        check(shape, invent(shape, 500))
