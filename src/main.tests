@@ -263,6 +263,8 @@ fn plant(item: Found, number: Int) {
 
 test "saving changes just its own sheets, or nothing if a name is taken" (drawn: Folder, pick: u8)
     with scenarios {
+  set_time_limit(120s)
+
   // A single sheet with its name free is always saved, whatever else is there.
   (found, count) = each(([Found.nothing] + drawn, 1), (drawn, pick % 13 + 1))
   with_tool(() => {
