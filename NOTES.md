@@ -1,7 +1,7 @@
 # Notes
 
 ## Open questions
-- **Should running it again also recover from a power cut?** Here it may not. Sheets aren't synced, so a power cut can leave one empty or damaged. The next run then takes it for someone's file, and refuses until it's removed. Syncing each sheet would prevent that, but made a run 3 times slower for 42 sheets, and 20 times for 6,000.
+None.
 
 ## Rules that must always hold
 1. If I see a box around a topic, every route into it uses its first line.
@@ -11,16 +11,25 @@
 5. Every line is on exactly one sheet, with all of its text and its replies' text, and nothing covers it.
 6. The line that's named as the last one on every route to another line really is that.
 7. A line is called must-pass exactly when an ending can be reached, and every route to one uses it.
-8. A row that ends in `-> name`, for `END` or one of my lines, never becomes a line's text unless I put `\` before it.
+8. A row that ends in `-> name`, for `END` or one of my lines, with or without well-formed terms after it, never becomes a line's text unless I put `\` before it.
 9. Saving never changes or removes a file that isn't one of this program's sheets under its own number.
 10. When saving is refused, the folder is just as it was.
+11. Unless I'm told that conditions weren't checked, a line is marked "can get stuck" exactly when it has a route to an ending and some play arrives there stuck.
+12. The walkthrough can be played as printed, and leaves the player stuck.
+13. Conditions are always checked if plays reach at most 1,000,000 combinations of line, flags and used replies.
 
 ## Other rules that a user would notice
 - Lines are numbered in reading order, not the file's: each is followed by its side topics, and then by the way on.
 - A reply is a return if it goes to its own line or an earlier one. That's a reply that closes a loop, or one from an unreachable line to an earlier one. In a loop with two ways in, the player may not have seen the line that a tag returns to.
 - An unreachable line has no "only through" line in the table. On its sheet, "After" and "Branches from" read as if play began at the top of its unreachable part.
 - The stretch with which the story carries on isn't boxed. A single line is boxed only if it's an answer that returns to its menu.
-- A line's only reply has no slip if it has no words. Its arrow or tag hangs from the card.
+- A line's only reply has no slip if it has no words and no terms. Its arrow or tag hangs from the card.
+- A slip shows its terms below its words, in written order, with one space after each keyword and comma.
+- A must-pass line where a player can get stuck has both badges, and keeps its navy edge. The key has the new color only if some line does.
+- A reply's `if` and `unless` are tested before any of its `set` and `clear` apply, wherever they're written.
+- A flag counts as set if any reply sets it, even one that no play can choose. A flag that's given twice is listed once, at its first place. After the first line, a `given:` row is text.
+- A colon with no terms after it, or a comma too many, is a malformed term. A row's malformed terms are reported once, and so is each of its unknown flags.
+- A file with `given:` rows and no terms is a file without terms.
 - When a sheet is full, the largest topics move to later sheets. Sheets have no fixed size, and a line's replies all stay on its sheet.
 - Names are shortened on tags and signs, and a reply in a caption, but never on a card or a slip.
 - Names are case-sensitive, and can't have `:` or `->` in them. With no title, the first line's name is used. Tabs are read as spaces. On a sheet, a run of spaces and form feeds in a line or a reply is shown as one space, and other characters that XML doesn't allow are shown as U+FFFD.
