@@ -3,14 +3,35 @@
 // A line is known by its position in its conversation.
 pub type Target = line(Size) | end
 
+// What a term needs its flag to be, and what it makes the flag when its reply is chosen.
+pub table Verb | word: Str | needs: Bool? | makes: Bool? {
+  only_if      | "if"      | true         | none
+  unless       | "unless"  | false        | none
+  set          | "set"     | none         | true
+  clear        | "clear"   | none         | false
+  once         | "once"    | false        | true
+}
+
+// A flag is known by its position in its conversation. Each `once` has a flag of its own, with no
+// name, which is on when its reply has been chosen.
+pub data Term { verb: Verb, flag: Size }
+
 // The text is empty if the conversation moves on without a word from the player.
-pub data Reply { text: Text, target: Target }
+pub data Reply { text: Text, target: Target, terms: List<Term> = [] }
 
 pub data Line { name: Text, speaker: Text, text: Text, replies: List<Reply> }
 
 // Every route starts at the first line.
-pub data Conversation { title: Text, lines: List<Line> }
-  where lines.size > 0, lines.all(line => line.replies.all(reply => reply.stays_below(lines.size)))
+pub data Conversation {
+  title: Text,
+  lines: List<Line>,
+  flags: List<Text> = [],  // their names
+  given_count: Size = 0,   // The flags that come from the game are first, in their written order.
+}
+  where lines.size > 0,
+    lines.all(line => line.replies.all(reply => reply.stays_below(lines.size))),
+    given_count <= flags.size,
+    lines.all(line => line.replies.all(reply => reply.terms.all(term => term.flag < flags.size)))
 
 fn Reply.stays_below(self, line_count: Int) -> Bool {
   match @target {
@@ -66,7 +87,7 @@ pub fn Conversation.reordered(self, order: [Size], positions: [Size]) -> Convers
 
   claim is_renumbered_by(self, result, positions)
 
-  Conversation { title: @title, lines: order.map(line => @lines[line].retargeted(positions)) }
+  Conversation { ..self, lines: order.map(line => @lines[line].retargeted(positions)) }
 }
 
 fn Line.retargeted(self, positions: [Size]) -> Line {
@@ -75,7 +96,7 @@ fn Line.retargeted(self, positions: [Size]) -> Line {
   Line {
     ..self,
     replies: @replies.map(reply => Reply {
-      text: reply.text,
+      ..reply,
       target: if reply.target is :line(to) { :line(positions[to]) } else { :end },
     }),
   }
@@ -144,6 +165,8 @@ pub spec fn Conversation.is_renumbering_of(self, written: Conversation) -> Bool 
 
 spec fn is_renumbered_by(before: Conversation, after: Conversation, positions: [Size]) -> Bool {
   after.title == before.title
+    and after.flags == before.flags
+    and after.given_count == before.given_count
     and after.lines.size == before.lines.size
     and positions.size == before.lines.size
     and positions[0] == 0
@@ -162,9 +185,11 @@ spec fn is_moved(before: Line, after: Line, positions: [Size]) -> Bool {
     and after.text == before.text
     and after.replies.size == before.replies.size
     and every at in 0..before.replies.size {
-      after.replies[at].text == before.replies[at].text and match before.replies[at].target {
-        :end => after.replies[at].target is :end
-        :line(to) => to < positions.size and after.replies[at].target == :line(positions[to])
-      }
+      after.replies[at].text == before.replies[at].text
+        and after.replies[at].terms == before.replies[at].terms
+        and match before.replies[at].target {
+          :end => after.replies[at].target is :end
+          :line(to) => to < positions.size and after.replies[at].target == :line(positions[to])
+        }
     }
 }

@@ -348,3 +348,22 @@ test "a run that was killed can be run again" with scenarios {
     expect (read_file("out/sheet-2.svg") else "").contains("Go on, then.")
   })
 }
+
+test "refuses a flag that's never set or given" with scenarios {
+  source = """
+    == cell: Jailer
+    Well?
+    > Take the key. -> cell: set key
+    > Drop the key. -> cell: clear kye
+    > Unlock the door. -> END: if key
+
+    """
+
+  with_tool(() => {
+    write_file("talk.txt", source)
+    expect run_command("talk.txt") == CommandResult {
+      exit_code: 1,
+      stderr: "talk.txt:4: the flag 'kye' is never set or given\n",
+    }
+  })
+}

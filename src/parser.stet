@@ -1,7 +1,7 @@
 // Reads the text format that README.md describes. To keep "line" for a line of dialogue, a line of
 // the file is called a row here.
 import unicode
-import ./conversation { Conversation, Line, Reply, Target }
+import ./conversation { Conversation, Line, Reply, Target, Term, Verb }
 
 // The name that a reply goes to when it ends the conversation.
 const end_name = "END"
@@ -16,6 +16,9 @@ pub type Mistake =
   | text_after_replies
   | unmarked_reply
   | comment_in_reply
+  | bad_term
+  | bad_given
+  | unknown_flag(Text)
 
 pub data Problem { row: Int, mistake: Mistake }
 
@@ -33,6 +36,9 @@ pub fn Mistake.message(self) -> Text {
     :text_after_replies => "a line's text has to come before its replies"
     :unmarked_reply => `this looks like a reply; begin it with '>', or with '\' if it's text`
     :comment_in_reply => "a comment needs a row of its own"
+    :bad_term => "expected 'once', or 'if', 'unless', 'set' or 'clear' and a flag"
+    :bad_given => "expected flags with commas between them"
+    :unknown_flag(name) => "the flag '{name}' is never set or given"
   }
 }
 
@@ -40,7 +46,7 @@ type Row =
   | blank
   | comment
   | heading(name: Str, speaker: Str)
-  | reply(text: Str, target: Str)
+  | reply(text: Str, target: Str, terms: Str?)
   | prose(text: Str, is_escaped: Bool)
 
 // Text that's pasted or joined brings no-break spaces, byte order marks and direction marks with
@@ -51,10 +57,41 @@ fn unindented(row: Str) -> Str { unicode.split_prefix_where(row, is_invisible).1
 
 fn bare_name(name: Str) -> Str { unicode.trim_where(name, is_invisible) }
 
-// Splits a row into a reply's words and the name of its target, which is empty if there's no arrow.
-fn cut_target(row: Str) -> (Str, Str) {
-  (words, target) = row.cut_last_text("->")
-  (words.trim(), bare_name(target else ""))
+// Splits a row into a reply's words, the name of its target, which is empty if there's no arrow,
+// and its terms.
+fn cut_target(row: Str) -> (Str, Str, Str?) {
+  (words, after_arrow) = row.cut_last_text("->")
+  (target, terms) = (after_arrow else "").cut(':')
+  (words.trim(), bare_name(target), terms)
+}
+
+fn read_flag(written: Str) -> Str? {
+  name = bare_name(written)
+  is_name = name.bytes.all(c => c is 'a'..='z' | 'A'..='Z' | '0'..='9' | '_')
+  if is_name and not name.is_empty() { name } else { none }
+}
+
+// The flag is empty for `once`.
+data WrittenTerm { verb: Verb, flag: Str }
+
+fn read_term(written: Str) -> WrittenTerm? {
+  (word, rest) = unicode.split_prefix_where(bare_name(written), c => not c.is_space())
+  verb = try Verb.all.first_where(it => it.word == bare_name(word))
+  if verb is not :once { return WrittenTerm { verb, flag: try read_flag(rest) } }
+  if rest.is_empty() { WrittenTerm { verb, flag: "" } } else { none }
+}
+
+// A term that's malformed is none.
+fn read_terms(terms: Str?) -> List<WrittenTerm?> {
+  written = terms else return []
+  written.split(',').map(term => read_term(term))
+}
+
+// The flags of a `given:` row, or none if it's another row. A flag that's malformed is none.
+fn read_given(text: Str, is_escaped: Bool) -> List<Str?>? {
+  if is_escaped { return none }
+  flags = try unindented(text).strip_prefix("given:")
+  flags.split(',').map(flag => read_flag(flag))
 }
 
 fn classify(written: Str) -> Row {
@@ -67,8 +104,8 @@ fn classify(written: Str) -> Row {
   }
 
   if row.starts_with(">") or row.starts_with("->") {
-    (text, target) = cut_target(row.trim_prefix(">"))
-    return :reply(text, target)
+    (text, target, terms) = cut_target(row.trim_prefix(">"))
+    return :reply(text, target, terms)
   }
 
   if row.strip_prefix("\\") is some(text) { :prose(text, true) } else { :prose(written, false) }
@@ -102,26 +139,75 @@ fn find_target(headings: Map<Text, Heading>, name: Str) -> Target {
 }
 
 fn ends_as_reply(text: Str, headings: Map<Text, Heading>) -> Bool {
-  (_, name) = cut_target(text)
-  name == end_name or headings.has(name)
+  (_, name, terms) = cut_target(text)
+  (name == end_name or headings.has(name)) and terms is none
+}
+
+// A flag's number is its position in `names`, and those of `once` come after them all.
+type Flags { names: Set<Text> = Set(), given_count: Size = 0, once_count: Size = 0 }
+
+// Flags are collected first too, since a reply can test one that's set further down.
+fn find_flags(rows: [Row]) -> Flags {
+  var flags = Flags {}
+  for row in rows {
+    if row is :heading(_, _) { break }
+    :prose(text, is_escaped) = row else continue
+    given = read_given(text, is_escaped) else continue
+    for flag in given {
+      if flag is some(name) { flags.names.add(name) }
+    }
+  }
+
+  flags.given_count = flags.names.size
+  for row in rows {
+    :reply(_, _, terms) = row else continue
+    for written in read_terms(terms) {
+      if written is some(term) and term.verb is :set { flags.names.add(term.flag) }
+    }
+  }
+
+  flags
+}
+
+fn Flags.number_terms(edit self, terms: Str?, edit mistakes: List<Mistake>) -> List<Term> {
+  var numbered = List<Term>()
+  for written in read_terms(terms) {
+    match written {
+      none => mistakes.push_unique(:bad_term)
+      some(term) if term.verb is :once => {
+        numbered.push(Term { verb: :once, flag: @names.size + @once_count })
+        @once_count += 1
+      }
+      some(term) => match @names.position(term.flag) {
+        some(flag) => numbered.push(Term { verb: term.verb, flag })
+        none => mistakes.push_unique(:unknown_flag(term.flag))
+      }
+    }
+  }
+
+  numbered
 }
 
 // The conversation so far.
-type Draft { title: Text = "", lines: List<Line> = [], is_after_blank: Bool = false }
+type Draft { title: Text = "", lines: List<Line> = [], flags: Flags, is_after_blank: Bool = false }
 
-fn Draft.add(edit self, row: Row, headings: Map<Text, Heading>) {
+// Fails with a mistake in the row, apart from those in its terms, of which there can be several.
+fn Draft.add(edit self, row: Row, headings: Map<Text, Heading>, edit in_terms: List<Mistake>) {
   match row {
     :blank | :comment => {}
     :heading(name, speaker) => @lines.push(Line { name, speaker, text: "", replies: [] })
     :prose(text, is_escaped) => @add_prose(text, is_escaped, headings)
-    :reply(text, target) => {
+    :reply(text, target, written_terms) => {
       edit line = @lines.last() else fail Mistake.before_first_line
-      line.replies.push(Reply { text, target: find_target(headings, target) })
+
+      // A colon in a comment doesn't begin terms.
+      has_comment = (text.cut_text("->").1 is some(between) and between.contains("//"))
+        or (target.contains("//") and not headings.has(target))
+      terms = @flags.number_terms(if has_comment { none } else { written_terms }, edit in_terms)
+      line.replies.push(Reply { text, target: find_target(headings, target), terms })
 
       // The reply is kept, so that any text after it is reported too.
-      if text.cut_text("->").1 is some(between) and between.contains("//") {
-        fail Mistake.comment_in_reply
-      }
+      if has_comment { fail Mistake.comment_in_reply }
     }
   }
 
@@ -133,6 +219,11 @@ fn Draft.add_prose(edit self, text: Str, is_escaped: Bool, headings: Map<Text, H
       and @title.is_empty()
       and unindented(text).strip_prefix("title:") is some(title) {
     @title = title.trim()
+    return
+  }
+
+  if @lines.is_empty() and read_given(text, is_escaped) is some(given) {
+    if given.any(flag => flag is none) { fail Mistake.bad_given }
     return
   }
 
@@ -155,10 +246,12 @@ pub fn parse(source: Str) -> Conversation {
   // A tab has no width that could be measured for wrapping.
   spaced = source.replace("\t", " ")
   rows = split_rows(spaced).map(row => classify(row.trim()))
-  var problems = List<Problem>(), draft = Draft {}
+  var problems = List<Problem>(), draft = Draft { flags: find_flags(rows) }
   headings = find_headings(rows, edit problems)
   for at, row in rows {
-    draft.add(row, headings) catch mistake { problems.push(Problem { row: at + 1, mistake }) }
+    var mistakes = List<Mistake>()
+    draft.add(row, headings, edit mistakes) catch mistake { mistakes.insert(0, mistake) }
+    for mistake in mistakes { problems.push(Problem { row: at + 1, mistake }) }
   }
 
   // Otherwise every row of a file in some other format would be reported.
@@ -171,5 +264,6 @@ pub fn parse(source: Str) -> Conversation {
   }
 
   title = if draft.title.is_empty() { draft.lines[0].name } else { draft.title }
-  Conversation { title, lines: draft.lines }
+  flags = draft.flags.names.keys() + List.filled(draft.flags.once_count, "")
+  Conversation { title, lines: draft.lines, flags, given_count: draft.flags.given_count }
 }

@@ -296,3 +296,92 @@ test "a comment in a reply is listed among the other mistakes, and hides none of
     (6, :text_after_replies),
   ]
 }
+
+test "reads terms, and numbers the given flags first" {
+  read = parse("""
+    given: key, alarm
+    title: The yard
+    given:B_2 ,key
+    == a
+    given: text
+    > Note: left -> right -> a: if key, unless alarm, clear key, set free, once
+    -> END :once,if   free ,set Free
+    """)
+  expect read.title == "The yard" and read.lines[0].text == "given: text"
+  expect read.flags == ["key", "alarm", "B_2", "free", "Free", "", ""] and read.given_count == 3
+
+  replies = read.lines[0].replies
+  expect replies.map(reply => (reply.text, reply.target))
+    == [("Note: left -> right", :line(0)), ("", :end)]
+  expect replies[0].terms.map(term => (term.verb, term.flag))
+    == [(:only_if, 0), (:unless, 1), (:clear, 0), (:set, 3), (:once, 5)]
+  expect replies[1].terms.map(term => (term.verb, term.flag))
+    == [(:once, 6), (:only_if, 3), (:set, 4)]
+}
+
+test "what can't be seen doesn't change a term or a given flag" {
+  marked = "~given:~a~,~b~\n== c\n-> c~:~if~ ~a~,~once~,~set~ ~d~"
+  expected = parse(marked.replace("~", ""))
+  for c in unseen_chars() { expect parse(marked.replace("~", "{c}")) == expected }
+}
+
+const malformed_terms: List<Text> = [
+  "",
+  "once,",
+  ", once",
+  "if",
+  "ifkey",
+  "If key",
+  "if key key",
+  "if key once",
+  "once key",
+  "if k-y",
+  "if clé",
+  "if not key",
+  "key",
+  "once: once",
+  "once // why",
+  "if\u{200b}key",
+  "bad, worse",
+]
+
+test "a malformed term is reported, once for its row" {
+  expect complaints_of("given: key\n== a\n-> a: {each(malformed_terms)}")
+    == [(3, "expected 'once', or 'if', 'unless', 'set' or 'clear' and a flag")]
+}
+
+test "a malformed given row is reported" {
+  expect complaints_of("given:{each("", " a b", " a,", " ,a", " a;b", " é, è")}\n== a")
+    == [(1, "expected flags with commas between them")]
+  expect problems_of("{each("\\given", "Given", "given ")}: a\n== a") == [(1, :before_first_line)]
+}
+
+test "a flag that's tested or cleared has to be set or given somewhere" {
+  verb = each("if", "unless", "clear")
+  expect complaints_of("== a\n-> a: {verb} key, set Key, {verb} key")
+    == [(2, "the flag 'key' is never set or given")]
+  expect problems_of("== a\ngiven: key\n-> a: {verb} key") == [(3, :unknown_flag("key"))]
+  expect problems_of("== a\n-> a: {verb} key\n== unreachable\n-> a: set key") == []
+}
+
+test "mistakes in terms are listed with the others, and cause no more" {
+  rows = [
+    "given: a, b c",
+    "== n",
+    "-> m: if x, oops, set y, clear z",
+    "-> n: if a, if y",
+    "->: once",
+  ]
+  expect problems_of(rows.join("\n")) == [
+    (1, :bad_given),
+    (3, :unknown_target("m")),
+    (3, :unknown_flag("x")),
+    (3, :bad_term),
+    (3, :unknown_flag("z")),
+    (5, :no_target),
+  ]
+}
+
+test "a name with slashes in it can have terms after it" {
+  expect parse("== a//b\n-> a//b: once").lines[0].replies[0].terms.size == 1
+}
