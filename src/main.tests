@@ -136,6 +136,7 @@ test "refuses a reply whose '>' was forgotten, and saves nothing" with scenarios
   (source, row) = each(
     (talk("Go on. -> knees"), 8),
     ("== menu: Odda\nWell?\nGoodbye.->END\n> Say that again. -> menu\n", 3),
+    ("== cell: Jailer\nWell?\nTake the key. -> cell: once, set key\n", 3),
   )
   message = `this looks like a reply; begin it with '>', or with '\' if it's text`
   with_tool(() => {

@@ -140,7 +140,7 @@ fn find_target(headings: Map<Text, Heading>, name: Str) -> Target {
 
 fn ends_as_reply(text: Str, headings: Map<Text, Heading>) -> Bool {
   (_, name, terms) = cut_target(text)
-  (name == end_name or headings.has(name)) and terms is none
+  (name == end_name or headings.has(name)) and read_terms(terms).all(term => term is not none)
 }
 
 // A flag's number is its position in `names`, and those of `once` come after them all.

@@ -204,17 +204,22 @@ fn complaints_of(source: Str) -> List<(Int, Text)> {
 const looks_like_reply = `this looks like a reply; begin it with '>', or with '\' if it's text`
 
 // What a row of the line `here` may end with, after an arrow.
-table Tail     | text: Str       | is_target: Bool {
-  end          | "END"           | true
-  earlier_line | "earlier"       | true
-  own_line     | "here"          | true
-  later_line   | "further on"    | true
-  nothing      | ""              | false
-  other_words  | "two miles"     | false
-  other_case   | "end"           | false
-  part_of_name | "further"       | false
-  not_last     | "here -> there" | false
-  punctuated   | "here."         | false
+table Tail     | text: Str                | is_target: Bool {
+  end          | "END"                    | true
+  earlier_line | "earlier"                | true
+  own_line     | "here"                   | true
+  later_line   | "further on"             | true
+  nothing      | ""                       | false
+  other_words  | "two miles"              | false
+  other_case   | "end"                    | false
+  part_of_name | "further"                | false
+  not_last     | "here -> there"          | false
+  punctuated   | "here."                  | false
+  one_term     | "END: once"              | true
+  many_terms   | "further on :if a,set b" | true
+  no_terms     | "here:"                  | false
+  bad_term     | "here: once, twice"      | false
+  terms_only   | "two miles: once"        | false
 }
 
 // A conversation with this as its row 5, in the text of the line `here`.
