@@ -44,6 +44,15 @@ pub fn Line.can_end_here(self) -> Bool {
   @replies.is_empty() or @replies.any(reply => reply.target is :end)
 }
 
+// Such as "if key, once".
+pub fn Conversation.spell(self, terms: [Term]) -> Text {
+  terms.map(term => @spell_term(term)).join(", ")
+}
+
+fn Conversation.spell_term(self, term: Term) -> Text {
+  if term.verb is :once { term.verb.word } else { "{term.verb.word} {@flags[term.flag]}" }
+}
+
 // The lines that the replies go to, in their written order.
 pub fn Line.next_lines(self) -> List<Int> {
   @replies.filter_map(reply => if reply.target is :line(to) { Int(to) } else { none })

@@ -67,9 +67,9 @@ fn draw_line(plan: Plan, line: Size, width: Int) -> List<Band> {
   var card = Drawing.of(panels.card(plan, line))
   links = links_from(plan, line)
 
-  // With no words and no choice, there's no reply to show, and the link hangs from the card.
-  if links is [link] and plan.line(line).replies[0].text.is_empty() {
-    attach(edit card, plan, line, 0, link, width)
+  // With no words, terms or choice, there's no reply to show, and the link hangs from the card.
+  if plan.line(line).replies is [only] and only.text.is_empty() and only.terms.is_empty() {
+    attach(edit card, plan, line, 0, links[0], width)
     return [Band { role: :line(line), drawing: card }]
   }
 

@@ -145,14 +145,18 @@ fn check_replies(plan: Plan, sheet: Drawing, line: Size, card: Area) {
   var previous = card
   for position, reply in plan.line(line).replies {
     shown = sheet.panels.filter(placed => placed.panel.subject == :reply(line, position))
-    is_silent = reply.text.is_empty() and plan.line(line).replies.size == 1
+    is_silent =
+      reply.text.is_empty() and reply.terms.is_empty() and plan.line(line).replies.size == 1
     expect shown.size == if is_silent { 0 } else { 1 }
     area = if is_silent { card } else { shown[0].area() }
     if not is_silent {
       expect area.top > previous.bottom or (area.top == previous.top and area.left > previous.right)
     }
 
-    for slip in shown { expect slip.words(:reply) == without_spaces(reply.text) }
+    for slip in shown {
+      expect slip.words(:reply) == without_spaces(reply.text)
+      expect slip.words(:accent) == without_spaces(plan.outline.conversation.spell(reply.terms))
+    }
 
     previous = area
     arrows = sheet.arrows.filter(arrow => arrow.from == line and arrow.position == position)
@@ -299,4 +303,11 @@ test "a long speech and a long reply are shown in full" {
 test "a reply that looks blank still has room for its number" {
   blank = each(" ", "\t", "\u{b}", "\u{c}", "\u{85}", "\u{a0}", "\u{200b}", "\u{3000}")
   check_sheets(Plan(parse("== a\n> {blank}{blank} -> a\n> {blank} -> END"), 20))
+}
+
+test "terms are shown in full, with or without words" {
+  flags = each(["a"], ["W".repeat(90)], List.filled_by(60, at => "flag_{at}"))
+  terms = flags.map(flag => "set {flag}, if {flag}").join(", ")
+  reply = "{each("", "> Go on. ")}-> b: {terms}, once"
+  check_sheets(Plan(parse("== a\n{reply}\n== b\n{reply}\n-> a\n-> END: once"), each(1, 20)))
 }

@@ -115,9 +115,11 @@ fn card_notes(plan: Plan, line: Size) -> List<(Text, Ink)> {
 // A short reply is narrow, unless it `has_room` to be as wide as a card at no cost.
 pub fn reply(plan: Plan, line: Size, position: Size, has_room: Bool) -> Panel {
   text = plan.line(line).replies[position].text
+  terms = plan.outline.conversation.spell(plan.line(line).replies[position].terms)
   number = "{position + 1}"
   left = max(icon_width, Font.badge.width(number) + 14)
-  is_long = Font.reply.wrap(text, short_reply_width - left - margin).size > 3
+  room = short_reply_width - left - margin
+  is_long = Font.reply.wrap(text, room).size > 3 or Font.badge.wrap(terms, room).size > 2
   width = if has_room or is_long { card_width } else { short_reply_width }
 
   var panel = Panel { subject: :reply(line, position), width, height: 6 }
@@ -128,6 +130,8 @@ pub fn reply(plan: Plan, line: Size, position: Size, has_room: Bool) -> Panel {
     panel.write(text, :reply, :reply, left)
   }
 
+  if not terms.is_empty() { panel.height += 4 }
+  panel.write(terms, :badge, :accent, left)
   panel.height += 6
   panel
 }

@@ -65,3 +65,10 @@ test "long names and texts stay inside their panels" {
 
   expect words(reply(plan, 0, 0, false)).join("") == "1{long}"
 }
+
+test "a slip has its terms in written order, in rows of their own" {
+  source = "given: alarm\n== a\n> Go. -> a:if key,unless  alarm\n-> a: clear key, once, set key"
+  plan = Plan(parse(source), 20)
+  expect words(reply(plan, 0, 0, true)) == ["1", "Go.", "if key, unless alarm"]
+  expect words(reply(plan, 0, 1, true)) == ["2", "(no words)", "clear key, once, set key"]
+}
