@@ -1,5 +1,8 @@
 // Conversations for tests, and slow searches that are written straight from the definitions.
 import ./conversation { Conversation, Line, Reply }
+import ./model { Script, State }
+import ./parser { parse }
+import ./plays { Findings }
 
 // Makes a conversation from the lines that each line's replies go to. -1 stands for END.
 pub fn linked(targets: [List<Int>]) -> Conversation {
@@ -74,5 +77,19 @@ pub fn numbered(count: Size, number: Int) -> Conversation {
     }
 
     targets
+  }))
+}
+
+// Checks what a search finds in a script against the slow player.
+pub fn check_search<E>(script: Script, search: fn(Conversation, [Bool]) -> Findings fails E) {
+  read = parse(script.source())
+  found = search(read, List.filled_by(script.lines.size, line => script.has_route(line)))
+  script.check(found.can_get_stuck, found.walkthrough.map(play => {
+    var on = List<Text>()
+    for flag, is_on in play.starts_on {
+      if is_on { on.push(read.flags[flag]) }
+    }
+
+    (State { line: 0, on: on.sorted() }, play.choices.map(it => Int(it)), Int(play.end.line))
   }))
 }

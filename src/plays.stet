@@ -1,0 +1,38 @@
+// What a player can do when the replies' terms are followed.
+import ./conversation { Conversation, Reply }
+
+// A line that's being shown, and whether each flag is on.
+pub data Situation { line: Size, on: List<Bool> }
+
+// A play, as the flags that it starts with, the position of each reply that's chosen, and where
+// that leaves the player.
+pub data Walkthrough { starts_on: List<Bool>, choices: List<Size>, end: Situation }
+
+// Which lines a player can get stuck at, and one of the shortest plays that arrive stuck at one.
+pub data Findings { can_get_stuck: List<Bool>, walkthrough: Walkthrough? }
+
+// A search has reached its limit.
+pub data TooLarge {}
+
+fn is_offered(reply: Reply, on: [Bool]) -> Bool {
+  reply.terms.all(term => term.verb.needs is none or term.verb.needs == on[term.flag])
+}
+
+// Where the reply at this position leads, unless it isn't offered or it ends the conversation.
+pub fn Situation.choose(self, conversation: Conversation, position: Size) -> Situation? {
+  reply = try conversation.lines[@line].replies.get(position)
+  :line(to) = reply.target else return none
+  if not is_offered(reply, @on) { return none }
+
+  var on = copy @on
+  for term in reply.terms {
+    if term.verb.makes is some(value) { on[term.flag] = value }
+  }
+
+  Situation { line: to, on }
+}
+
+pub fn Situation.can_end_here(self, conversation: Conversation) -> Bool {
+  replies = conversation.lines[@line].replies
+  replies.is_empty() or replies.any(reply => reply.target is :end and is_offered(reply, @on))
+}
