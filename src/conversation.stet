@@ -44,6 +44,10 @@ pub fn Line.can_end_here(self) -> Bool {
   @replies.is_empty() or @replies.any(reply => reply.target is :end)
 }
 
+pub fn Conversation.has_terms(self) -> Bool {
+  @lines.any(line => line.replies.any(reply => not reply.terms.is_empty()))
+}
+
 // Such as "if key, once".
 pub fn Conversation.spell(self, terms: [Term]) -> Text {
   terms.map(term => @spell_term(term)).join(", ")

@@ -368,3 +368,218 @@ test "refuses a flag that's never set or given" with scenarios {
     }
   })
 }
+
+fn check_prints(source: Str, expected: Str) {
+  with_tool(() => {
+    write_file("talk.txt", source)
+    expect run_command(each("talk.txt", "talk.txt -o out")) == CommandResult { stdout: expected }
+  })
+}
+
+test "shows how a player who gives up a key gets stuck" with scenarios {
+  source = """
+    title: The cell
+    == wake: Jailer
+    Here's your key. Don't lose it.
+    -> cell: set key
+
+    == cell: Jailer
+    Well?
+    > What's for supper? -> supper
+    > Swap the key for a blanket. -> swapped: if key, clear key
+    > Unlock the door. -> free: if key
+
+    == supper: Jailer
+    Guess.
+    -> cell
+
+    == swapped: Jailer
+    No refunds.
+    -> cell
+
+    == free: Jailer
+    Mind the step.
+
+    """
+
+  expected = """
+    The cell: 5 lines, 2 topics, 0 with no route to an ending, 3 where a player can get stuck
+
+    sheet  line       only through  notes
+        1  1 wake     -             must pass
+        1  2 cell     1 wake        must pass, can get stuck
+        1  3 supper   2 cell        topic of 1 line, can get stuck
+        1  4 swapped  2 cell        topic of 1 line, can get stuck
+        1  5 free     2 cell        must pass, ending
+
+    starting flags: none
+    1 wake, reply 1
+    2 cell, reply 2: Swap the key for a blanket.
+    stuck at 4 swapped
+
+    """
+
+  check_prints(source, expected)
+}
+
+test "a lock is no trap if every play that gets there has the key" with scenarios {
+  source = """
+    title: The vault
+    given: pass
+    == door: Clerk
+    Members only.
+    > Here's my pass. -> vault: if pass
+    > Take it back. I resign. -> door: if pass, clear pass
+    > Goodbye. -> END
+
+    == vault: Clerk
+    You'll need the pass to get out, too.
+    > Look around. -> shelves: once
+    > Let me out. -> door: if pass
+
+    == shelves: Narrator
+    Dust, mostly.
+    -> vault
+
+    """
+
+  expected = """
+    The vault: 3 lines, 2 topics, 0 with no route to an ending, 0 where a player can get stuck
+
+    sheet  line       only through  notes
+        1  1 door     -             must pass, ending
+        1  2 vault    1 door        topic of 2 lines
+        1  3 shelves  2 vault       topic of 1 line
+
+    """
+
+  check_prints(source, expected)
+}
+
+test "a way back that's offered once is a trap the second time" with scenarios {
+  source = """
+    title: The well
+    == menu: Hermit
+    Ask.
+    > Who dug the well? -> well
+    > Who are you? -> who: once
+    > Goodbye. -> END
+
+    == well: Hermit
+    My mother.
+    > Tell me something else. -> menu: once
+
+    == who: Hermit
+    Her son.
+    > Tell me something else. -> menu: once
+
+    """
+
+  expected = """
+    The well: 3 lines, 2 topics, 0 with no route to an ending, 1 where a player can get stuck
+
+    sheet  line    only through  notes
+        1  1 menu  -             must pass, ending
+        1  2 well  1 menu        topic of 1 line, can get stuck
+        1  3 who   1 menu        topic of 1 line
+
+    starting flags: none
+    1 menu, reply 1: Who dug the well?
+    2 well, reply 1: Tell me something else.
+    1 menu, reply 1: Who dug the well?
+    stuck at 2 well
+
+    """
+
+  check_prints(source, expected)
+}
+
+test "given flags may start in any combination" with scenarios {
+  source = """
+    given: wanted, noble
+    title: Greetings
+    given: drunk
+    == start
+    > (a stranger) -> halt: unless wanted
+    > (a known thief) -> arrest: if wanted, unless noble
+    > (a drunken lord) -> halt: if noble, if drunk
+
+    == halt: Guard
+    Move along.
+
+    == arrest: Guard
+    You're coming with me.
+    > Run. -> END: unless drunk
+    > Go quietly. -> END: if drunk
+
+    """
+
+  expected = """
+    Greetings: 3 lines, 0 topics, 0 with no route to an ending, 1 where a player can get stuck
+
+    sheet  line      only through  notes
+        1  1 start   -             must pass, can get stuck
+        1  2 arrest  1 start       ending
+        1  3 halt    1 start       branches meet, ending
+
+    starting flags: wanted, noble
+    stuck at 1 start
+
+    """
+
+  check_prints(source, expected)
+}
+
+test "terms apply in order, and a line that no play reaches isn't marked" with scenarios {
+  source = """
+    title: Riddles
+    == menu: Odda
+    A game?
+    > Give me a hint first. -> hint: clear clue, set clue, once
+    > I've forgotten it. -> hint: set clue, clear clue, if clue
+    > Yes. -> riddle
+    > Let me cheat. -> cheat: if clue, unless clue
+    > No. -> END
+
+    == hint: Odda
+    Think wet.
+    -> menu
+
+    == riddle: Odda
+    What has a bed and never sleeps?
+    > A river. -> menu: if clue
+    > My uncle. -> knees
+
+    == knees: Odda
+    Then you'll hear about my knees.
+    > Go on. -> knees
+
+    == cheat: Odda
+    No play gets here.
+    -> menu: if clue, unless clue
+
+    == spare: Odda
+    No arrow gets here.
+    -> menu: if clue, unless clue
+
+    """
+
+  expected = """
+    Riddles: 6 lines, 2 topics, 1 with no route to an ending, 1 where a player can get stuck
+
+    sheet  line      only through  notes
+        1  1 menu    -             must pass, ending
+        1  2 riddle  1 menu        topic of 2 lines, can get stuck
+        1  3 knees   2 riddle      inescapable loop 1
+        1  4 cheat   1 menu        topic of 1 line
+        1  5 hint    1 menu        branches meet
+        2  6 spare   -             unreachable
+
+    starting flags: none
+    1 menu, reply 3: Yes.
+    stuck at 2 riddle
+
+    """
+
+  check_prints(source, expected)
+}

@@ -1,4 +1,5 @@
 // All that's worked out about a conversation before anything is drawn.
+import ./conditions { Verdict }
 import ./conversation { Conversation, Line, Route }
 import ./outline { Outline, Place }
 import ./paging { LinesPerSheet, Paging, Passage }
@@ -10,6 +11,7 @@ pub type Plan {
   pub readonly summary: Text,
   pub readonly outline: Outline,
   pub readonly fates: List<Fate>,
+  pub readonly verdict: Verdict,
   pub readonly is_boxed: List<Bool>,
   pub readonly paging: Paging,
   pub readonly sources: List<List<Size>>,  // the lines that have a reply to this one
@@ -37,11 +39,13 @@ pub fn Plan.new(conversation: Conversation, limit: LinesPerSheet) -> Plan {
   outline = Outline(conversation)
   is_boxed = topics.find_boxes(outline)
   fates = traps.find_fates(outline.conversation)
+  verdict = conditions.check(outline.conversation, fates)
   Plan {
-    summary: summarize(fates, is_boxed),
+    summary: summarize(fates, is_boxed) + verdict.summary(),
     paging: Paging(outline, is_boxed, limit),
     sources: outline.conversation.sources(),
     fates,
+    verdict,
     is_boxed,
     outline,
   }

@@ -4,8 +4,7 @@ import ./conversation { Conversation, Reply }
 // A line that's being shown, and whether each flag is on.
 pub data Situation { line: Size, on: List<Bool> }
 
-// A play, as the flags that it starts with, the position of each reply that's chosen, and where
-// that leaves the player.
+// A play: the flags that it starts with, the positions of its replies, and where they lead.
 pub data Walkthrough { starts_on: List<Bool>, choices: List<Size>, end: Situation }
 
 // Which lines a player can get stuck at, and one of the shortest plays that arrive stuck at one.
@@ -35,4 +34,17 @@ pub fn Situation.choose(self, conversation: Conversation, position: Size) -> Sit
 pub fn Situation.can_end_here(self, conversation: Conversation) -> Bool {
   replies = conversation.lines[@line].replies
   replies.is_empty() or replies.any(reply => reply.target is :end and is_offered(reply, @on))
+}
+
+// Whether it starts as a play may, chooses only replies that are offered, and ends where it says.
+pub fn Walkthrough.can_be_played(self, conversation: Conversation) -> Bool {
+  if @starts_on.size != conversation.flags.size { return false }
+  if @starts_on[conversation.given_count..].has(true) { return false }
+
+  var situation = Situation { line: 0, on: @starts_on }
+  for position in @choices {
+    situation = situation.choose(conversation, position) else return false
+  }
+
+  situation == @end
 }

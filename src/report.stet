@@ -1,7 +1,8 @@
-// The table that the command prints, with a row for each line.
+// The table that the command prints, with a row for each line, and any walkthrough after it.
 import printf
 import unicode
 import ./plan { Plan }
+import ./plays { Walkthrough }
 
 fn only_through(plan: Plan, line: Size) -> Text {
   spec conversation = plan.outline.conversation
@@ -30,7 +31,30 @@ fn notes(plan: Plan, line: Size) -> List<Text> {
   if place.role is :meeting { notes.push("branches meet") }
   if plan.line(line).can_end_here() { notes.push("ending") }
   if plan.fates[line].warning() is some(warning) { notes.push(warning) }
+  if plan.verdict.can_get_stuck(line) { notes.push("can get stuck") }
   notes
+}
+
+fn walkthrough_rows(plan: Plan, play: Walkthrough) -> List<Text> {
+  var flags = List<Text>()
+  for flag, name in plan.outline.conversation.flags {
+    if play.starts_on[flag] { flags.push(name) }
+  }
+
+  var rows: List<Text> = [
+    "starting flags: {if flags.is_empty() { "none" } else { flags.join(", ") }}",
+  ]
+  var line = Size(0)
+  for position in play.choices {
+    reply = plan.line(line).replies[position]
+    words: Text = if reply.text.is_empty() { "" } else { ": {reply.text}" }
+    rows.push("{plan.label(line)}, reply {position + 1}{words}")
+    :line(to) = reply.target else panic("a walkthrough doesn't end the conversation")
+    line = to
+  }
+
+  rows.push("stuck at {plan.label(line)}")
+  rows
 }
 
 pub fn report(plan: Plan) -> Text {
@@ -45,5 +69,11 @@ pub fn report(plan: Plan) -> Text {
   }
 
   title = printf.replace_control_chars(plan.outline.conversation.title)
-  "{title}: {plan.summary}\n\n{unicode.format_table(rows, [:right])}"
+  var text = "{title}: {plan.summary}\n\n{unicode.format_table(rows, [:right])}"
+  if plan.verdict is :checked(findings) and findings.walkthrough is some(play) {
+    text.add("\n")
+    for row in walkthrough_rows(plan, play) { text.add("{printf.replace_control_chars(row)}\n") }
+  }
+
+  text
 }

@@ -1,6 +1,7 @@
 // These read the printed table, and compare it with searches of the conversation as it was written,
 // so they also cover the renumbering that comes between.
 import ./conversation { Conversation }
+import ./model { Script, State, invent }
 import ./parser { parse }
 import ./samples {
   has_ending, is_unavoidable, last_on_every_route, linked, numbered, reached, tangled,
@@ -96,3 +97,51 @@ type Replies = List<u8> where it.size <= 3
 type Sparse = List<Replies> where it.size <= 30
 
 test "the table matches slow searches" (picks: Sparse) { check_table(tangled(picks)) }
+
+// Plays the printed walkthrough with the slow player, and compares the notes with its searches.
+fn check_conditions(script: Script) {
+  printed = report(Plan(parse(script.source()), 20))
+  rows = printed.lines()
+  by_name = read_table(rows[..3 + script.lines.size].join("\n"))
+  marks =
+    List.filled_by(script.lines.size, line => by_name["n{line}"].notes.last() == "can get stuck")
+  count = marks.count(it => it)
+  has_terms = script.lines.any(options => options.any(option => option.terms.size > 0))
+  expect rows[0].ends_with(
+    if has_terms { "ending, {count} where a player can get stuck" } else { "ending" }
+  )
+
+  after = rows[3 + script.lines.size..]
+  if after.is_empty() { return script.check(marks, none) }
+  expect after[0] == ""
+  on = script.given.filter(
+    name => after[1].trim_prefix("starting flags: ").split_text(", ").has(name)
+  )
+  expect after[1] == "starting flags: {if on.is_empty() { "none" } else { on.join(", ") }}"
+
+  var line = 0, choices = List<Int>()
+  for row in after[2..after.size - 1] {
+    number = (row.cut_text("Say ").1 else "").trim_suffix(".").to_int() else panic("it has words")
+    expect row == "{by_name["n{line}"].label}, reply {number}: Say {number}."
+    choices.push(number - 1)
+    line = script.lines[line][number - 1].to
+  }
+
+  expect after.last() == "stuck at {by_name["n{line}"].label}"
+  script.check(marks, (State { line: 0, on: on.sorted() }, choices, line))
+}
+
+test "the notes and the walkthrough agree with the slow player" {
+  for seed in 0..3000 { check_conditions(invent(seed)) }
+}
+
+test "a file with given flags and no terms has the same table as one without" {
+  expect report(Plan(parse("given: key\n== a\n-> a"), 20)) == report(Plan(parse("== a\n-> a"), 20))
+}
+
+test "a walkthrough can't send commands to the terminal" {
+  source = "== a\u{1b}\n> \u{1b}[2J -> b\u{1b}\n-> END\n== b\u{1b}\n-> END: if key, set key"
+  printed = report(Plan(parse(source), 20))
+  expect printed.ends_with("1 a\u{fffd}, reply 1: \u{fffd}[2J\nstuck at 2 b\u{fffd}\n")
+  expect not printed.contains("\u{1b}")
+}
