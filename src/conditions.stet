@@ -27,6 +27,10 @@ pub fn Verdict.can_get_stuck(self, line: Size) -> Bool {
   self is :checked(findings) and findings.can_get_stuck[line]
 }
 
+pub fn Verdict.marks_any_line(self) -> Bool {
+  self is :checked(findings) and findings.can_get_stuck.has(true)
+}
+
 // How the summary ends.
 pub fn Verdict.summary(self) -> Text {
   match self {

@@ -1,6 +1,7 @@
 // These check the rules on the finished geometry, and not on the decisions that led to it.
 import ./conversation { Conversation, Line, Reply }
 import ./drawing { Placed }
+import ./model { invent }
 import ./panels { Ink }
 import ./parser { parse }
 import ./samples { linked, tangled }
@@ -310,4 +311,14 @@ test "terms are shown in full, with or without words" {
   terms = flags.map(flag => "set {flag}, if {flag}").join(", ")
   reply = "{each("", "> Go on. ")}-> b: {terms}, once"
   check_sheets(Plan(parse("== a\n{reply}\n== b\n{reply}\n-> a\n-> END: once"), each(1, 20)))
+}
+
+test "every rule holds for conversations with terms" {
+  for seed in 0..300 {
+    check_sheets(Plan(parse(invent(seed).source()), 1 + seed % 8))
+  }
+}
+
+test "a long name leaves room for two badges" {
+  check_sheets(Plan(parse("given: key\n== {"W".repeat(each(1, 12, 90))}\n-> END: if key"), 20))
 }

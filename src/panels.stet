@@ -58,19 +58,22 @@ fn badge(plan: Plan, line: Size) -> Str {
   if plan.place(line).is_required { "MUST PASS" } else { "" }
 }
 
+fn badges(plan: Plan, line: Size) -> List<Text> {
+  var badges = List<Text>()
+  if plan.verdict.can_get_stuck(line) { badges.push("CAN GET STUCK") }
+  if not badge(plan, line).is_empty() { badges.push(badge(plan, line)) }
+  badges
+}
+
 pub fn card(plan: Plan, line: Size) -> Panel {
   var card = Panel { subject: :card(line, 0), width: card_width, height: 5 }
-  badge_text = badge(plan, line)
-  badge_room = if badge_text.is_empty() { 0 } else { Font.badge.width(badge_text) + margin }
-  card.write(plan.label(line), :heading, :header, right: margin + badge_room)
-  if badge_room > 0 {
-    card.labels.push(Label {
-      text: badge_text,
-      x: card_width - badge_room,
-      y: 6,
-      font: :badge,
-      ink: :header,
-    })
+  texts = badges(plan, line)
+  rooms = texts.map(text => Font.badge.width(text) + margin)
+  card.write(plan.label(line), :heading, :header, right: margin + (rooms.max() else 0))
+  for row, text in texts {
+    y = 6 + row * Font.badge.row_height
+    card.labels.push(Label { text, x: card_width - rooms[row], y, font: :badge, ink: :header })
+    card.height = max(card.height, y + Font.badge.row_height)
   }
 
   card.subject = :card(line, card.height + 4)

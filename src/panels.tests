@@ -72,3 +72,10 @@ test "a slip has its terms in written order, in rows of their own" {
   expect words(reply(plan, 0, 0, true)) == ["1", "Go.", "if key, unless alarm"]
   expect words(reply(plan, 0, 1, true)) == ["2", "(no words)", "clear key, once, set key"]
 }
+
+test "a line where a player can get stuck has that badge, and still says if it's must-pass" {
+  plan = Plan(parse("given: key\n== a\n-> b\n-> c: if key\n== b\n-> a\n== c"), 20)
+  expect words(card(plan, 0))[..3] == ["1 a", "CAN GET STUCK", "MUST PASS"]
+  expect words(card(plan, 1)) == ["2 b", "CAN GET STUCK"]
+  expect words(card(plan, 2))[..2] == ["3 c", "MUST PASS"]
+}

@@ -1,4 +1,4 @@
-// Paints a sheet's drawing as SVG. The colors and strokes are in style.html.
+// Paints a sheet's drawing as SVG. The colors and strokes are in style.html and stuck.html.
 import markup
 import ./drawing { Arrow, Placed, Point }
 import ./layout
@@ -8,8 +8,12 @@ import ./typeset { Font }
 
 const style: Html = embed "style.html"
 
+// This, and its row of the key, are only added if a player can get stuck somewhere.
+const stuck_style: Html = embed "stuck.html"
+
 const page_margin = 36
 const footer_height = 64
+const key_row_height = 28
 const min_width = 960
 const corner_radius = 7
 const tip_length = 8
@@ -52,7 +56,8 @@ fn Painter.classes(self, line: Size) -> Text {
     :can_end => if place.is_required { "required" } else { "optional" }
   }
 
-  "{kind} {if place.is_reachable { "" } else { "unreachable " }}hue{@hues[line]}"
+  stuck = if @plan.verdict.can_get_stuck(line) { "stuck " } else { "" }
+  "{kind} {stuck}{if place.is_reachable { "" } else { "unreachable " }}hue{@hues[line]}"
 }
 
 // Makes something a link to a line's card. A link within a sheet survives renaming its file.
@@ -150,33 +155,41 @@ fn stem(points: [Point]) -> Html {
 }
 
 // The key at the foot of each sheet.
-table KeyEntry | classes: Str        | meaning: Str {
-  required     | "card required"     | "on every route to an ending"
-  optional     | "card optional"     | "optional"
-  trapped      | "card trapped"      | "no route to an ending"
-  in_loop      | "card trapped loop" | "inescapable loop"
-  reply        | "reply"             | "reply"
-  tag          | "tag hue0"          | "return"
-  box          | "box"               | "topic with one way in"
+table KeyEntry   | classes: Str          | meaning: Str {
+  required       | "card required"       | "on every route to an ending"
+  optional       | "card optional"       | "optional"
+  trapped        | "card trapped"        | "no route to an ending"
+  in_loop        | "card trapped loop"   | "inescapable loop"
+  reply          | "reply"               | "reply"
+  tag            | "tag hue0"            | "return"
+  box            | "box"                 | "topic with one way in"
+  stuck          | "card optional stuck" | "a player can get stuck here"
+  stuck_required | "card required stuck" | "a player can get stuck here, and it's on every route to an ending"
 }
 
-fn key() -> List<Html> {
+fn key_row(row: [KeyEntry], y: Int) -> List<Html> {
   var entries = List<Html>(), x = 0
-  for entry in KeyEntry.all {
+  for entry in row {
     swatch = match entry {
-      :required | :optional | :trapped | :in_loop => card_shape(26, 20, 9)
+      :required | :optional | :trapped | :in_loop | :stuck | :stuck_required =>
+        card_shape(26, 20, 9)
       :reply | :box => rounded(26, 20, 6)
       :tag => tag_shape(26, 20)
     }
 
     meaning = text(Label { text: entry.meaning, x: 32, y: 3, font: :note, ink: :quiet })
     entries.push(
-      "<g transform='translate({x} 0)'><g class='{entry.classes}'>{swatch}</g>{meaning}</g>\n"
+      "<g transform='translate({x} {y})'><g class='{entry.classes}'>{swatch}</g>{meaning}</g>\n"
     )
     x += Font.note.width(entry.meaning) + 54
   }
 
   entries
+}
+
+fn key(has_stuck: Bool) -> List<Html> {
+  first = key_row(KeyEntry.all.filter(entry => entry is not :stuck | :stuck_required), 0)
+  if has_stuck { first + key_row([:stuck, :stuck_required], key_row_height) } else { first }
 }
 
 // Sheets are counted from 0 here.
@@ -186,19 +199,21 @@ pub fn Painter.sheet(self, sheet: Size) -> Text {
   heading = panels.heading(@plan, sheet, width - 2 * page_margin)
   top = page_margin + heading.height + 28
   bottom = top + drawing.height + page_margin
-  height = bottom + footer_height
+  has_stuck = @plan.verdict.marks_any_line()
+  styles: Html = if has_stuck { "{style}{stuck_style}" } else { style }
+  height = bottom + footer_height + if has_stuck { key_row_height } else { 0 }
   left = (width - drawing.width()) / 2 - drawing.left
 
   page: Html = """
     <svg xmlns="http://www.w3.org/2000/svg" class="dialogue-sheet" width="{width}" height="{height}" viewBox="0 0 {width} {height}" xml:space="preserve">
     <title>{@plan.outline.conversation.title}, sheet {sheet + 1}</title>
-    {style}<rect class="paper" width="{width}" height="{height}"/>
+    {styles}<rect class="paper" width="{width}" height="{height}"/>
     {@panel(Placed { at: Point { x: page_margin, y: page_margin }, panel: heading })}
     <g transform="translate({left} {top})">
     {drawing.panels.map(placed => @panel(placed))}{drawing.stems.map(points => stem(points))}{drawing.arrows.map(arrow => @arrow(arrow))}</g>
     <path class="rule" d="M{page_margin} {bottom}H{width - page_margin}"/>
     <g transform="translate({page_margin} {bottom + 18})">
-    {key()}</g>
+    {key(has_stuck)}</g>
     </svg>
 
     """

@@ -45,3 +45,13 @@ test "a label is painted at its place, and in its font" {
 test "each sheet says which one it is" {
   expect paint(Plan(linked([[1], [2], []]), 1), 1).contains(">Sheet 2 of 3 · 3 lines, ")
 }
+
+test "a line where a player can get stuck is styled, and the key then explains it" {
+  source = "== a\n-> b\n-> END: if key, set key\n== b\n-> a"
+  sheet = paint(Plan(parse(source), 20), 0)
+  expect sheet.contains("id='line-1' class='card required stuck ")
+  expect sheet.contains("id='line-2' class='card optional stuck ")
+  expect sheet.contains(">a player can get stuck here</text>")
+  expect sheet.contains(", 2 where a player can get stuck</text>")
+  expect not paint(Plan(linked([[1, -1], [0]]), 20), 0).contains("stuck")
+}

@@ -56,6 +56,8 @@ def color_name(color):
         return "gray"
     if not 15 < 360 * hue < 345:
         return "pink" if lightness > 0.7 else "red"
+    if 20 < 360 * hue < 35:
+        return "orange"
     if 35 < 360 * hue < 65 and lightness > 0.7:
         return "yellow"
     return "navy" if 200 < 360 * hue < 250 and lightness < 0.35 else "another color"
@@ -113,21 +115,26 @@ def check_card(card, words, backgrounds):
         color = "pink"
     elif "MUST PASS" in words or "on every route to an ending" in words:
         color = "navy"
+    edge_color = "red" if color == "pink" else color
+    if "can get stuck" in words.lower():
+        color, edge_color = "orange", "navy" if color == "navy" else "orange"
     is_unreachable = "unreachable" in card.get("class")
 
     assert color_name(head.get("fill")) == color, (words, head.attrib)
-    assert color_name(edge.get("stroke")) == ("red" if color == "pink" else color), (words, edge.attrib)
+    assert color_name(edge.get("stroke")) == edge_color, (words, edge.attrib)
     assert edge.get("fill") == "none" and is_dashed(edge) == is_unreachable
     check_stroke(edge, backgrounds)
     for text in texts:
         check_readable([text], (head if text.get("class") == "ink-header" else body).get("fill"))
+    if (color, edge_color) == ("orange", "navy"):
+        return "navy-edged orange card"
     return f"dashed {color} card" if is_unreachable else f"{color} card"
 
 
 def check_sheet(root):
     """Returns the kinds of things that were on it."""
-    apply_styles(root, read_rules(root.find(SVG + "style").text))
-    _title, _style, background, heading, drawing, _rule, key = root
+    apply_styles(root, read_rules("".join(style.text for style in root.findall(SVG + "style"))))
+    _title, *_styles, background, heading, drawing, _rule, key = root
     paper, seen = background.get("fill"), set()
     check_readable([*heading.iter(SVG + "text"), *key.iter(SVG + "text")], paper)
     meanings = {swatch: meaning.text for swatch, meaning in key}
@@ -171,6 +178,9 @@ seen = check(example, 3) | check(example, 20)
 cards = {f"{look} card" for look in ["gray", "navy", "pink", "red", "dashed gray", "dashed pink", "dashed red"]}
 missing = {*cards, "reply", "tag", "signpost", "caption", "end", "solid box", "dashed box", "shaft", "stem", "tip"} - seen
 assert not missing, missing
+
+locked = "given: key\n== cell\n> Ask. -> answer\n-> free: if key\n== answer\n-> cell: once\n== free\n"
+assert {"orange card", "navy-edged orange card"} <= check(locked, 1) & check(locked, 20)
 
 check(source(invent("nest", 10)), 20)
 check(source(invent("nest", 100)), 1000)

@@ -77,7 +77,7 @@ def check_panel(shapes):
 
 
 def check_page(root):
-    _title, _style, paper, heading, drawing, rule, key = root
+    _title, *_styles, paper, heading, drawing, rule, key = root
     width, height = int(root.get("width")), int(root.get("height"))
     page = Area(0, 0, width, height)
     assert numbers(root.get("viewBox")) == list(page) and extent(paper) == page
