@@ -1,0 +1,54 @@
+// Each number picks one of four flags, or one of the sets that have been made so far.
+type Step =
+  | with_flag(u8, Bool)
+  | union(u8, u8)
+  | intersection(u8, u8)
+  | complement(u8)
+  | given(u8, u8, Bool)
+
+fn combination(number: Int) -> List<Bool> { List.filled_by(4, flag => (number >> flag) % 2 == 1) }
+
+test "diagrams agree with plain sets, and equal sets have the same one" (steps: List<Step>) {
+  all = List.filled_by(16, number => combination(number))
+  var diagrams = Diagrams([2, 0, 3, 1], 1_000_000)
+  var made: List<(Diagram, List<List<Bool>>)> = [(empty, []), (full, all)]
+  for step in steps {
+    (diagram, set) = match step {
+      :with_flag(flag, value) =>
+        (diagrams.with_flag(flag % 4, value), all.filter(on => on[flag % 4] == value))
+      :union(i, j) => {
+        (a, b) = (made[i % made.size], made[j % made.size])
+        (diagrams.union(a.0, b.0), all.filter(on => a.1.has(on) or b.1.has(on)))
+      }
+      :intersection(i, j) => {
+        (a, b) = (made[i % made.size], made[j % made.size])
+        (diagrams.intersection(a.0, b.0), a.1.filter(on => b.1.has(on)))
+      }
+      :complement(i) => {
+        a = made[i % made.size]
+        (diagrams.complement(a.0), all.filter(on => not a.1.has(on)))
+      }
+      :given(i, span, value) => {
+        (a, first, stop) = (made[i % made.size], span % 4, span % 4 + 1 + span / 4 % 2)
+        (
+          diagrams.given(a.0, Setting { first, stop, value }),
+          all.filter(on => {
+            a.1.has(List.filled_by(4, flag => if first <= flag < stop { value } else { on[flag] }))
+          }),
+        )
+      }
+    }
+
+    expect all.filter(on => diagrams.has(diagram, on)) == set
+    expect made.all(other => (other.0 == diagram) == (other.1 == set))
+    expect diagram == empty or set.has(diagrams.pick(diagram))
+    made.push((diagram, set))
+  }
+}
+
+test "work stops at the limit" {
+  var diagrams = Diagrams([0, 1], 2)
+  a = diagrams.with_flag(0, true)
+  b = diagrams.with_flag(1, true)
+  expect diagrams.union(a, b) fails TooLarge {}
+}
