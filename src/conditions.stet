@@ -1,21 +1,30 @@
 // Follows a conversation's terms, to find where a player can get stuck.
+import ./backward
 import ./census
 import ./conversation { Conversation }
 import ./plays { Findings }
 import ./traps { Fate }
 
-const max_situations = 1_000_000
+pub data Limits {
+  steps: Size = 25_000_000,  // of working backward, which take a few seconds
+  situations: Size = 1_000_000,
+}
 
 pub type Verdict = no_terms | not_checked | checked(Findings)
 
-pub fn check(conversation: Conversation, fates: [Fate]) -> Verdict {
+// Working backward is quick if few flags bear on each trap. If many do, the plays may still reach
+// few enough situations to list them all.
+fn search(conversation: Conversation, has_route: [Bool], limits: Limits) -> Findings? {
+  backward.find_stuck(conversation, has_route, limits.steps) catch _ {
+    census.find_stuck(conversation, has_route, limits.situations) catch _ { return none }
+  }
+}
+
+pub fn check(conversation: Conversation, fates: [Fate], limits: Limits) -> Verdict {
   if not conversation.has_terms() { return :no_terms }
 
   has_route = fates.map(fate => fate is :can_end)
-  findings = census.find_stuck(conversation, has_route, max_situations) catch _ {
-    return :not_checked
-  }
-
+  findings = search(conversation, has_route, limits) else return :not_checked
   if findings.walkthrough is some(play) and not play.can_be_played(conversation) {
     panic("the walkthrough can be played")
   }

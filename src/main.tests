@@ -583,3 +583,71 @@ test "terms apply in order, and a line that no play reaches isn't marked" with s
 
   check_prints(source, expected)
 }
+
+// A menu of 60 questions, of which only the first two bear on the trap in the cellar.
+fn inn() -> Text {
+  var menu = "title: The inn\n== menu: Host\nAsk away.\n", answers = ""
+  for n in 1..=60 {
+    terms: Text = match n % 3 {
+      1 => ": once, set heard_{n}"
+      2 => ": if heard_{n - 1}, once, set heard_{n}"
+      else => ""
+    }
+
+    menu.add("> Question {n}. -> a{n}{terms}\n")
+    answers.add("== a{n}: Host\nAnswer {n}.\n")
+    if n % 3 == 0 {
+      answers.add("> So you said. -> menu: if heard_{n - 1}\n")
+      answers.add("> That's news. -> menu: unless heard_{n - 1}\n")
+    } else {
+      answers.add("-> menu\n")
+    }
+  }
+
+  """
+    {menu}> Lend me the cellar key. -> lent: if heard_2, once, set key
+    > Go down. -> cellar: if key
+    > Goodbye. -> END
+    {answers}== lent: Host
+    Don't drop it.
+    -> menu
+    == cellar: Narrator
+    The door locks behind you.
+    > Lean over the well. -> well: clear key
+    > Unlock the door. -> menu: if key
+    == well: Narrator
+    Splash.
+    -> cellar
+
+    """
+}
+
+test "finds the trap behind a menu that has billions of combinations" with scenarios {
+  answers = List.filled_by(60, at => {
+    "    {(at + 1) / 20 + 1}  {"{at + 2} a{at + 1}".pad_end(9)}  1 menu        topic of 1 line\n"
+  })
+
+  expected = """
+    The inn: 64 lines, 63 topics, 0 with no route to an ending, 2 where a player can get stuck
+
+    sheet  line       only through  notes
+        1  1 menu     -             must pass, ending
+    {answers.join("")}    4  62 lent    1 menu        topic of 1 line
+        4  63 cellar  1 menu        topic of 2 lines, can get stuck
+        4  64 well    63 cellar     topic of 1 line, can get stuck
+
+    starting flags: none
+    1 menu, reply 1: Question 1.
+    2 a1, reply 1
+    1 menu, reply 2: Question 2.
+    3 a2, reply 1
+    1 menu, reply 61: Lend me the cellar key.
+    62 lent, reply 1
+    1 menu, reply 62: Go down.
+    63 cellar, reply 1: Lean over the well.
+    stuck at 64 well
+
+    """
+
+  check_prints(inn(), expected)
+}

@@ -1,5 +1,5 @@
 // All that's worked out about a conversation before anything is drawn.
-import ./conditions { Verdict }
+import ./conditions { Limits, Verdict }
 import ./conversation { Conversation, Line, Route }
 import ./outline { Outline, Place }
 import ./paging { LinesPerSheet, Paging, Passage }
@@ -33,13 +33,17 @@ pub type Plan {
     }
   }
 
-pub fn Plan.new(conversation: Conversation, limit: LinesPerSheet) -> Plan {
+pub fn Plan.new(
+  conversation: Conversation,
+  limit: LinesPerSheet,
+  search_limits: Limits = Limits {},
+) -> Plan {
   claim result.outline.conversation.is_renumbering_of(conversation)
 
   outline = Outline(conversation)
   is_boxed = topics.find_boxes(outline)
   fates = traps.find_fates(outline.conversation)
-  verdict = conditions.check(outline.conversation, fates)
+  verdict = conditions.check(outline.conversation, fates, search_limits)
   Plan {
     summary: summarize(fates, is_boxed) + verdict.summary(),
     paging: Paging(outline, is_boxed, limit),

@@ -1,5 +1,6 @@
 // These read the printed table, and compare it with searches of the conversation as it was written,
 // so they also cover the renumbering that comes between.
+import ./conditions { Limits }
 import ./conversation { Conversation }
 import ./model { Script, State, invent }
 import ./parser { parse }
@@ -99,8 +100,8 @@ type Sparse = List<Replies> where it.size <= 30
 test "the table matches slow searches" (picks: Sparse) { check_table(tangled(picks)) }
 
 // Plays the printed walkthrough with the slow player, and compares the notes with its searches.
-fn check_conditions(script: Script) {
-  printed = report(Plan(parse(script.source()), 20))
+fn check_conditions(script: Script, limits: Limits) {
+  printed = report(Plan(parse(script.source()), 20, limits))
   rows = printed.lines()
   by_name = read_table(rows[..3 + script.lines.size].join("\n"))
   marks =
@@ -132,7 +133,22 @@ fn check_conditions(script: Script) {
 }
 
 test "the notes and the walkthrough agree with the slow player" {
-  for seed in 0..3000 { check_conditions(invent(seed)) }
+  // With few steps, working backward stops partway, and the situations are listed.
+  for seed in 0..3000 {
+    check_conditions(invent(seed), Limits {})
+    check_conditions(invent(seed), Limits { steps: seed % 40 })
+  }
+}
+
+test "if both searches give up, the summary says so, and there are no notes or walkthrough" {
+  conversation = parse("== a\n-> a: once\n-> END: if key, set key")
+  expect report(Plan(conversation, 20, Limits { steps: 0, situations: 1 })) == """
+    a: 1 line, 0 topics, 0 with no route to an ending, conditions not checked
+
+    sheet  line  only through  notes
+        1  1 a   -             must pass, ending
+
+    """
 }
 
 test "a file with given flags and no terms has the same table as one without" {

@@ -1,3 +1,4 @@
+import ./conditions { Limits }
 import ./parser { parse }
 import ./samples { linked }
 
@@ -54,4 +55,11 @@ test "a line where a player can get stuck is styled, and the key then explains i
   expect sheet.contains(">a player can get stuck here</text>")
   expect sheet.contains(", 2 where a player can get stuck</text>")
   expect not paint(Plan(linked([[1, -1], [0]]), 20), 0).contains("stuck")
+}
+
+test "a sheet says if conditions weren't checked, and then marks nothing" {
+  conversation = parse("== a\n-> a: once\n-> END: if key, set key")
+  sheet = paint(Plan(conversation, 20, Limits { steps: 0, situations: 1 }), 0)
+  expect sheet.contains(", conditions not checked</text>")
+    and not sheet.lower_ascii().contains("stuck")
 }
