@@ -41,8 +41,14 @@ fn rank_flags(conversation: Conversation) -> List<Size> {
   ranks
 }
 
-// The combinations in which the reply is offered, and choosing it gives one in `after`.
-fn before_reply(edit diagrams: Diagrams, reply: Reply, after: Diagram) -> Diagram {
+// The combinations in which the reply is offered, and choosing it gives one in `after`. A test of a
+// flag that isn't heeded is taken to pass.
+fn before_reply(
+  edit diagrams: Diagrams,
+  reply: Reply,
+  after: Diagram,
+  is_heeded: [Bool],
+) -> Diagram {
   var set = after
   for term in reverse reply.terms {
     value = term.verb.makes else continue
@@ -51,6 +57,7 @@ fn before_reply(edit diagrams: Diagrams, reply: Reply, after: Diagram) -> Diagra
 
   for term in reply.terms {
     value = term.verb.needs else continue
+    if not is_heeded[term.flag] { continue }
     allowed = diagrams.with_flag(term.flag, value)
     set = diagrams.intersection(allowed, set)
   }
@@ -66,11 +73,12 @@ fn step_back(
   conversation: Conversation,
   sources: [Source],
   after: Diagram,
+  is_heeded: [Bool],
 ) -> List<Size> {
   var grown = List<Size>()
   for source in sources {
-    added =
-      before_reply(edit diagrams, conversation.lines[source.line].replies[source.position], after)
+    reply = conversation.lines[source.line].replies[source.position]
+    added = before_reply(edit diagrams, reply, after, is_heeded)
     wider = diagrams.union(added, sets[source.line])
     if wider != sets[source.line] { grown.push(source.line) }
     sets[source.line] = wider
@@ -80,13 +88,17 @@ fn step_back(
 }
 
 // For each line, the combinations with which a player can end the conversation there.
-fn find_endings(edit diagrams: Diagrams, conversation: Conversation) -> List<Diagram> {
+fn find_endings(
+  edit diagrams: Diagrams,
+  conversation: Conversation,
+  all_flags: [Bool],
+) -> List<Diagram> {
   var sets = List<Diagram>()
   for line in conversation.lines {
     var set = if line.replies.is_empty() { full } else { empty }
     for reply in line.replies {
       if reply.target is not :end { continue }
-      offered = before_reply(edit diagrams, reply, full)
+      offered = before_reply(edit diagrams, reply, full, all_flags)
       set = diagrams.union(offered, set)
     }
 
@@ -102,7 +114,8 @@ fn find_can_finish(
   conversation: Conversation,
   sources: [List<Source>],
 ) -> List<Diagram> {
-  var sets = find_endings(edit diagrams, conversation)
+  all_flags = List.filled(conversation.flags.size, true)
+  var sets = find_endings(edit diagrams, conversation, all_flags)
 
   // A set that's full is final, and may save working out others. After those the last line goes
   // first, since most replies lead to later lines.
@@ -112,7 +125,14 @@ fn find_can_finish(
   while queue.pop((a, b) => a > b) is some((_, to)) {
     if not is_waiting[to] { continue }
     is_waiting[to] = false
-    for line in step_back(edit diagrams, edit sets, conversation, sources[to], sets[to]) {
+    for line in step_back(
+      edit diagrams,
+      edit sets,
+      conversation,
+      sources[to],
+      sets[to],
+      all_flags,
+    ) {
       is_waiting[line] = true
       queue.push((sets[line] == full, line), (a, b) => a > b)
     }
@@ -124,36 +144,50 @@ fn find_can_finish(
 // The sets that grew when a search went one more reply back, by their lines.
 type Layer = Map<Size, Diagram>
 
-// Plays from a situation in the last layer to one in the first.
+// A play that obeys the tests of the heeded flags, and the other flags whose tests it breaks.
+data Attempt { play: Walkthrough, broken: List<Size> }
+
+// Plays from a situation in the last layer to one in the first, and breaks as few tests as it can
+// at each step.
 fn walk(
   diagrams: Diagrams,
   conversation: Conversation,
   layers: [Layer],
-  take starts_on: List<Bool>,
-) -> Walkthrough {
-  var play = Walkthrough { starts_on, choices: [], end: Situation { line: 0, on: starts_on } }
+  starts_on: [Bool],
+  is_heeded: [Bool],
+) -> Attempt {
+  var at = Situation { line: 0, on: starts_on }, choices = List<Size>(), broken = List<Size>()
   for layer in reverse layers[..layers.size - 1] {
-    for position in 0..conversation.lines[play.end.line].replies.size {
-      next = play.end.choose(conversation, position) else continue
-      if layer.get(next.line) is some(set) and diagrams.has(set, next.on) {
-        play.choices.push(position)
-        play.end = next
-        break
-      }
+    var ways = List<(Size, Situation, List<Size>)>()
+    for position, reply in conversation.lines[at.line].replies {
+      :line(to) = reply.target else continue
+      set = layer.get(to) else continue
+      flags = reply.terms.filter(term => not plays.allows(term, at.on)).map(term => term.flag)
+      if flags.any(flag => is_heeded[flag]) { continue }
+      on = plays.flags_after(reply, at.on)
+      if diagrams.has(set, on) { ways.push((position, Situation { line: to, on }, flags)) }
     }
+
+    (position, next, flags) =
+      ways.min_by(way => way.2.size) else panic("a reply leads to the next layer")
+    choices.push(position)
+    broken.extend(flags)
+    at = next
   }
 
-  play
+  Attempt { play: Walkthrough { starts_on, choices, end: at }, broken }
 }
 
-// One of the shortest plays that arrive at one of the lines with its flags in `goal`, if any does.
-fn find_play(
+// One of the shortest attempts that arrive at one of the lines with its flags in `goal`, if any
+// does.
+fn find_attempt(
   edit diagrams: Diagrams,
   conversation: Conversation,
   sources: [List<Source>],
   lines: [Size],
   goal: Diagram,
-) -> Walkthrough? {
+  is_heeded: [Bool],
+) -> Attempt? {
   at_start = Setting {
     first: conversation.given_count,
     stop: conversation.flags.size,
@@ -170,12 +204,12 @@ fn find_play(
     layers.push(layer)
     starts = diagrams.given(sets[0], at_start)
     if starts != empty {
-      return walk(diagrams, conversation, layers, diagrams.pick(starts))
+      return walk(diagrams, conversation, layers, diagrams.pick(starts), is_heeded)
     }
 
     var next = Layer()
     for to, after in layer {
-      for line in step_back(edit diagrams, edit sets, conversation, sources[to], after) {
+      for line in step_back(edit diagrams, edit sets, conversation, sources[to], after, is_heeded) {
         next[line] = sets[line]
       }
     }
@@ -184,6 +218,24 @@ fn find_play(
   }
 
   none
+}
+
+// One of the shortest plays that arrive at one of the lines with its flags in `goal`, if any does.
+// Every play is an attempt, so a flag is only heeded once a shortest attempt has broken a test of
+// it.
+fn find_play(
+  edit diagrams: Diagrams,
+  conversation: Conversation,
+  sources: [List<Source>],
+  lines: [Size],
+  goal: Diagram,
+) -> Walkthrough? {
+  var is_heeded = List.filled(conversation.flags.size, false)
+  loop {
+    attempt = try find_attempt(edit diagrams, conversation, sources, lines, goal, is_heeded)
+    if attempt.broken.is_empty() { return attempt.play }
+    for flag in attempt.broken { is_heeded[flag] = true }
+  }
 }
 
 // A player who's stuck stays stuck, so playing on finds more lines without a search for each. Each

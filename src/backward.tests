@@ -1,4 +1,5 @@
 import ./model { invent }
+import ./parser { parse }
 import ./samples { check_search }
 
 test "agrees with the slow player" {
@@ -8,4 +9,17 @@ test "agrees with the slow player" {
       (conversation, has_route) => find_stuck(conversation, has_route, 1_000_000),
     )
   }
+}
+
+test "a flag that many answers test doesn't bring in the flags that unlock their questions" {
+  var questions = "", answers = ""
+  for n in 0..70 {
+    needs: Text = if n < 10 { "" } else { ", if h{n * 7919 % 101 % n}, if h{n * 6007 % 103 % n}" }
+    questions.add("-> a{n}: once, set h{n}{needs}\n")
+    answers.add("== a{n}\n-> menu{if n % 2 == 0 { ": if calm" } else { "" }}\n")
+  }
+
+  source = "== start\n-> menu: set calm\n== menu\n{questions}-> END\n{answers}"
+  found = find_stuck(parse(source), List.filled(72, true), 10_000)
+  expect not found.can_get_stuck.has(true) and found.walkthrough is none
 }

@@ -1,5 +1,5 @@
 // What a player can do when the replies' terms are followed.
-import ./conversation { Conversation, Reply }
+import ./conversation { Conversation, Reply, Term }
 
 // A line that's being shown, and whether each flag is on.
 pub data Situation { line: Size, on: List<Bool> }
@@ -13,8 +13,19 @@ pub data Findings { can_get_stuck: List<Bool>, walkthrough: Walkthrough? }
 // A search has reached its limit.
 pub data TooLarge {}
 
-fn is_offered(reply: Reply, on: [Bool]) -> Bool {
-  reply.terms.all(term => term.verb.needs is none or term.verb.needs == on[term.flag])
+pub fn allows(term: Term, on: [Bool]) -> Bool {
+  term.verb.needs is none or term.verb.needs == on[term.flag]
+}
+
+fn is_offered(reply: Reply, on: [Bool]) -> Bool { reply.terms.all(term => allows(term, on)) }
+
+pub fn flags_after(reply: Reply, before: [Bool]) -> List<Bool> {
+  var on = copy before
+  for term in reply.terms {
+    if term.verb.makes is some(value) { on[term.flag] = value }
+  }
+
+  on
 }
 
 // Where the reply at this position leads, unless it isn't offered or it ends the conversation.
@@ -22,13 +33,7 @@ pub fn Situation.choose(self, conversation: Conversation, position: Size) -> Sit
   reply = try conversation.lines[@line].replies.get(position)
   :line(to) = reply.target else return none
   if not is_offered(reply, @on) { return none }
-
-  var on = copy @on
-  for term in reply.terms {
-    if term.verb.makes is some(value) { on[term.flag] = value }
-  }
-
-  Situation { line: to, on }
+  Situation { line: to, on: flags_after(reply, @on) }
 }
 
 pub fn Situation.can_end_here(self, conversation: Conversation) -> Bool {
