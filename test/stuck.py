@@ -1,0 +1,153 @@
+#!/usr/bin/env python3
+"""Runs the built program on large conversations with terms, and plays the walkthroughs it prints.
+
+A conversation is its given flags and a dict of lines. A line is a list of (target, terms).
+"""
+import os
+import random
+import re
+import subprocess
+import sys
+import xml.etree.ElementTree as xml
+from pathlib import Path
+
+sys.dont_write_bytecode = True
+from page import SVG, check_page
+
+
+def choose(lines, state, position):
+    """A state is a line, and a set of the flags that are on and the replies that are used."""
+    line, before = state
+    (to, terms), on = lines[line][position], set(before)
+    for verb, _, flag in (term.partition(" ") for term in terms):
+        flag = flag or (line, position)
+        if verb in ("if", "unless", "once") and (flag in before) != (verb == "if"):
+            return None
+        if verb in ("set", "once"):
+            on.add(flag)
+        if verb == "clear":
+            on.discard(flag)
+    return to, frozenset(on)
+
+
+def is_stuck(lines, state):
+    """If there's a key, the other terms are left out. That only gives the player more ways to end."""
+    if any("set key" in terms for replies in lines.values() for _, terms in replies):
+        lines = {
+            name: [(to, [term for term in terms if term.endswith(" key")]) for to, terms in replies]
+            for name, replies in lines.items()
+        }
+    found, seen = [state], {state}
+    for state in found:
+        if state[0] == "END" or not lines[state[0]]:
+            return False
+        for position in range(len(lines[state[0]])):
+            if (after := choose(lines, state, position)) and after not in seen:
+                seen.add(after)
+                found.append(after)
+    return True
+
+
+def run(given, lines, *options):
+    """Returns the end of the summary, the marked lines and the walkthrough's rows."""
+    rows = [f"given: {flag}" for flag in given]
+    for name, replies in lines.items():
+        rows += [f"== {name}", *(f"-> {to}: {', '.join(terms)}".rstrip(": ") for to, terms in replies)]
+    Path("in.txt").write_text("\n".join(rows))
+    printed = subprocess.check_output([os.environ["PROGRAM"], "in.txt", *options], encoding="utf-8")
+    summary, table, *walkthrough = printed.split("\n\n")
+    marked = {row.split()[2] for row in table.splitlines() if row.endswith("can get stuck")}
+    return summary.split(", ")[-1], marked, "".join(walkthrough).splitlines()
+
+
+def check(given, lines, expected, *options):
+    """Returns how many replies the walkthrough has."""
+    summary, marked, walkthrough = run(given, lines, *options)
+    assert summary == f"{len(expected):,} where a player can get stuck" and marked == expected, summary
+    assert bool(walkthrough) == bool(expected)
+    if not walkthrough:
+        return None
+    start, *steps, end = walkthrough
+    on = frozenset(start.removeprefix("starting flags: ").split(", ")) - {"none"}
+    assert on <= set(given)
+    state = next(iter(lines)), on
+    for step in steps:
+        name, number = re.fullmatch(r"\d+ (\S+), reply (\d+)", step).groups()
+        assert name == state[0]
+        state = choose(lines, state, int(number) - 1)
+    assert end.split()[-1] == state[0] and state[0] in marked and is_stuck(lines, state)
+    return len(steps)
+
+
+def inn(count, seed):
+    """Questions that unlock each other at random, and a cellar whose key takes two of them."""
+    rng = random.Random(seed)
+    given, menu = [f"g{n}" for n in range(30)], []
+    lines = {"menu": menu}
+    for n in range(count):
+        needs = [f"if h{rng.randrange(n)}" for _ in range(rng.choice([0, 1, 1, 2]) if n else 0)]
+        menu.append((f"a{n}", ["once", f"set h{n}", *needs]))
+        flag = rng.choice([f"h{rng.randrange(count)}", rng.choice(given)])
+        either = [("menu", [f"if {flag}"]), ("menu", [f"unless {flag}"])]
+        lines[f"a{n}"] = rng.choice([either, [("menu", [])], [("menu", ["once"])]])
+    menu.append(("menu", ["once", "set key", *(f"if h{n}" for n in rng.sample(range(count), 2))]))
+    menu += [("cellar", ["if key"]), ("END", [])]
+    return given, lines | {"cellar": [("well", ["clear key"]), ("menu", ["if key"])], "well": [("cellar", [])]}
+
+
+def saga(count):
+    """One menu after another, and a door at the end that needs the key from the start."""
+    lines = {"start": [("m0", ["set key"])]}
+    for act in range(count):
+        lines[f"m{act}"] = [(f"m{act + 1}", [])]
+        for n in range(9):
+            needs = [f"if h{act}_{n - 1}"] * (n % 3 > 0)
+            lines[f"m{act}"].append((f"a{act}_{n}", ["once", f"set h{act}_{n}", *needs]))
+            lines[f"a{act}_{n}"] = [(f"m{act}", [f"{verb} h{act}_2"]) for verb in ("if", "unless")]
+    return lines | {f"m{count}": [("END", ["if key"])]}
+
+
+def odometer():
+    """Counts from 0 to 999,999, and can end at any number but the last. Every flag bears on that."""
+    replies = [("END", [f"unless d{digit}_9"]) for digit in range(6)]
+    for digit in range(6):
+        carry = [f"if d{low}_9" for low in range(digit)]
+        carry += [f"clear d{low}_{n}" for low in range(digit) for n in range(1, 10)]
+        for n in range(1, 10):
+            step = [f"if d{digit}_{n - 1}"] * (n > 1) + [f"unless d{digit}_{n}", f"set d{digit}_{n}"]
+            replies.append(("count", step + carry))
+    return {"count": replies}
+
+
+def check_sheets(lines, marked):
+    """Each marked line has the badge, and each reply's terms are on its slip."""
+    groups = {}
+    for path in Path("out").iterdir():
+        root = xml.parse(path).getroot()
+        check_page(root)
+        groups |= {group.get("id"): group for group in root.iter(SVG + "g") if group.get("id")}
+    cards = [group for key, group in groups.items() if key.startswith("line-")]
+    assert len(cards) == len(lines)
+    for card in cards:
+        label, *words = [text.text for text in card.iter(SVG + "text")]
+        number, name = label.split()
+        assert ("CAN GET STUCK" in words) == ("stuck" in card.get("class").split()) == (name in marked)
+        for position, (_, terms) in enumerate(lines[name], 1):
+            slip = groups.get(f"reply-{number}-{position}", [])
+            assert " ".join(text.text for text in slip if text.get("class") == "ink-accent") == ", ".join(terms)
+
+
+for seed in range(12):
+    check(*inn(80, seed), {"cellar", "well"})
+
+# 10,000 lines. Once the key can be dropped in the second act, a player can be stuck from there on.
+lines = saga(1000)
+check([], lines, set())
+lines["m1"].append(("m1", ["clear key"]))
+marked = {name for name in lines if not re.match("start|[am]0", name)}
+assert check([], lines, marked, "-o", "out") == 3
+check_sheets(lines, marked)
+
+# Plays reach exactly 1,000,000 combinations, and then one more.
+assert check([], odometer(), {"count"}) == 999_999
+assert run([], {"start": [("count", [])]} | odometer()) == ("conditions not checked", set(), [])
