@@ -1,6 +1,6 @@
 # Branching Dialogue Sheets
 
-Lays out a game conversation as SVG sheets. It finds the lines that players must pass through, nests side topics beneath them, lines up the places where branches meet again, and shortens each return to a small tag. Loops that a player can't escape are red.
+Lays out a game conversation as SVG sheets. It finds the lines that players must pass through, nests side topics beneath them, lines up the places where branches meet again, and shortens each return to a small tag. Loops that a player can't escape are red. If replies have conditions, it also finds where a player can get stuck, and shows how.
 
     stet build                                 # builds tmp/main
     tmp/main examples/ferry.txt                # prints what it found
@@ -29,11 +29,31 @@ Saving replaces the sheets that this program saved in the folder under the same 
     Go on, then.
 
 - The file is UTF-8, and its rows end in LF, CR LF or CR. `== name: Speaker` begins a line. The speaker and the title are optional.
-- The line's text follows. Its rows are joined, and a blank row starts a paragraph. Put `\` before a row of text that starts with `==`, `>`, `->`, `//` or `\`, or that ends in `-> END` or in `->` and a line's name. Without it, a row that ends that way is refused, as a reply whose `>` was forgotten. `Abbey -> two miles` names no line, so it's text.
+- The line's text follows. Its rows are joined, and a blank row starts a paragraph. Put `\` before a row of text that starts with `==`, `>`, `->`, `//` or `\`, or that ends in `-> END` or in `->` and a line's name, with or without terms after it. Without it, a row that ends that way is refused, as a reply whose `>` was forgotten. `Abbey -> two miles` names no line, so it's text.
 - `> words -> name` is a reply, on one row. `-> name` moves on with no words. A reply goes to the name after its last `->`.
 - A row that begins with `//` is a comment. A comment needs a row of its own, so a reply with `//` between two `->` is refused.
 - A reply to `END` is an ending, and so is a line with no replies.
 - If there are several greetings, begin with a line that has no text and a reply for each, such as `> (quest done) -> thanks`.
+
+## Conditions
+
+    given: key, alarm
+    == gate: Guard
+    > Unlock it. -> yard: if key, unless alarm, clear key, set free, once
+
+- A reply's target may be followed by a colon and terms. It's offered only while each `if` flag is on, each `unless` flag is off, and, with `once`, it hasn't been chosen yet. Choosing it then applies `set` and `clear` in written order.
+- A flag's name is ASCII letters, digits and `_`, and case matters. Flags start off, except those in `given:` rows before the first line, which come from the game and may start in any combination. Testing or clearing a flag that's never set or given is a mistake.
+
+A play begins at the first line and chooses only offered replies. The player is stuck when no way of playing on reaches an ending. A line that has replies but offers none doesn't end the conversation.
+
+A line's last note is `can get stuck` if it has a route to an ending and some play arrives there stuck. The summary counts those lines, and one of the shortest such plays follows the table, with the given flags that start on. The exit code is still 0.
+
+    starting flags: key, alarm
+    1 gate, reply 2: Sell the key.
+    3 market, reply 1
+    stuck at 4 cell
+
+Conditions are always checked if plays reach at most 1,000,000 combinations of line, flags and used replies. Above that, they're still checked if few flags bear on each trap, however many others there are. Otherwise the program gives up after some seconds, and the summary ends `conditions not checked`, with no such notes or walkthrough.
 
 ## Reading a sheet
 
@@ -42,8 +62,9 @@ Saving replaces the sheets that this program saved in the folder under the same 
 | a navy card | Every route from the start to an ending uses this line. |
 | a pink card | There's no route from here to an ending. |
 | a red card | The same, and the line is in a loop that no reply leaves. |
+| an orange card | A player can get stuck here. If the line is also must-pass, the card says so and has a navy edge. |
 | a dashed card | No route from the start reaches it. These are on the last sheets. |
-| a yellow slip | A reply. They're numbered, and read left to right and then down. |
+| a yellow slip | A reply. They're numbered, and read left to right and then down. Any terms are in bold, below the words. |
 | a colored tag | The reply returns to the line that it names. |
 | a box | A topic whose only way in is its first line. A dashed box is one part of a long topic. |
 | a pointed sign | The arrow carries on at the line and sheet that it names. |
@@ -55,7 +76,7 @@ In a browser, tags and signs are links.
 - This text format is the only one that's read. A line with no replies is an ending, even if its replies were forgotten.
 - A mistyped reply that the rules on a forgotten `>` and on `//` don't catch is read as it's written. So `Go on. -> knes`, with no `>` and a name that no line has, is text.
 - A reply from an unreachable line into a topic's middle takes the topic's box away.
-- Conditions are only text, and any reply can be chosen. A loop whose only way out needs an item isn't marked.
+- Only `can get stuck` and the walkthrough follow conditions. The other findings, the numbers and the boxes follow every arrow, whatever its terms, so a line that no play reaches isn't marked for that.
 - A folder is for one conversation. Sheets there from another, or edited ones that still pass for sheets, are replaced or removed. Names are checked once, before the first sheet is saved, so don't put a file under one while a run is saving.
 - An interrupted run can leave old sheets among the new, so run it again. A power cut can also leave a sheet empty or damaged, and then you have to remove it first.
 - Every row is set left to right, so Arabic and Hebrew may be out of order.
@@ -82,6 +103,7 @@ Only tested:
 - Reading the file, and refusing mistyped replies. Generated conversations are written out and read back.
 - Which topics are chosen for a box, and which files pass for sheets. Saving is tried on generated folders, which also shows that it's refused just when it should be, and names the right file.
 - Which trapped lines form a loop, how a line's number and name are written, and putting the cells into the table. The printed table is compared with slow searches of the written conversation.
+- Where a player can get stuck, and the walkthrough. They're compared with a slow player on generated conversations.
 - The drawing: that the marks, boxes, arrows, tags and full text reach the sheets, that each tag, sign and caption names the right line, and that everything is on the page with nothing covering it. The geometry is checked on generated conversations, and a script checks the saved files and the table again at up to 10,000 lines.
 - The colors and dashes in the key above, and that text, arrows and boxes show up on what's behind them. A script applies the styles to the example's sheets and to generated ones, with boxes up to 99 deep. No test uses a browser.
 
