@@ -1,4 +1,6 @@
 // What a player can do when the replies' terms are followed.
+part proofs/plays
+
 import ./conversation { Conversation, Reply, Term }
 
 // A line that's being shown, and whether each flag is on.
@@ -17,11 +19,19 @@ pub fn allows(term: Term, on: [Bool]) -> Bool {
   term.verb.needs is none or term.verb.needs == on[term.flag]
 }
 
-fn is_offered(reply: Reply, on: [Bool]) -> Bool { reply.terms.all(term => allows(term, on)) }
+fn is_offered(reply: Reply, on: [Bool]) -> Bool {
+  claim result == offers(reply, on)
+
+  reply.terms.all(term => allows(term, on))
+}
 
 pub fn flags_after(reply: Reply, before: [Bool]) -> List<Bool> {
+  claim result == applied(reply.terms, before)
+
   var on = copy before
-  for term in reply.terms {
+  for at, term in reply.terms {
+    invariant on == applied(reply.terms[..at], before)
+
     if term.verb.makes is some(value) { on[term.flag] = value }
   }
 
@@ -30,6 +40,11 @@ pub fn flags_after(reply: Reply, before: [Bool]) -> List<Bool> {
 
 // Where the reply at this position leads, unless it isn't offered or it ends the conversation.
 pub fn Situation.choose(self, conversation: Conversation, position: Size) -> Situation? {
+  claim if result is some(next) { moves(conversation, self, position, next) }
+  claim every next: Situation {
+    if moves(conversation, self, position, next) { result == next }
+  }
+
   reply = try conversation.lines[@line].replies.get(position)
   :line(to) = reply.target else return none
   if not is_offered(reply, @on) { return none }
@@ -37,19 +52,165 @@ pub fn Situation.choose(self, conversation: Conversation, position: Size) -> Sit
 }
 
 pub fn Situation.can_end_here(self, conversation: Conversation) -> Bool {
+  claim result == is_ending(conversation, self)
+
   replies = conversation.lines[@line].replies
   replies.is_empty() or replies.any(reply => reply.target is :end and is_offered(reply, @on))
 }
 
 // Whether it starts as a play may, chooses only replies that are offered, and ends where it says.
 pub fn Walkthrough.can_be_played(self, conversation: Conversation) -> Bool {
+  claim if result {
+    any play: Play { describes(conversation, self, play) }
+  }
+
+  claim if result { can_arrive(conversation, @end) }
+
   if @starts_on.size != conversation.flags.size { return false }
   if @starts_on[conversation.given_count..].has(true) { return false }
 
   var situation = Situation { line: 0, on: @starts_on }
-  for position in @choices {
+  spec var seen: [Situation] = [situation]
+  for at, position in @choices {
+    invariant seen.size == at + 1 and seen[at] == situation
+    invariant is_start(conversation, seen[0]) and seen[0].on == @starts_on
+    invariant every step in 0..at {
+      moves(conversation, seen[step], @choices[step], seen[step + 1])
+    }
+
     situation = situation.choose(conversation, position) else return false
+    spec seen = seen + [situation]
   }
 
+  prove if situation == @end { describes(conversation, self, Play { situations: seen }) }
+  prove if situation == @end { is_play_to(conversation, @end, Play { situations: seen }) }
   situation == @end
+}
+
+// The terms that the claims are written in.
+
+pub spec fn is_on(on: [Bool], flag: Int) -> Bool { 0 <= flag < on.size and on[flag] }
+
+pub spec fn passes(term: Term, on: [Bool]) -> Bool {
+  match term.verb {
+    :only_if => is_on(on, term.flag)
+    :unless | :once => not is_on(on, term.flag)
+    :set | :clear => true
+  }
+}
+
+pub spec fn offers(reply: Reply, on: [Bool]) -> Bool {
+  every term in reply.terms { passes(term, on) }
+}
+
+pub spec fn changed_by(term: Term, on: [Bool]) -> [Bool] {
+  claim result.size == on.size
+
+  if term.flag >= on.size { return on }
+  match term.verb {
+    :set | :once => on.with_item_at(term.flag, true)
+    :clear => on.with_item_at(term.flag, false)
+    :only_if | :unless => on
+  }
+}
+
+pub spec fn applied(terms: [Term], on: [Bool]) -> [Bool] {
+  claim result.size == on.size
+
+  last = terms.last() else return on
+  changed_by(last, applied(terms[..terms.size - 1], on))
+}
+
+// Whether the reply at this position is offered, and leads from the one situation to the other.
+pub spec fn moves(
+  conversation: Conversation,
+  from: Situation,
+  position: Int,
+  to: Situation,
+) -> Bool {
+  from.line < conversation.lines.size
+    and 0 <= position < conversation.lines[from.line].replies.size
+    and conversation.lines[from.line].replies[position].target == :line(to.line)
+    and offers(conversation.lines[from.line].replies[position], from.on)
+    and to.on == applied(conversation.lines[from.line].replies[position].terms, from.on)
+}
+
+pub spec fn leads(conversation: Conversation, from: Situation, to: Situation) -> Bool {
+  any position: Size { moves(conversation, from, position, to) }
+}
+
+pub spec fn is_start(conversation: Conversation, situation: Situation) -> Bool {
+  situation.line == 0
+    and situation.on.size == conversation.flags.size
+    and every flag in conversation.given_count..situation.on.size { not situation.on[flag] }
+}
+
+pub spec fn is_ending(conversation: Conversation, situation: Situation) -> Bool {
+  situation.line < conversation.lines.size
+    and (conversation.lines[situation.line].replies.size == 0
+      or any reply in conversation.lines[situation.line].replies {
+        reply.target is :end and offers(reply, situation.on)
+      })
+}
+
+pub spec data Play { situations: List<Situation> }
+
+pub spec fn is_playable(conversation: Conversation, play: Play) -> Bool {
+  play.situations.size > 0 and every step in 1..play.situations.size {
+    leads(conversation, play.situations[step - 1], play.situations[step])
+  }
+}
+
+pub spec fn is_play_to(conversation: Conversation, end: Situation, play: Play) -> Bool {
+  is_playable(conversation, play)
+    and is_start(conversation, play.situations[0])
+    and play.situations[play.situations.size - 1] == end
+}
+
+pub spec fn is_way_to_finish(conversation: Conversation, from: Situation, play: Play) -> Bool {
+  is_playable(conversation, play)
+    and play.situations[0] == from
+    and is_ending(conversation, play.situations[play.situations.size - 1])
+}
+
+pub spec fn can_arrive(conversation: Conversation, situation: Situation) -> Bool {
+  opaque
+  any play: Play { is_play_to(conversation, situation, play) }
+}
+
+pub spec fn can_finish(conversation: Conversation, situation: Situation) -> Bool {
+  opaque
+  any play: Play { is_way_to_finish(conversation, situation, play) }
+}
+
+pub spec fn arrives_stuck(conversation: Conversation, line: Int) -> Bool {
+  any situation: Situation {
+    situation.line == line
+      and can_arrive(conversation, situation)
+      and not can_finish(conversation, situation)
+  }
+}
+
+// Whether a player who starts with the walkthrough's flags and makes its choices has this play.
+pub spec fn describes(conversation: Conversation, walkthrough: Walkthrough, play: Play) -> Bool {
+  play.situations.size == walkthrough.choices.size + 1
+    and is_start(conversation, play.situations[0])
+    and play.situations[0].on == walkthrough.starts_on
+    and play.situations[walkthrough.choices.size] == walkthrough.end
+    and every step, position in walkthrough.choices {
+      moves(conversation, play.situations[step], position, play.situations[step + 1])
+    }
+}
+
+// Whether the marks are right, and any mark comes with a walkthrough that ends stuck at one.
+pub spec fn are_right(conversation: Conversation, has_route: [Bool], findings: Findings) -> Bool {
+  findings.can_get_stuck.size == has_route.size
+    and (every line, is_marked in findings.can_get_stuck {
+      is_marked == (has_route[line] and arrives_stuck(conversation, line))
+    })
+    and match findings.walkthrough {
+      some(play) =>
+        is_on(findings.can_get_stuck, play.end.line) and not can_finish(conversation, play.end)
+      none => not findings.can_get_stuck.has(true)
+    }
 }
