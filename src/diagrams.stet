@@ -1,6 +1,8 @@
 // Sets of combinations of flags, as binary decision diagrams. A diagram only asks about the flags
 // that decide whether a combination is in its set, so the others cost nothing.
-import ./plays { TooLarge }
+part proofs/diagrams
+
+import ./plays { TooLarge, is_on }
 
 // A set is known by the position of its first node. Equal sets have the same one.
 pub type Diagram = u32
@@ -22,6 +24,11 @@ pub type Diagrams {
   givens: Map<(Diagram, Setting), Diagram> = Map(),
   steps_left: Int,
 }
+  claim @nodes.size > full
+  claim every at in full + 1..@nodes.size { @nodes[at].off < at and @nodes[at].on < at }
+  claim every node, at in @positions { full < at < @nodes.size and @nodes[at] == node }
+  claim every parts, chosen in @choices { is_choice(@nodes, parts.0, parts.1, parts.2, chosen) }
+  claim every parts, found in @givens { is_given(@nodes, parts.0, parts.1, found) }
 
 // Fails with TooLarge once it has taken this many steps in all.
 pub fn Diagrams.new(take ranks: List<Size>, max_steps: Size) -> Diagrams {
@@ -30,24 +37,36 @@ pub fn Diagrams.new(take ranks: List<Size>, max_steps: Size) -> Diagrams {
   Diagrams { ranks, nodes: [unused, unused], steps_left: max_steps }
 }
 
-pub fn Diagrams.spend(edit self, steps: Size) {
+fn Diagrams.spend(edit self, steps: Size) {
+  claim @nodes == old @nodes
+
   if @steps_left < steps { fail TooLarge {} }
   @steps_left -= steps
 }
 
 fn Diagrams.node(edit self, flag: Size, off: Diagram, on: Diagram) -> Diagram {
+  proved require @knows(off) and @knows(on)
+  claim @extends(old self) and @knows(result)
+  claim every flags: List<Bool> {
+    @holds(result, flags) == @holds(if is_on(flags, flag) { on } else { off }, flags)
+  }
+
   if off == on { return off }
   node = Node { flag, off, on }
   if @positions.get(node) is some(known) { return known }
 
   added = Diagram(@nodes.size)
   @nodes.push(node)
+  proof sets_stay(old @nodes, @nodes)
   @positions[node] = added
   added
 }
 
 // The combinations in which the flag has this value.
 pub fn Diagrams.with_flag(edit self, flag: Size, value: Bool) -> Diagram {
+  claim @extends(old self) and @knows(result)
+  claim every on: List<Bool> { @holds(result, on) == (is_on(on, flag) == value) }
+
   if value { @node(flag, empty, full) } else { @node(flag, full, empty) }
 }
 
@@ -59,6 +78,11 @@ fn Diagrams.earlier(self, flag: Size, diagram: Diagram) -> Size {
 
 // What's left of a diagram if the flag is off, and if it's on. It mustn't ask about an earlier one.
 fn Diagrams.split(self, diagram: Diagram, flag: Size) -> (Diagram, Diagram) {
+  claim @knows(diagram) and @knows(result.0) and @knows(result.1)
+  claim every on: List<Bool> {
+    @holds(diagram, on) == @holds(if is_on(on, flag) { result.1 } else { result.0 }, on)
+  }
+
   node = @nodes[diagram]
   if diagram > full and node.flag == flag { (node.off, node.on) } else { (diagram, diagram) }
 }
@@ -66,6 +90,10 @@ fn Diagrams.split(self, diagram: Diagram, flag: Size) -> (Diagram, Diagram) {
 // The set that's like `inside` within `test`, and like `outside` elsewhere.
 fn Diagrams.choose(edit self, test: Diagram, inside: Diagram, outside: Diagram) -> Diagram {
   max_depth 4096
+  proved require @knows(test) and @knows(inside) and @knows(outside)
+  claim if succeeds {
+    @extends(old self) and is_choice(@nodes, test, inside, outside, result)
+  }
 
   @spend(1)
   if test == full or inside == outside { return inside }
@@ -83,15 +111,42 @@ fn Diagrams.choose(edit self, test: Diagram, inside: Diagram, outside: Diagram) 
   chosen
 }
 
-pub fn Diagrams.union(edit self, a: Diagram, b: Diagram) -> Diagram { @choose(a, full, b) }
+pub fn Diagrams.union(edit self, a: Diagram, b: Diagram) -> Diagram {
+  proved require @knows(a) and @knows(b)
+  claim if succeeds { @extends(old self) and @knows(result) }
+  claim every on: List<Bool> {
+    if succeeds { @holds(result, on) == (@holds(a, on) or @holds(b, on)) }
+  }
 
-pub fn Diagrams.intersection(edit self, a: Diagram, b: Diagram) -> Diagram { @choose(a, b, empty) }
+  @choose(a, full, b)
+}
 
-pub fn Diagrams.complement(edit self, a: Diagram) -> Diagram { @choose(a, empty, full) }
+pub fn Diagrams.intersection(edit self, a: Diagram, b: Diagram) -> Diagram {
+  proved require @knows(a) and @knows(b)
+  claim if succeeds { @extends(old self) and @knows(result) }
+  claim every on: List<Bool> {
+    if succeeds { @holds(result, on) == (@holds(a, on) and @holds(b, on)) }
+  }
+
+  @choose(a, b, empty)
+}
+
+pub fn Diagrams.complement(edit self, a: Diagram) -> Diagram {
+  proved require @knows(a)
+  claim if succeeds { @extends(old self) and @knows(result) }
+  claim every on: List<Bool> {
+    if succeeds { @holds(result, on) == not @holds(a, on) }
+  }
+
+  @choose(a, empty, full)
+}
 
 // The combinations that are in the set once the setting has been made.
 pub fn Diagrams.given(edit self, diagram: Diagram, setting: Setting) -> Diagram {
   max_depth 4096
+  proved require @knows(diagram)
+  claim if succeeds { @extends(old self) and @knows(result) }
+  claim if succeeds { is_given(@nodes, diagram, setting, result) }
 
   @spend(1)
   if diagram <= full { return diagram }
@@ -111,8 +166,12 @@ pub fn Diagrams.given(edit self, diagram: Diagram, setting: Setting) -> Diagram 
 }
 
 pub fn Diagrams.has(self, diagram: Diagram, on: [Bool]) -> Bool {
+  claim result == @holds(diagram, on)
+
   var at = diagram
   while at > full {
+    invariant @holds(at, on) == @holds(diagram, on)
+
     node = @nodes[at]
     at = if on[node.flag] { node.on } else { node.off }
   }
@@ -130,4 +189,46 @@ pub fn Diagrams.pick(self, diagram: Diagram) -> List<Bool> {
   }
 
   on
+}
+
+// The terms that the claims are written in.
+
+pub spec fn Diagrams.knows(self, diagram: Diagram) -> Bool { diagram < @nodes.size }
+
+// Whether the combination is in the set.
+pub spec fn Diagrams.holds(self, diagram: Diagram, on: [Bool]) -> Bool {
+  is_in(@nodes, diagram, on)
+}
+
+spec fn is_in(nodes: [Node], diagram: Diagram, on: [Bool]) -> Bool {
+  decreases diagram
+
+  if diagram <= full or diagram >= nodes.size { return diagram == full }
+  next = if is_on(on, nodes[diagram].flag) { nodes[diagram].on } else { nodes[diagram].off }
+  next < diagram and is_in(nodes, next, on)
+}
+
+// Whether every set that was known is still the same.
+pub spec fn Diagrams.extends(self, before: Diagrams) -> Bool {
+  before.nodes.size <= @nodes.size and every diagram: Diagram {
+    every on: List<Bool> {
+      if before.knows(diagram) { @holds(diagram, on) == before.holds(diagram, on) }
+    }
+  }
+}
+
+pub spec fn Setting.turns(self, before: [Bool], after: [Bool]) -> Bool {
+  @stop <= before.size and after.size == before.size and every flag in 0..before.size {
+    after[flag] == if @first <= flag < @stop { @value } else { before[flag] }
+  }
+}
+
+spec fn is_given(nodes: [Node], diagram: Diagram, setting: Setting, found: Diagram) -> Bool {
+  diagram < nodes.size and found < nodes.size and every before: List<Bool> {
+    every after: List<Bool> {
+      if setting.turns(before, after) {
+        is_in(nodes, found, before) == is_in(nodes, diagram, after)
+      }
+    }
+  }
 }
