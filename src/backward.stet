@@ -1,15 +1,23 @@
 // Finds where a player can get stuck by working backward, with a set of flag combinations for each
 // line: first from the endings, and then from the situations that lead to none. A flag that doesn't
 // bear on those never comes into it, however many situations the plays reach.
-import ./conversation { Conversation, Reply }
+part proofs/backward
+
+import ./conversation { Conversation, Reply, Term }
 import ./diagrams { Diagram, Diagrams, Setting, empty, full }
-import ./plays { Findings, Situation, Walkthrough }
+import ./plays {
+  Findings, Situation, Walkthrough, applied, are_right, arrival_extends, arrives_stuck, can_arrive,
+  can_finish, changed_by, ending_finishes, finish_extends, holds_on_arrival, is_ending, is_on,
+  is_start, leads, moves, never_finishes, offers, passes,
+}
 
 // A reply, as its line and its position there.
 data Source { line: Size, position: Size }
 
 // For each line, the replies that go to it.
 fn find_sources(conversation: Conversation) -> List<List<Source>> {
+  claim are_sources(conversation, result)
+
   var sources = List.filled(conversation.lines.size, List<Source>())
   for from, line in conversation.lines {
     for position, reply in line.replies {
@@ -49,13 +57,41 @@ fn before_reply(
   after: Diagram,
   is_heeded: [Bool],
 ) -> Diagram {
+  proved require diagrams.knows(after) and every term in reply.terms { term.flag < is_heeded.size }
+  claim if succeeds { diagrams.extends(old diagrams) and diagrams.knows(result) }
+  claim every on: List<Bool> {
+    if succeeds and on.size == is_heeded.size {
+      diagrams.holds(result, on)
+        == (may_offer(reply.terms, on, is_heeded)
+          and (old diagrams).holds(after, applied(reply.terms, on)))
+    }
+  }
+
   var set = after
-  for term in reverse reply.terms {
+  for at, term in reverse reply.terms {
+    invariant diagrams.extends(old diagrams) and diagrams.knows(set)
+    invariant every on: List<Bool> {
+      if on.size == is_heeded.size {
+        diagrams.holds(set, applied(reply.terms[..at], on))
+          == (old diagrams).holds(after, applied(reply.terms, on))
+      }
+    }
+
+    proof term_is_setting(reply.terms, at, is_heeded.size)
     value = term.verb.makes else continue
     set = diagrams.given(set, Setting { first: term.flag, stop: term.flag + 1, value })
   }
 
-  for term in reply.terms {
+  for at, term in reply.terms {
+    invariant diagrams.extends(old diagrams) and diagrams.knows(set)
+    invariant every on: List<Bool> {
+      if on.size == is_heeded.size {
+        diagrams.holds(set, on)
+          == (may_offer(reply.terms[..at], on, is_heeded)
+            and (old diagrams).holds(after, applied(reply.terms, on)))
+      }
+    }
+
     value = term.verb.needs else continue
     if not is_heeded[term.flag] { continue }
     allowed = diagrams.with_flag(term.flag, value)
@@ -71,19 +107,54 @@ fn step_back(
   edit diagrams: Diagrams,
   edit sets: List<Diagram>,
   conversation: Conversation,
-  sources: [Source],
+  sources: [List<Source>],
+  to: Size,
   after: Diagram,
   is_heeded: [Bool],
 ) -> List<Size> {
+  proved require are_sources(conversation, sources) and is_heeded.size == conversation.flags.size
+  proved require are_sets(conversation, diagrams, sets) and diagrams.knows(after)
+  claim if succeeds {
+    has_grown(conversation, old diagrams, old sets, diagrams, sets)
+  }
+
+  claim if succeeds { lists_changes(result, old sets, sets) }
+  claim if succeeds { is_followed_back(conversation, diagrams, sets, to, after) }
+  spec is_exact = not is_heeded.has(false)
+    and are_sound(conversation, old diagrams, old sets)
+    and after == (old sets).get(to)
+  claim if succeeds and is_exact { are_sound(conversation, diagrams, sets) }
+
   var grown = List<Size>()
-  for source in sources {
+  for at, source in sources[to] {
+    invariant has_grown(conversation, old diagrams, old sets, diagrams, sets)
+    invariant lists_changes(grown, old sets, sets)
+    invariant if is_exact { are_sound(conversation, diagrams, sets) }
+    invariant every done in 0..at {
+      has_source(conversation, diagrams, sets, sources[to][done], after)
+    }
+
+    spec (earlier, earlier_sets) = (diagrams, sets)
     reply = conversation.lines[source.line].replies[source.position]
     added = before_reply(edit diagrams, reply, after, is_heeded)
     wider = diagrams.union(added, sets[source.line])
     if wider != sets[source.line] { grown.push(source.line) }
     sets[source.line] = wider
+    prove has_grown(conversation, earlier, earlier_sets, diagrams, sets)
+    prove has_source(conversation, diagrams, sets, source, after)
+    prove every from: Situation {
+      if is_exact
+          and fits(conversation, from)
+          and from.line == source.line
+          and diagrams.holds(added, from.on) {
+        can_finish(conversation, from)
+      }
+    } by {
+      reply_finishes(conversation, old diagrams, old sets, from, source.position, to)
+    }
   }
 
+  proof sources_are_followed(conversation, diagrams, sets, sources, to, after)
   grown
 }
 
@@ -93,16 +164,42 @@ fn find_endings(
   conversation: Conversation,
   all_flags: [Bool],
 ) -> List<Diagram> {
-  var sets = List<Diagram>()
-  for line in conversation.lines {
+  proved require all_flags.size == conversation.flags.size and not all_flags.has(false)
+  claim if succeeds { are_sets(conversation, diagrams, result) }
+  claim every situation: Situation {
+    if succeeds and fits(conversation, situation) {
+      covers(diagrams, result, situation) == is_ending(conversation, situation)
+    }
+  }
+
+  var sets = List.filled(conversation.lines.size, empty)
+  for number, line in conversation.lines {
+    invariant are_sets(conversation, diagrams, sets)
+    invariant every situation: Situation {
+      if fits(conversation, situation) and situation.line < number {
+        covers(diagrams, sets, situation) == is_ending(conversation, situation)
+      }
+    }
+
+    spec earlier = diagrams
     var set = if line.replies.is_empty() { full } else { empty }
-    for reply in line.replies {
+    for at, reply in line.replies {
+      invariant diagrams.extends(earlier) and diagrams.knows(set)
+      invariant every on: List<Bool> {
+        if on.size == all_flags.size {
+          diagrams.holds(set, on)
+            == (line.replies.size == 0 or any done in 0..at {
+              line.replies[done].target is :end and offers(line.replies[done], on)
+            })
+        }
+      }
+
       if reply.target is not :end { continue }
       offered = before_reply(edit diagrams, reply, full, all_flags)
       set = diagrams.union(offered, set)
     }
 
-    sets.push(set)
+    sets[number] = set
   }
 
   sets
@@ -114,8 +211,16 @@ fn find_can_finish(
   conversation: Conversation,
   sources: [List<Source>],
 ) -> List<Diagram> {
+  proved require are_sources(conversation, sources)
+  claim if succeeds { are_exact(conversation, diagrams, result) }
+
   all_flags = List.filled(conversation.flags.size, true)
   var sets = find_endings(edit diagrams, conversation, all_flags)
+  prove every end: Situation {
+    if is_ending(conversation, end) { can_finish(conversation, end) }
+  } by {
+    ending_finishes(conversation, end)
+  }
 
   // A set that's full is final, and may save working out others. After those the last line goes
   // first, since most replies lead to later lines.
@@ -123,21 +228,31 @@ fn find_can_finish(
   var queue =
     Heap.of(List.filled_by(sets.size, line => (sets[line] == full, line)), (a, b) => a > b)
   while queue.pop((a, b) => a > b) is some((_, to)) {
+    invariant are_sets(conversation, diagrams, sets) and is_waiting.size == sets.size
+    invariant are_sound(conversation, diagrams, sets) and have_endings(conversation, diagrams, sets)
+    invariant every line in 0..sets.size {
+      is_waiting[line] or is_followed_back(conversation, diagrams, sets, line, sets[line])
+    }
+
+    invariant are_queued(is_waiting, queue.items())
+
     if not is_waiting[to] { continue }
     is_waiting[to] = false
-    for line in step_back(
-      edit diagrams,
-      edit sets,
-      conversation,
-      sources[to],
-      sets[to],
-      all_flags,
-    ) {
+    spec (earlier, earlier_sets, was_waiting) = (diagrams, sets, is_waiting)
+    grown = step_back(edit diagrams, edit sets, conversation, sources, to, sets[to], all_flags)
+    proof followed_stays(conversation, earlier, earlier_sets, diagrams, sets)
+    for at, line in grown {
+      invariant is_waiting.size == sets.size and are_queued(is_waiting, queue.items())
+      invariant every other in 0..sets.size {
+        if was_waiting[other] or grown[..at].has(other) { is_waiting[other] }
+      }
+
       is_waiting[line] = true
       queue.push((sets[line] == full, line), (a, b) => a > b)
     }
   }
 
+  proof rest_is_stuck(conversation, diagrams, sets)
   sets
 }
 
@@ -188,6 +303,11 @@ fn find_attempt(
   goal: Diagram,
   is_heeded: [Bool],
 ) -> Attempt? {
+  proved require are_sources(conversation, sources) and is_heeded.size == conversation.flags.size
+  proved require diagrams.knows(goal)
+  claim if succeeds { diagrams.extends(old diagrams) }
+  claim if succeeds and result is none { never_arrives(conversation, diagrams, lines, goal) }
+
   at_start = Setting {
     first: conversation.given_count,
     stop: conversation.flags.size,
@@ -195,21 +315,60 @@ fn find_attempt(
   }
 
   var sets = List.filled(conversation.lines.size, empty), layer = Layer(), layers = List<Layer>()
-  for line in lines {
+  for at, line in lines {
+    invariant sets.size == conversation.lines.size
+    invariant lists_sets(layer, List.filled(sets.size, empty), sets)
+    invariant every set in sets { set == goal or set == empty }
+    invariant every done in lines[..at] { done < sets.size and sets[done] == goal }
+
     sets[line] = goal
     layer[line] = goal
   }
 
   while not layer.is_empty() {
+    invariant diagrams.extends(old diagrams) and are_sets(conversation, diagrams, sets)
+    invariant have_goal(diagrams, sets, lines, goal)
+    invariant every line, set in layer { line < sets.size and sets[line] == set }
+    invariant every line in 0..sets.size {
+      layer.has(line) or is_followed_back(conversation, diagrams, sets, line, sets[line])
+    }
+
+    invariant layer.has(0) or have_no_start(conversation, diagrams, sets)
+
     layers.push(layer)
+    spec (earlier, earlier_sets) = (diagrams, sets)
     starts = diagrams.given(sets[0], at_start)
     if starts != empty {
       return walk(diagrams, conversation, layers, diagrams.pick(starts), is_heeded)
     }
 
+    prove every start: Situation {
+      if is_start(conversation, start) { not covers(earlier, sets, start) }
+    } by {
+      prove at_start.turns(start.on, start.on)
+    }
+
+    proof followed_stays(conversation, earlier, sets, diagrams, sets)
     var next = Layer()
     for to, after in layer {
-      for line in step_back(edit diagrams, edit sets, conversation, sources[to], after, is_heeded) {
+      invariant has_grown(conversation, earlier, earlier_sets, diagrams, sets)
+      invariant lists_sets(next, earlier_sets, sets)
+      invariant every line in 0..sets.size {
+        _rest.has(line) or is_followed_back(conversation, diagrams, sets, line, earlier_sets[line])
+      }
+
+      spec (latest, latest_sets) = (diagrams, sets)
+      grown = step_back(edit diagrams, edit sets, conversation, sources, to, after, is_heeded)
+      proof followed_stays(conversation, latest, latest_sets, diagrams, sets)
+      for at, line in grown {
+        invariant every other, set in next {
+          other < sets.size and (sets[other] == set or grown[at..].has(other))
+        }
+
+        invariant every other in 0..sets.size {
+          next.has(other) or grown[at..].has(other) or sets[other] == earlier_sets[other]
+        }
+
         next[line] = sets[line]
       }
     }
@@ -217,6 +376,7 @@ fn find_attempt(
     layer = next
   }
 
+  proof no_play_is_covered(conversation, diagrams, sets)
   none
 }
 
@@ -230,11 +390,33 @@ fn find_play(
   lines: [Size],
   goal: Diagram,
 ) -> Walkthrough? {
+  proved require are_sources(conversation, sources) and diagrams.knows(goal)
+  claim if succeeds { diagrams.extends(old diagrams) }
+  claim if succeeds {
+    match result {
+      some(play) => can_arrive(conversation, play.end)
+        and lines.has(play.end.line)
+        and diagrams.holds(goal, play.end.on)
+      none => never_arrives(conversation, diagrams, lines, goal)
+    }
+  }
+
   var is_heeded = List.filled(conversation.flags.size, false)
   loop {
+    invariant diagrams.extends(old diagrams) and is_heeded.size == conversation.flags.size
+
     attempt = try find_attempt(edit diagrams, conversation, sources, lines, goal, is_heeded)
-    if attempt.broken.is_empty() { return attempt.play }
     for flag in attempt.broken { is_heeded[flag] = true }
+    if not attempt.broken.is_empty() { continue }
+
+    play = attempt.play
+    if play.can_be_played(conversation)
+        and lines.has(play.end.line)
+        and diagrams.has(goal, play.end.on) {
+      return play
+    }
+
+    panic("an attempt that breaks no test is a play to its goal")
   }
 }
 
@@ -246,12 +428,23 @@ fn play_on(
   conversation: Conversation,
   stuck: Situation,
 ) {
+  proved require is_stuck_arrival(conversation, stuck) and are_stuck_lines(conversation, is_found)
+  claim are_stuck_lines(conversation, is_found) and is_on(is_found, stuck.line)
+  claim keeps_marks(old is_found, is_found)
+
+  is_found[stuck.line] = true
   var trail: List<Situation> = [stuck]
   while trail.pop() is some(situation) {
-    is_found[situation.line] = true
+    invariant are_stuck_lines(conversation, is_found) and is_on(is_found, stuck.line)
+    invariant keeps_marks(old is_found, is_found)
+    invariant every waiting in trail { is_stuck_arrival(conversation, waiting) }
+
     for position in 0..conversation.lines[situation.line].replies.size {
       if is_followed[situation.line][position] { continue }
       next = situation.choose(conversation, position) else continue
+      proof arrival_extends(conversation, situation, next)
+      proof finish_extends(conversation, situation, next)
+      is_found[next.line] = true
       is_followed[situation.line][position] = true
       trail.push(situation)
       trail.push(next)
@@ -260,27 +453,67 @@ fn play_on(
   }
 }
 
-// Only the lines that have a route to an ending are marked. Fails if that takes too many steps.
-pub fn find_stuck(conversation: Conversation, has_route: [Bool], max_steps: Size) -> Findings {
-  var diagrams = Diagrams(rank_flags(conversation), max_steps)
-  sources = find_sources(conversation)
+// Lines where the same combinations can finish share their searches. A line that has no route to an
+// ending needs none, and nor does one where every combination can finish.
+fn group_lines(finishing: [Diagram], has_route: [Bool]) -> Map<Diagram, List<Size>> {
+  claim every _, group in result { group.size > 0 }
+  claim every set, group in result {
+    every line in group {
+      line < finishing.size and finishing[line] == set and is_on(has_route, line)
+    }
+  }
 
-  // Lines where the same combinations are stuck share their searches.
+  claim every line, set in finishing {
+    if is_on(has_route, line) and set != full { result.has(set) and result[set].has(line) }
+  }
+
   var groups = Map<Diagram, List<Size>>()
-  for line, set in find_can_finish(edit diagrams, conversation, sources) {
+  for line, set in finishing {
     if has_route[line] and set != full { groups.get_or_insert(set, []).push(line) }
   }
 
+  groups
+}
+
+// Only the lines that have a route to an ending are marked. Fails if that takes too many steps.
+pub fn find_stuck(conversation: Conversation, has_route: [Bool], max_steps: Size) -> Findings {
+  require has_route.size == conversation.lines.size
+  claim if succeeds { are_right(conversation, has_route, result) }
+
+  var diagrams = Diagrams(rank_flags(conversation), max_steps)
+  sources = find_sources(conversation)
+  finishing = find_can_finish(edit diagrams, conversation, sources)
+  spec first = diagrams
+  proof arrivals_fit(conversation)
+
   var is_found = List.filled(has_route.size, false), shortest: Walkthrough? = none
   var is_followed = conversation.lines.map(line => List.filled(line.replies.size, false))
-  for can_finish, group in groups {
-    stuck = diagrams.complement(can_finish)
+  groups = group_lines(finishing, has_route)
+  for set, group in groups {
+    invariant diagrams.extends(first) and are_found(conversation, has_route, is_found, shortest)
+    invariant every line in 0..is_found.size {
+      if has_route[line] and arrives_stuck(conversation, line) {
+        is_found[line] or _rest.has(finishing[line])
+      }
+    }
+
+    spec was_found = is_found
+    stuck = diagrams.complement(set)
+    spec second = diagrams
     var lines = copy group
-    while find_play(edit diagrams, conversation, sources, lines, stuck) is some(play) {
+    loop {
+      invariant diagrams.extends(second) and are_found(conversation, has_route, is_found, shortest)
+      invariant keeps_marks(was_found, is_found)
+      invariant every line in lines { group.has(line) }
+      invariant every line in group { is_found[line] or lines.has(line) }
+
+      play = find_play(edit diagrams, conversation, sources, lines, stuck) else break
       play_on(edit is_found, edit is_followed, conversation, play.end)
       lines.retain(line => not is_found[line])
       if not (shortest is some(best) and best.choices.size <= play.choices.size) { shortest = play }
     }
+
+    prove every line in lines { not arrives_stuck(conversation, line) }
   }
 
   can_get_stuck = List.filled_by(has_route.size, line => is_found[line] and has_route[line])

@@ -1,0 +1,312 @@
+// Why working backward finds just the situations that can finish, and misses no play.
+part of backward
+
+spec fn fits(conversation: Conversation, situation: Situation) -> Bool {
+  situation.line < conversation.lines.size and situation.on.size == conversation.flags.size
+}
+
+proof fn arrivals_fit(conversation: Conversation) {
+  claim every situation: Situation {
+    if can_arrive(conversation, situation) { fits(conversation, situation) }
+  }
+
+  holds_on_arrival(conversation, situation => fits(conversation, situation))
+}
+
+// One reply back.
+
+spec fn goes_to(conversation: Conversation, line: Int, position: Int, to: Int) -> Bool {
+  0 <= line < conversation.lines.size
+    and 0 <= position < conversation.lines[line].replies.size
+    and conversation.lines[line].replies[position].target is :line(target)
+    and target == to
+}
+
+spec fn are_sources(conversation: Conversation, sources: [List<Source>]) -> Bool {
+  sources.size == conversation.lines.size
+    and (every to in 0..sources.size {
+      every source in sources[to] { goes_to(conversation, source.line, source.position, to) }
+    })
+    and every from, line in conversation.lines {
+      every position, reply in line.replies {
+        if reply.target is :line(to) {
+          to < sources.size and sources[to].has(Source { line: from, position })
+        }
+      }
+    }
+}
+
+spec fn may_offer(terms: [Term], on: [Bool], is_heeded: [Bool]) -> Bool {
+  every term in terms { passes(term, on) or not is_on(is_heeded, term.flag) }
+}
+
+proof fn term_is_setting(terms: [Term], at: Int, flag_count: Size) {
+  require 0 <= at < terms.size, terms[at].flag < flag_count
+  claim every on: List<Bool> {
+    if on.size == flag_count {
+      match terms[at].verb.makes {
+        some(value) => Setting { first: terms[at].flag, stop: terms[at].flag + 1, value }.turns(
+          applied(terms[..at], on),
+          applied(terms[..at + 1], on),
+        )
+        none => applied(terms[..at + 1], on) == applied(terms[..at], on)
+      }
+    }
+  } by {
+    prove applied(terms[..at + 1], on) == changed_by(terms[at], applied(terms[..at], on))
+  }
+}
+
+// A set for each line.
+
+spec fn are_sets(conversation: Conversation, diagrams: Diagrams, sets: [Diagram]) -> Bool {
+  sets.size == conversation.lines.size and every set in sets { diagrams.knows(set) }
+}
+
+spec fn covers(diagrams: Diagrams, sets: [Diagram], situation: Situation) -> Bool {
+  situation.line < sets.size and diagrams.holds(sets[situation.line], situation.on)
+}
+
+spec fn has_grown(
+  conversation: Conversation,
+  earlier: Diagrams,
+  earlier_sets: [Diagram],
+  diagrams: Diagrams,
+  sets: [Diagram],
+) -> Bool {
+  diagrams.extends(earlier)
+    and are_sets(conversation, diagrams, sets)
+    and every situation: Situation {
+      if covers(earlier, earlier_sets, situation) { covers(diagrams, sets, situation) }
+    }
+}
+
+spec fn lists_changes(lines: [Size], before: [Diagram], after: [Diagram]) -> Bool {
+  before.size == after.size
+    and (every line in lines { line < after.size })
+    and every line in 0..after.size { after[line] == before[line] or lines.has(line) }
+}
+
+spec fn lists_sets(layer: Layer, before: [Diagram], after: [Diagram]) -> Bool {
+  before.size == after.size
+    and (every line, set in layer { line < after.size and after[line] == set })
+    and every line in 0..after.size { after[line] == before[line] or layer.has(line) }
+}
+
+// Whether the sets have each situation in which this reply leads to flags in `after`.
+spec fn has_source(
+  conversation: Conversation,
+  diagrams: Diagrams,
+  sets: [Diagram],
+  source: Source,
+  after: Diagram,
+) -> Bool {
+  every from: Situation {
+    every next: Situation {
+      if fits(conversation, from)
+          and from.line == source.line
+          and moves(conversation, from, source.position, next)
+          and diagrams.holds(after, next.on) {
+        covers(diagrams, sets, from)
+      }
+    }
+  }
+}
+
+// The same, for all the replies to a line.
+spec fn is_followed_back(
+  conversation: Conversation,
+  diagrams: Diagrams,
+  sets: [Diagram],
+  to: Int,
+  after: Diagram,
+) -> Bool {
+  diagrams.knows(after) and every from: Situation {
+    every next: Situation {
+      if fits(conversation, from)
+          and leads(conversation, from, next)
+          and next.line == to
+          and diagrams.holds(after, next.on) {
+        covers(diagrams, sets, from)
+      }
+    }
+  }
+}
+
+proof fn sources_are_followed(
+  conversation: Conversation,
+  diagrams: Diagrams,
+  sets: [Diagram],
+  sources: [List<Source>],
+  to: Size,
+  after: Diagram,
+) {
+  require are_sources(conversation, sources), to < sources.size, diagrams.knows(after)
+  require every source in sources[to] { has_source(conversation, diagrams, sets, source, after) }
+  claim is_followed_back(conversation, diagrams, sets, to, after)
+}
+
+proof fn followed_stays(
+  conversation: Conversation,
+  earlier: Diagrams,
+  earlier_sets: [Diagram],
+  diagrams: Diagrams,
+  sets: [Diagram],
+) {
+  require has_grown(conversation, earlier, earlier_sets, diagrams, sets)
+  claim every to in 0..sets.size {
+    every after: Diagram {
+      if is_followed_back(conversation, earlier, earlier_sets, to, after) {
+        is_followed_back(conversation, diagrams, sets, to, after)
+      }
+    }
+  }
+}
+
+spec fn are_closed(conversation: Conversation, diagrams: Diagrams, sets: [Diagram]) -> Bool {
+  are_sets(conversation, diagrams, sets)
+    and every line, set in sets { is_followed_back(conversation, diagrams, sets, line, set) }
+}
+
+spec fn is_outside(
+  conversation: Conversation,
+  diagrams: Diagrams,
+  sets: [Diagram],
+  situation: Situation,
+) -> Bool {
+  fits(conversation, situation) and not covers(diagrams, sets, situation)
+}
+
+// The search from the endings.
+
+spec fn are_sound(conversation: Conversation, diagrams: Diagrams, sets: [Diagram]) -> Bool {
+  every situation: Situation {
+    if fits(conversation, situation) and covers(diagrams, sets, situation) {
+      can_finish(conversation, situation)
+    }
+  }
+}
+
+spec fn are_exact(conversation: Conversation, diagrams: Diagrams, sets: [Diagram]) -> Bool {
+  are_sets(conversation, diagrams, sets) and every situation: Situation {
+    if fits(conversation, situation) {
+      covers(diagrams, sets, situation) == can_finish(conversation, situation)
+    }
+  }
+}
+
+spec fn have_endings(conversation: Conversation, diagrams: Diagrams, sets: [Diagram]) -> Bool {
+  every end: Situation {
+    if fits(conversation, end) and is_ending(conversation, end) { covers(diagrams, sets, end) }
+  }
+}
+
+spec fn are_queued(is_waiting: [Bool], queue: [(Bool, Int)]) -> Bool {
+  every line in 0..is_waiting.size {
+    if is_waiting[line] { queue.has((true, line)) or queue.has((false, line)) }
+  }
+}
+
+proof fn reply_finishes(
+  conversation: Conversation,
+  diagrams: Diagrams,
+  sets: [Diagram],
+  from: Situation,
+  position: Size,
+  to: Size,
+) {
+  require are_sets(conversation, diagrams, sets), are_sound(conversation, diagrams, sets)
+  require fits(conversation, from), goes_to(conversation, from.line, position, to), to < sets.size
+
+  spec reply = conversation.lines[from.line].replies[position]
+  claim if offers(reply, from.on) and diagrams.holds(sets[to], applied(reply.terms, from.on)) {
+    can_finish(conversation, from)
+  }
+
+  next = Situation { line: to, on: applied(reply.terms, from.on) }
+  if offers(reply, from.on) {
+    prove moves(conversation, from, position, next)
+    finish_extends(conversation, from, next)
+  }
+}
+
+proof fn rest_is_stuck(conversation: Conversation, diagrams: Diagrams, sets: [Diagram]) {
+  require are_closed(conversation, diagrams, sets), have_endings(conversation, diagrams, sets)
+  claim every situation: Situation {
+    if is_outside(conversation, diagrams, sets, situation) {
+      not can_finish(conversation, situation)
+    }
+  }
+
+  never_finishes(conversation, situation => is_outside(conversation, diagrams, sets, situation))
+}
+
+// The searches for plays.
+
+spec fn have_goal(diagrams: Diagrams, sets: [Diagram], lines: [Size], goal: Diagram) -> Bool {
+  every situation: Situation {
+    if lines.has(situation.line) and diagrams.holds(goal, situation.on) {
+      covers(diagrams, sets, situation)
+    }
+  }
+}
+
+spec fn have_no_start(conversation: Conversation, diagrams: Diagrams, sets: [Diagram]) -> Bool {
+  every start: Situation {
+    if is_start(conversation, start) { not covers(diagrams, sets, start) }
+  }
+}
+
+spec fn never_arrives(
+  conversation: Conversation,
+  diagrams: Diagrams,
+  lines: [Size],
+  goal: Diagram,
+) -> Bool {
+  every situation: Situation {
+    if lines.has(situation.line) and diagrams.holds(goal, situation.on) {
+      not can_arrive(conversation, situation)
+    }
+  }
+}
+
+proof fn no_play_is_covered(conversation: Conversation, diagrams: Diagrams, sets: [Diagram]) {
+  require are_closed(conversation, diagrams, sets), have_no_start(conversation, diagrams, sets)
+  claim every situation: Situation {
+    if can_arrive(conversation, situation) { is_outside(conversation, diagrams, sets, situation) }
+  }
+
+  holds_on_arrival(conversation, situation => is_outside(conversation, diagrams, sets, situation))
+}
+
+// What has been found.
+
+spec fn is_stuck_arrival(conversation: Conversation, situation: Situation) -> Bool {
+  can_arrive(conversation, situation) and not can_finish(conversation, situation)
+}
+
+spec fn are_stuck_lines(conversation: Conversation, is_found: [Bool]) -> Bool {
+  every line in 0..is_found.size {
+    if is_found[line] { arrives_stuck(conversation, line) }
+  }
+}
+
+spec fn keeps_marks(before: [Bool], after: [Bool]) -> Bool {
+  after.size == before.size and every line in 0..before.size {
+    if before[line] { after[line] }
+  }
+}
+
+spec fn are_found(
+  conversation: Conversation,
+  has_route: [Bool],
+  is_found: [Bool],
+  shortest: Walkthrough?,
+) -> Bool {
+  is_found.size == has_route.size and are_stuck_lines(conversation, is_found) and match shortest {
+    some(play) => is_on(is_found, play.end.line)
+      and is_on(has_route, play.end.line)
+      and not can_finish(conversation, play.end)
+    none => not is_found.has(true)
+  }
+}
