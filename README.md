@@ -87,24 +87,28 @@ The proofs begin once the file has been read. Apart from those on saving, they s
 
 Proved, for every conversation:
 - A line is found to have no route to an ending, and its card's badge says NO WAY OUT, exactly when it has none.
+- Unless conditions weren't checked, a line's notes say `can get stuck`, and its card's badges CAN GET STUCK, exactly when it has a route to an ending and some play arrives there stuck. The proof takes each `once` as a flag of its own, as it was numbered when the file was read.
+- A walkthrough is found exactly when some line has that note. It ends at such a line, with the player stuck.
 - Every route into a topic that's chosen for a box uses the topic's first line.
-- The findings are about the conversation that was read. Renumbering keeps the start, each line's text, and its replies' words, order and targets. That the numbering leaves out no line is checked on every run.
+- The findings are about the conversation that was read. Renumbering keeps the start, each line's text, the flags, and the replies' words, order, targets and terms. That the numbering leaves out no line is checked on every run.
 - Each reply is given exactly one link, in the written order and to its own target. A return tag never leads to a later line, and an arrow to a line always does.
 - A file is removed only after it has passed the check for this program's sheets, and is written only after it has passed that check or its name was found free. A run that's refused for a taken name has written and removed no file.
 
-Checked on every run, by a check that's proved (src/audit.stet):
+Checked on every run, by a check that's proved (src/audit.stet, and src/plays.stet for plays):
 - The line under "only through" is on every route to its row's line, and is the last such line. There's a `-` just for the start and for unreachable lines.
 - A line is called must-pass, in the table's notes and on its badge, exactly when the conversation can end and every route to an ending uses the line.
 - The table's notes call a line unreachable exactly when no route from the start reaches it.
+- The walkthrough starts with only given flags on, chooses only offered replies, and ends where it says. So does each play that's found by working backward, and it ends stuck. The proofs on getting stuck rest on these checks.
 
 If one of those findings were wrong, the program would stop with exit code 101 before it printed or saved anything. That it never has to stop is only tested: on every way of linking up to four lines to each other and to END, with the replies in one order, and on larger generated conversations.
 
 Only tested:
-- Reading the file, and refusing mistyped replies. Generated conversations are written out and read back.
+- Reading the file, its terms and its flags, and refusing mistyped replies. Generated conversations are written out and read back.
 - Which topics are chosen for a box, and which files pass for sheets. Saving is tried on generated folders, which also shows that it's refused just when it should be, and names the right file.
 - Which trapped lines form a loop, how a line's number and name are written, and putting the cells into the table. The printed table is compared with slow searches of the written conversation.
-- Where a player can get stuck, and the walkthrough. They're compared with a slow player on generated conversations.
-- The drawing: that the marks, boxes, arrows, tags and full text reach the sheets, that each tag, sign and caption names the right line, and that everything is on the page with nothing covering it. The geometry is checked on generated conversations, and a script checks the saved files and the table again at up to 10,000 lines.
+- That the walkthrough has the fewest replies, and how it and the summary are printed. A slow player checks the notes and plays the printed walkthrough on thousands of generated conversations.
+- That the program gives up only above 1,000,000 combinations, and settles ordinary conversations above that. A script tries exactly 1,000,000, menus of 80 questions and a story of 10,000 lines.
+- The drawing: that the marks, boxes, arrows, tags, terms and full text reach the sheets, that each tag, sign and caption names the right line, and that everything is on the page with nothing covering it. The geometry is checked on generated conversations, and a script checks the saved files and the table again at up to 10,000 lines.
 - The colors and dashes in the key above, and that text, arrows and boxes show up on what's behind them. A script applies the styles to the example's sheets and to generated ones, with boxes up to 99 deep. No test uses a browser.
 
 Text is wrapped by Helvetica's widths, and by a generous guess outside ASCII. In a viewer with no Helvetica, Arial or Liberation Sans, a row may spill over its card. So may a row that's full of unusually wide characters, such as ⟹.

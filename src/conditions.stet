@@ -1,9 +1,14 @@
 // Follows a conversation's terms, to find where a player can get stuck.
+part proofs/conditions
+
 import ./backward
 import ./census
-import ./conversation { Conversation }
-import ./plays { Findings }
-import ./traps { Fate }
+import ./conversation { Conversation, Route }
+import ./plays {
+  Findings, Play, Situation, are_right, arrives_stuck, can_finish, describes, ending_finishes,
+  finish_extends, moves,
+}
+import ./traps { Fate, has_way_out }
 
 pub data Limits {
   steps: Size = 25_000_000,  // of working backward, which take a few seconds
@@ -15,13 +20,23 @@ pub type Verdict = no_terms | not_checked | checked(Findings)
 // Working backward is quick if few flags bear on each trap. If many do, the plays may still reach
 // few enough situations to list them all.
 fn search(conversation: Conversation, has_route: [Bool], limits: Limits) -> Findings? {
+  claim if result is some(findings) { are_right(conversation, has_route, findings) }
+
   backward.find_stuck(conversation, has_route, limits.steps) catch _ {
     census.find_stuck(conversation, has_route, limits.situations) catch _ { return none }
   }
 }
 
 pub fn check(conversation: Conversation, fates: [Fate], limits: Limits) -> Verdict {
-  if not conversation.has_terms() { return :no_terms }
+  proved require fates.size == conversation.lines.size
+  proved require every line, fate in fates { (fate is :can_end) == has_way_out(conversation, line) }
+  claim result.is_true_of(conversation)
+  claim (result is :no_terms) == not conversation.has_terms()
+
+  if not conversation.has_terms() {
+    proof only_terms_get_players_stuck(conversation)
+    return :no_terms
+  }
 
   has_route = fates.map(fate => fate is :can_end)
   findings = search(conversation, has_route, limits) else return :not_checked
@@ -47,5 +62,30 @@ pub fn Verdict.summary(self) -> Text {
     :not_checked => ", conditions not checked"
     :checked(findings) =>
       ", {findings.can_get_stuck.count(it => it).with_commas()} where a player can get stuck"
+  }
+}
+
+// The terms that the claims are written in.
+
+pub spec fn should_be_marked(conversation: Conversation, line: Int) -> Bool {
+  has_way_out(conversation, line) and arrives_stuck(conversation, line)
+}
+
+pub spec fn Verdict.is_true_of(self, conversation: Conversation) -> Bool {
+  match self {
+    :no_terms => every line in 0..conversation.lines.size {
+      not should_be_marked(conversation, line)
+    }
+    :not_checked => true
+    :checked(findings) => findings.can_get_stuck.size == conversation.lines.size
+      and (every line, is_marked in findings.can_get_stuck {
+        is_marked == should_be_marked(conversation, line)
+      })
+      and match findings.walkthrough {
+        some(walkthrough) => (any play: Play { describes(conversation, walkthrough, play) })
+          and not can_finish(conversation, walkthrough.end)
+          and should_be_marked(conversation, walkthrough.end.line)
+        none => not findings.can_get_stuck.has(true)
+      }
   }
 }

@@ -1,4 +1,5 @@
 // The rectangles that hold a sheet's words: what each one says, and how large it is.
+import ./conditions { should_be_marked }
 import ./links { link_to }
 import ./plan { Plan }
 import ./traps { has_way_out, must_pass_is_on_a_way_out }
@@ -59,6 +60,12 @@ fn badge(plan: Plan, line: Size) -> Str {
 }
 
 fn badges(plan: Plan, line: Size) -> List<Text> {
+  spec conversation = plan.outline.conversation
+  claim result.has("CAN GET STUCK")
+    == (plan.verdict is not :not_checked and should_be_marked(conversation, line))
+  claim result.has("NO WAY OUT") == not has_way_out(conversation, line)
+  claim result.has("MUST PASS") == conversation.must_pass(line)
+
   var badges = List<Text>()
   if plan.verdict.can_get_stuck(line) { badges.push("CAN GET STUCK") }
   if not badge(plan, line).is_empty() { badges.push(badge(plan, line)) }

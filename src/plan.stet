@@ -21,6 +21,8 @@ pub type Plan {
     (fate is :can_end) == has_way_out(@outline.conversation, line)
   }
 
+  claim @verdict.is_true_of(@outline.conversation)
+
   // The start is in no box, and a player can't get into one without seeing its first line.
   claim not @is_boxed[0]
   claim every first, place in @outline.places {

@@ -1,6 +1,7 @@
 // The table that the command prints, with a row for each line, and any walkthrough after it.
 import printf
 import unicode
+import ./conditions { should_be_marked }
 import ./plan { Plan }
 import ./plays { Walkthrough }
 
@@ -22,6 +23,8 @@ fn notes(plan: Plan, line: Size) -> List<Text> {
   spec conversation = plan.outline.conversation
   claim result.has("must pass") == conversation.must_pass(line)
   claim result.has("unreachable") == not conversation.can_reach(line)
+  claim result.has("can get stuck")
+    == (plan.verdict is not :not_checked and should_be_marked(conversation, line))
 
   place = plan.place(line)
   var notes = List<Text>()
