@@ -7,8 +7,8 @@ import ./conversation { Conversation, Reply, Term }
 import ./diagrams { Diagram, Diagrams, Setting, empty, full }
 import ./plays {
   Findings, Situation, Walkthrough, applied, are_right, arrival_extends, arrives_stuck, can_arrive,
-  can_finish, changed_by, ending_finishes, finish_extends, holds_on_arrival, is_ending, is_on,
-  is_start, leads, moves, never_finishes, offers, passes,
+  can_finish, ending_finishes, finish_extends, holds_on_arrival, is_ending, is_on, is_start, leads,
+  moves, never_finishes, offers, passes,
 }
 
 // A reply, as its line and its position there.
@@ -82,15 +82,9 @@ fn before_reply(
     set = diagrams.given(set, Setting { first: term.flag, stop: term.flag + 1, value })
   }
 
-  for at, term in reply.terms {
+  // The tests are of the flags as they are before any change, so they come last going backward.
+  for term in reply.terms {
     invariant diagrams.extends(old diagrams) and diagrams.knows(set)
-    invariant every on: List<Bool> {
-      if on.size == is_heeded.size {
-        diagrams.holds(set, on)
-          == (may_offer(reply.terms[..at], on, is_heeded)
-            and (old diagrams).holds(after, applied(reply.terms, on)))
-      }
-    }
 
     value = term.verb.needs else continue
     if not is_heeded[term.flag] { continue }
@@ -128,8 +122,6 @@ fn step_back(
   var grown = List<Size>()
   for at, source in sources[to] {
     invariant has_grown(conversation, old diagrams, old sets, diagrams, sets)
-    invariant lists_changes(grown, old sets, sets)
-    invariant if is_exact { are_sound(conversation, diagrams, sets) }
     invariant every done in 0..at {
       has_source(conversation, diagrams, sets, sources[to][done], after)
     }
@@ -154,7 +146,6 @@ fn step_back(
     }
   }
 
-  proof sources_are_followed(conversation, diagrams, sets, sources, to, after)
   grown
 }
 
@@ -228,7 +219,7 @@ fn find_can_finish(
   var queue =
     Heap.of(List.filled_by(sets.size, line => (sets[line] == full, line)), (a, b) => a > b)
   while queue.pop((a, b) => a > b) is some((_, to)) {
-    invariant are_sets(conversation, diagrams, sets) and is_waiting.size == sets.size
+    // The sets hold the endings, and nothing that's stuck.
     invariant are_sound(conversation, diagrams, sets) and have_endings(conversation, diagrams, sets)
     invariant every line in 0..sets.size {
       is_waiting[line] or is_followed_back(conversation, diagrams, sets, line, sets[line])
@@ -240,7 +231,6 @@ fn find_can_finish(
     is_waiting[to] = false
     spec (earlier, earlier_sets, was_waiting) = (diagrams, sets, is_waiting)
     grown = step_back(edit diagrams, edit sets, conversation, sources, to, sets[to], all_flags)
-    proof followed_stays(conversation, earlier, earlier_sets, diagrams, sets)
     for at, line in grown {
       invariant is_waiting.size == sets.size and are_queued(is_waiting, queue.items())
       invariant every other in 0..sets.size {
@@ -318,7 +308,6 @@ fn find_attempt(
   for at, line in lines {
     invariant sets.size == conversation.lines.size
     invariant lists_sets(layer, List.filled(sets.size, empty), sets)
-    invariant every set in sets { set == goal or set == empty }
     invariant every done in lines[..at] { done < sets.size and sets[done] == goal }
 
     sets[line] = goal
@@ -348,10 +337,8 @@ fn find_attempt(
       prove at_start.turns(start.on, start.on)
     }
 
-    proof followed_stays(conversation, earlier, sets, diagrams, sets)
     var next = Layer()
     for to, after in layer {
-      invariant has_grown(conversation, earlier, earlier_sets, diagrams, sets)
       invariant lists_sets(next, earlier_sets, sets)
       invariant every line in 0..sets.size {
         _rest.has(line) or is_followed_back(conversation, diagrams, sets, line, earlier_sets[line])
@@ -403,8 +390,6 @@ fn find_play(
 
   var is_heeded = List.filled(conversation.flags.size, false)
   loop {
-    invariant diagrams.extends(old diagrams) and is_heeded.size == conversation.flags.size
-
     attempt = try find_attempt(edit diagrams, conversation, sources, lines, goal, is_heeded)
     for flag in attempt.broken { is_heeded[flag] = true }
     if not attempt.broken.is_empty() { continue }
@@ -435,8 +420,6 @@ fn play_on(
   is_found[stuck.line] = true
   var trail: List<Situation> = [stuck]
   while trail.pop() is some(situation) {
-    invariant are_stuck_lines(conversation, is_found) and is_on(is_found, stuck.line)
-    invariant keeps_marks(old is_found, is_found)
     invariant every waiting in trail { is_stuck_arrival(conversation, waiting) }
 
     for position in 0..conversation.lines[situation.line].replies.size {

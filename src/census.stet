@@ -16,7 +16,6 @@ fn pack(situation: Situation) -> Packed {
 
   var bits = List.filled(situation.on.size.ceil_div(8), u8(0))
   for flag, is_on in situation.on {
-    invariant bits.size == situation.on.size.ceil_div(8)
     invariant every other in 0..8 * bits.size {
       has_bit(bits, other) == (other < flag and situation.on[other])
     }
@@ -89,7 +88,6 @@ fn Census.add_starts(edit self, conversation: Conversation) {
 
     spec before = self
     for at in 0..@packed.size {
-      invariant @has_only_starts(conversation) and before.listed.is_prefix_of(@listed)
       invariant every done in 0..at { @listed.has(with_flag(before.listed[done], flag, true)) }
 
       var start = @situation(at)
@@ -113,7 +111,6 @@ fn Census.add_next(edit self, conversation: Conversation, from: Size) {
 
   situation = @situation(from)
   for position in 0..conversation.lines[situation.line].replies.size {
-    invariant @is_sound(conversation) and (old self).is_part_of(self)
     invariant every next: Situation {
       every done in 0..position {
         if moves(conversation, situation, done, next) { @links(from, next) }
@@ -122,11 +119,8 @@ fn Census.add_next(edit self, conversation: Conversation, from: Size) {
 
     next = situation.choose(conversation, position) else continue
     proof arrival_extends(conversation, situation, next)
-    spec before = self
     to = @add(next)
     if @sources[to].last() != from { @sources[to].push(from) }
-    prove before.is_part_of(self) and @links(from, next)
-    proof links_stay(before, self)
   }
 
   proof links_stay(old self, self)
@@ -142,9 +136,8 @@ fn Census.new(conversation: Conversation, limit: Size) -> Census {
   }
 
   while done < census.packed.size {
-    invariant 0 <= done <= census.listed.size
+    // Plays reach all that's listed, and all that follows the situations that are done is listed.
     invariant census.is_sound(conversation) and census.is_closed(conversation, done)
-    invariant census.has_starts(conversation, conversation.given_count)
 
     census.add_next(conversation, done)
     done += 1
@@ -161,7 +154,6 @@ fn Census.find_can_finish(self, conversation: Conversation) -> List<Bool> {
 
   var finishes = List.filled(@packed.size, false), waiting = List<Size>()
   for at in 0..finishes.size {
-    invariant @is_searched(conversation, finishes, waiting, finishes.size)
     invariant every done in 0..at {
       if is_ending(conversation, @listed[done]) { finishes[done] }
     }
@@ -219,7 +211,6 @@ pub fn find_stuck(conversation: Conversation, has_route: [Bool], limit: Size) ->
   census = Census(conversation, limit)
   var can_get_stuck = List.filled(conversation.lines.size, false), nearest: Size? = none
   for at, finishes in census.find_can_finish(conversation) {
-    invariant can_get_stuck.size == has_route.size
     invariant every line, is_marked in can_get_stuck {
       is_marked
         == (has_route[line] and any done in 0..at {

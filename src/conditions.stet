@@ -6,7 +6,7 @@ import ./census
 import ./conversation { Conversation, Route }
 import ./plays {
   Findings, Play, Situation, are_right, arrives_stuck, can_finish, describes, ending_finishes,
-  finish_extends, moves,
+  finish_extends,
 }
 import ./traps { Fate, has_way_out }
 

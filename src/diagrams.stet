@@ -170,8 +170,6 @@ pub fn Diagrams.has(self, diagram: Diagram, on: [Bool]) -> Bool {
 
   var at = diagram
   while at > full {
-    invariant @holds(at, on) == @holds(diagram, on)
-
     node = @nodes[at]
     at = if on[node.flag] { node.on } else { node.off }
   }

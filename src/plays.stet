@@ -29,9 +29,7 @@ pub fn flags_after(reply: Reply, before: [Bool]) -> List<Bool> {
   claim result == applied(reply.terms, before)
 
   var on = copy before
-  for at, term in reply.terms {
-    invariant on == applied(reply.terms[..at], before)
-
+  for term in reply.terms {
     if term.verb.makes is some(value) { on[term.flag] = value }
   }
 
@@ -82,7 +80,6 @@ pub fn Walkthrough.can_be_played(self, conversation: Conversation) -> Bool {
     spec seen = seen + [situation]
   }
 
-  prove if situation == @end { describes(conversation, self, Play { situations: seen }) }
   prove if situation == @end { is_play_to(conversation, @end, Play { situations: seen }) }
   situation == @end
 }

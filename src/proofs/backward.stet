@@ -52,8 +52,6 @@ proof fn term_is_setting(terms: [Term], at: Int, flag_count: Size) {
         none => applied(terms[..at + 1], on) == applied(terms[..at], on)
       }
     }
-  } by {
-    prove applied(terms[..at + 1], on) == changed_by(terms[at], applied(terms[..at], on))
   }
 }
 
@@ -131,19 +129,6 @@ spec fn is_followed_back(
       }
     }
   }
-}
-
-proof fn sources_are_followed(
-  conversation: Conversation,
-  diagrams: Diagrams,
-  sets: [Diagram],
-  sources: [List<Source>],
-  to: Size,
-  after: Diagram,
-) {
-  require are_sources(conversation, sources), to < sources.size, diagrams.knows(after)
-  require every source in sources[to] { has_source(conversation, diagrams, sets, source, after) }
-  claim is_followed_back(conversation, diagrams, sets, to, after)
 }
 
 proof fn followed_stays(
@@ -224,10 +209,7 @@ proof fn reply_finishes(
   }
 
   next = Situation { line: to, on: applied(reply.terms, from.on) }
-  if offers(reply, from.on) {
-    prove moves(conversation, from, position, next)
-    finish_extends(conversation, from, next)
-  }
+  if offers(reply, from.on) { finish_extends(conversation, from, next) }
 }
 
 proof fn rest_is_stuck(conversation: Conversation, diagrams: Diagrams, sets: [Diagram]) {

@@ -44,9 +44,6 @@ proof fn starts_double(conversation: Conversation, before: Census, after: Census
     if is_start_below(conversation, start, flag + 1) { after.listed.has(start) }
   } by {
     prove is_start_below(conversation, with_flag(start, flag, false), flag)
-    prove before.listed.has(with_flag(start, flag, false))
-    prove start == with_flag(start, flag, false)
-      or start == with_flag(with_flag(start, flag, false), flag, true)
   }
 }
 

@@ -12,10 +12,6 @@ proof fn route_can_be_played(conversation: Conversation, route: Route, step: Int
   } else {
     next = Situation { line: route.lines[step + 1], on: from.on }
     route_can_be_played(conversation, route, step + 1, next)
-    prove every position, reply in conversation.lines[from.line].replies {
-      if reply.target == :line(next.line) { moves(conversation, from, position, next) }
-    }
-
     finish_extends(conversation, from, next)
   }
 }

@@ -18,23 +18,11 @@ spec fn is_choice(
     }
 }
 
-proof fn set_stays(before: [Node], after: [Node], diagram: Diagram, on: [Bool]) {
-  require before.is_prefix_of(after), diagram < before.size
-  claim is_in(after, diagram, on) == is_in(before, diagram, on)
-  decreases diagram
-
-  node = before[diagram]
-  if node.off < diagram { set_stays(before, after, node.off, on) }
-  if node.on < diagram { set_stays(before, after, node.on, on) }
-}
-
 proof fn sets_stay(before: [Node], after: [Node]) {
   require before.is_prefix_of(after)
   claim every diagram: Diagram {
     every on: List<Bool> {
       if diagram < before.size { is_in(after, diagram, on) == is_in(before, diagram, on) }
     }
-  } by {
-    set_stays(before, after, diagram, on)
   }
 }
