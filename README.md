@@ -77,6 +77,7 @@ In a browser, tags and signs are links.
 - A mistyped reply that the rules on a forgotten `>` and on `//` don't catch is read as it's written. So `Go on. -> knes`, with no `>` and a name that no line has, is text.
 - A reply from an unreachable line into a topic's middle takes the topic's box away.
 - Only `can get stuck` and the walkthrough follow conditions. The other findings, the numbers and the boxes follow every arrow, whatever its terms, so a line that no play reaches isn't marked for that.
+- If dozens of flags bear on one trap, checking can take several seconds and a gigabyte of memory, even if it then gives up. With hundreds of replies on offer and thousands of flags as well, it can take a minute.
 - A folder is for one conversation. Sheets there from another, or edited ones that still pass for sheets, are replaced or removed. Names are checked once, before the first sheet is saved, so don't put a file under one while a run is saving.
 - An interrupted run can leave old sheets among the new, so run it again. A power cut can also leave a sheet empty or damaged, and then you have to remove it first.
 - Every row is set left to right, so Arabic and Hebrew may be out of order.
