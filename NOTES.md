@@ -1,14 +1,15 @@
 # Notes
 
 ## Open questions
-None.
+- Should `--skip-relays` leave out an empty line whose one reply has terms, such as `-> menu: set paid`? It stays for now. Dropping its terms could hide a trap or invent one (rules 11 and 12), and moving them would change a reply that's meant to stay as written.
+- What should become of relays that lead round in a ring? They lead to no other line and not to `END`, so all of the ring stays for now, marked as an inescapable loop (rules 2 and 4). Relays that only lead into it are skipped.
 
 ## Rules that must always hold
 1. If I see a box around a topic, every route into it uses its first line.
 2. A line with no route to an ending is always marked, and no other line is.
 3. A line's replies are in the order that I wrote them.
 4. Each reply has exactly one arrow or return tag, and it leads where the reply does.
-5. Every line is on exactly one sheet, with all of its text and its replies' text, and nothing covers it.
+5. Every line but a skipped relay is on exactly one sheet, with all of its text and its replies' text, and nothing covers it.
 6. The line that's named as the last one on every route to another line really is that.
 7. A line is called must-pass exactly when an ending can be reached, and every route to one uses it.
 8. A row that ends in `-> name`, for `END` or one of my lines, with or without well-formed terms after it, never becomes a line's text unless I put `\` before it.
@@ -17,6 +18,10 @@ None.
 11. Unless I'm told that conditions weren't checked, a line is marked "can get stuck" exactly when it has a route to an ending and some play arrives there stuck.
 12. The walkthrough can be played as printed, and leaves the player stuck.
 13. Conditions are always checked if plays reach at most 1,000,000 combinations of line, flags and used replies.
+14. Skipping relays never loses a line that has text, or a reply that has words.
+15. The summary's lines and skipped relays add up to the lines in my file.
+
+With `--skip-relays`, rules 1 to 7 and 11 to 13 are about the lines that remain, and a reply that went to a skipped relay leads where that relay does.
 
 ## Other rules that a user would notice
 - Lines are numbered in reading order, not the file's: each is followed by its side topics, and then by the way on.
@@ -24,7 +29,8 @@ None.
 - An unreachable line has no "only through" line in the table. On its sheet, "After" and "Branches from" read as if play began at the top of its unreachable part.
 - The stretch with which the story carries on isn't boxed. A single line is boxed only if it's an answer that returns to its menu.
 - A line's only reply has no slip if it has no words and no terms. Its arrow or tag hangs from the card.
-- A slip shows its terms below its words, in written order, with one space after each keyword and comma.
+- A slip shows its terms below its words, in written order, with one space after each keyword and comma. They break only after a comma, unless one term with its comma is too wide for a row of a slip that's as wide as a card.
+- For `--skip-relays`, a reply has words if there's anything but plain spaces and tabs before its arrow, even something invisible.
 - A must-pass line where a player can get stuck has both badges, and keeps its navy edge. The key has the new color only if some line does.
 - A reply's `if` and `unless` are tested before any of its `set` and `clear` apply, wherever they're written.
 - A flag counts as set if any reply sets it, even one that no play can choose. A flag that's given twice is listed once, at its first place. After the first line, a `given:` row is text.
