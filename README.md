@@ -64,7 +64,7 @@ Conditions are always checked if plays reach at most 1,000,000 combinations of l
 | a red card | The same, and the line is in a loop that no reply leaves. |
 | an orange card | A player can get stuck here. If the line is also must-pass, the card says so and has a navy edge. |
 | a dashed card | No route from the start reaches it. These are on the last sheets. |
-| a yellow slip | A reply. They're numbered, and read left to right and then down. Any terms are in bold, below the words. |
+| a yellow slip | A reply. They're numbered, and read left to right and then down. Any terms are in bold, below the words, and break only after a comma unless one is too wide for a row. |
 | a colored tag | The reply returns to the line that it names. |
 | a box | A topic whose only way in is its first line. A dashed box is one part of a long topic. |
 | a pointed sign | The arrow carries on at the line and sheet that it names. |

@@ -40,7 +40,11 @@ fn Panel.write(
   left: Int = margin,
   right: Int = margin,
 ) {
-  for row in font.wrap(text, @width - left - right) {
+  @write_rows(font.wrap(text, @width - left - right), font, ink, left)
+}
+
+fn Panel.write_rows(edit self, rows: [Text], font: Font, ink: Ink, left: Int) {
+  for row in rows {
     @labels.push(Label { text: row, x: left, y: @height, font, ink })
     @height += font.row_height
   }
@@ -122,6 +126,12 @@ fn card_notes(plan: Plan, line: Size) -> List<(Text, Ink)> {
   notes
 }
 
+// Whether they take at most two rows, with no term broken.
+fn terms_fit(terms: Str, room: Int) -> Bool {
+  rows = Font.badge.wrap_at_commas(terms, room)
+  rows.size <= 1 or (rows.size == 2 and rows[0].ends_with(","))
+}
+
 // A short reply is narrow, unless it `has_room` to be as wide as a card at no cost.
 pub fn reply(plan: Plan, line: Size, position: Size, has_room: Bool) -> Panel {
   text = plan.line(line).replies[position].text
@@ -129,7 +139,7 @@ pub fn reply(plan: Plan, line: Size, position: Size, has_room: Bool) -> Panel {
   number = "{position + 1}"
   left = max(icon_width, Font.badge.width(number) + 14)
   room = short_reply_width - left - margin
-  is_long = Font.reply.wrap(text, room).size > 3 or Font.badge.wrap(terms, room).size > 2
+  is_long = Font.reply.wrap(text, room).size > 3 or not terms_fit(terms, room)
   width = if has_room or is_long { card_width } else { short_reply_width }
 
   var panel = Panel { subject: :reply(line, position), width, height: 6 }
@@ -141,7 +151,7 @@ pub fn reply(plan: Plan, line: Size, position: Size, has_room: Bool) -> Panel {
   }
 
   if not terms.is_empty() { panel.height += 4 }
-  panel.write(terms, :badge, :accent, left)
+  panel.write_rows(Font.badge.wrap_at_commas(terms, width - left - margin), :badge, :accent, left)
   panel.height += 6
   panel
 }

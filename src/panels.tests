@@ -73,6 +73,25 @@ test "a slip has its terms in written order, in rows of their own" {
   expect words(reply(plan, 0, 1, true)) == ["2", "(no words)", "clear key, once, set key"]
 }
 
+// The width of a slip that has no room to spare, and the rows of its terms.
+fn slip_with(terms: Str) -> (Int, List<Text>) {
+  slip = reply(Plan(parse("== a\n> Go. -> a: {terms}"), 20), 0, 0, false)
+  (slip.width, words(slip)[2..])
+}
+
+test "a slip breaks its terms after a comma" {
+  expect slip_with("once, set heard_news, set paid")
+    == (short_reply_width, ["once, set heard_news,", "set paid"])
+  expect slip_with("set heard_the_news, set paid_for_a_room, set slept_till_noon")
+    == (card_width, ["set heard_the_news, set paid_for_a_room,", "set slept_till_noon"])
+}
+
+test "a term is broken only if it's too wide for a wide slip" {
+  expect slip_with("set talked_to_the_innkeeper") == (card_width, ["set talked_to_the_innkeeper"])
+  expect slip_with("once, set {"m".repeat(30)}, set paid")
+    == (card_width, ["once,", "set {"m".repeat(24)}", "mmmmmm, set paid"])
+}
+
 test "a line where a player can get stuck has that badge, and still says if it's must-pass" {
   plan = Plan(parse("given: key\n== a\n-> b\n-> c: if key\n== b\n-> a\n== c"), 20)
   expect words(card(plan, 0))[..3] == ["1 a", "CAN GET STUCK", "MUST PASS"]

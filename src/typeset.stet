@@ -91,6 +91,23 @@ pub fn Font.wrap(self, text: Str, width: Int) -> List<Text> {
   rows
 }
 
+// Breaks a list such as "if key, once" after its commas. Only an item that's wider than a row is
+// broken anywhere else.
+pub fn Font.wrap_at_commas(self, text: Str, width: Int) -> List<Text> {
+  items = text.split_text(", ")
+  var rows = List<Text>()
+  for at, bare in items {
+    item: Text = if at + 1 < items.size { "{bare}," } else { bare }
+    if edit rows.last() is some(row) and @width("{row} {item}") <= width {
+      row.add(" {item}")
+    } else {
+      rows.append(@wrap(item, width))
+    }
+  }
+
+  rows
+}
+
 // Cuts a text short with an ellipsis. This is only for text that's shown in full somewhere else.
 pub fn Font.shorten(self, text: Str, width: Int) -> Text {
   if @width(text) <= width { return text }

@@ -19,6 +19,26 @@ test "one character that's wider than a row is split too" {
   expect rows.join("") == text and rows.all(row => Font.heading.width(row) <= 140)
 }
 
+test "a list breaks after its commas, and inside only an item that's too wide" {
+  expect Font.badge.wrap_at_commas("if key, once, set free", 90) == ["if key, once,", "set free"]
+  expect Font.badge.wrap_at_commas("once, set mmmmmmmmmm, if a, if key", 71)
+    == ["once,", "set mmmmm", "mmmmm, if a,", "if key"]
+  expect Font.badge.wrap_at_commas("", 90) == []
+}
+
+test "a list loses nothing, its rows fit, and an item that fits is whole" (lengths: List<u8>) {
+  items = List.filled_by(lengths.size, at => {
+    "set {at}_{"n".repeat(lengths[at] % 30)}{if at + 1 < lengths.size { "," } else { "" }}"
+  })
+
+  rows = Font.badge.wrap_at_commas(items.join(" "), 136)
+  expect without_spaces(rows.join("")) == without_spaces(items.join(""))
+  for row in rows { expect Font.badge.width(row) <= 136 }
+  for item in items {
+    if Font.badge.width(item) <= 136 { expect rows.any(row => row.contains(item)) }
+  }
+}
+
 test "shortens only what doesn't fit" {
   expect Font.speech.shorten("Hello", 30) == "Hello"
   expect Font.speech.shorten("Hello there", 47) == "Hello…"
