@@ -25,10 +25,11 @@ data Options {
   file: cli.File,             // the conversation
   out: cli.File?,             // save the sheets in this folder, as sheet-1.svg and so on
   lines: LinesPerSheet = 20,  // the most lines of dialogue on one sheet
+  skip_relays: Bool,          // leave out the empty lines that only pass a player on
 }
 
 Options is cli.Cli {
-  file as "FILE", out as "-o --out FOLDER", lines as "--lines N"
+  file as "FILE", out as "-o --out FOLDER", lines as "--lines N", skip_relays as "--skip-relays"
 }
 
 type Failure = invalid(parser.Invalid) | read_failed(Text) | write_failed(Text)
@@ -44,7 +45,12 @@ fn NameTaken.message(self, folder: Str) -> Text {
 fn run(options: Options) {
   source = io.read_text(options.file.path()) catch e { fail Failure.read_failed(e.unquoted()) }
   conversation = parser.parse(source) catch e { fail Failure.invalid(e) }
-  plan = Plan(conversation, options.lines)
+  plan = if options.skip_relays {
+    Plan.without_relays(conversation, options.lines)
+  } else {
+    Plan(conversation, options.lines)
+  }
+
   if options.out is some(folder) {
     save_sheets(plan, folder.path()) catch e {
       fail Failure.write_failed(match e {

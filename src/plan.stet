@@ -3,6 +3,7 @@ import ./conditions { Limits, Verdict }
 import ./conversation { Conversation, Line, Route }
 import ./outline { Outline, Place }
 import ./paging { LinesPerSheet, Paging, Passage }
+import ./relays
 import ./topics
 import ./traps { Fate, has_way_out }
 
@@ -39,6 +40,7 @@ pub fn Plan.new(
   conversation: Conversation,
   limit: LinesPerSheet,
   search_limits: Limits = Limits {},
+  skipped_relays: Int? = none,
 ) -> Plan {
   claim result.outline.conversation.is_renumbering_of(conversation)
 
@@ -47,7 +49,7 @@ pub fn Plan.new(
   fates = traps.find_fates(outline.conversation)
   verdict = conditions.check(outline.conversation, fates, search_limits)
   Plan {
-    summary: summarize(fates, is_boxed) + verdict.summary(),
+    summary: summarize(fates, is_boxed, skipped_relays) + verdict.summary(),
     paging: Paging(outline, is_boxed, limit),
     sources: outline.conversation.sources(),
     fates,
@@ -55,6 +57,11 @@ pub fn Plan.new(
     is_boxed,
     outline,
   }
+}
+
+pub fn Plan.without_relays(written: Conversation, limit: LinesPerSheet) -> Plan {
+  remaining = relays.skip(written)
+  Plan(remaining, limit, skipped_relays: written.lines.size - remaining.lines.size)
 }
 
 pub fn Plan.line(self, line: Size) -> read Line { @outline.conversation.lines[line] }
@@ -77,8 +84,9 @@ pub fn Plan.topic_note(self, line: Size) -> Text? {
   "topic of {(@place(line).stop - line).with_noun("line", "lines")}"
 }
 
-fn summarize(fates: [Fate], is_boxed: [Bool]) -> Text {
-  lines = fates.size.with_noun("line", "lines")
+fn summarize(fates: [Fate], is_boxed: [Bool], skipped_relays: Int?) -> Text {
+  var lines = fates.size.with_noun("line", "lines")
+  if skipped_relays is some(count) { lines.add(" ({count.with_noun("relay", "relays")} skipped)") }
   boxes = is_boxed.count(it => it).with_noun("topic", "topics")
   trapped = fates.count(fate => fate is not :can_end).with_commas()
   "{lines}, {boxes}, {trapped} with no route to an ending"
