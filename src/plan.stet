@@ -60,6 +60,18 @@ pub fn Plan.new(
 }
 
 pub fn Plan.without_relays(written: Conversation, limit: LinesPerSheet) -> Plan {
+  claim any shorter: Conversation {
+    relays.is_shortened(written, shorter) and result.outline.conversation.is_renumbering_of(shorter)
+  }
+
+  // The summary's lines and skipped relays add up to the lines that were written.
+  spec shown = result.outline.conversation.lines.size
+  spec skipped = written.lines.size - shown
+  claim skipped >= 0
+    and result.summary.starts_with(
+      "{shown.with_noun("line", "lines")} ({skipped.with_noun("relay", "relays")} skipped)"
+    )
+
   remaining = relays.skip(written)
   Plan(remaining, limit, skipped_relays: written.lines.size - remaining.lines.size)
 }
