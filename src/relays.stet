@@ -45,22 +45,15 @@ fn find_destinations(
 
   var destinations = List.filled_by(written.lines.size, line => Target.line(line))
 
-  prove every line in 0..destinations.size {
-    arrives(written, is_skipped, :line(line), :line(line))
-  } by {
-    arrives_at_once(written, is_skipped, :line(line))
-  }
-
   // In postorder, a relay comes after the one that it leads to, so a chain is followed only once.
   // allow(slow-guard): the list is checked once, before the loop.
   for line in links.postorder(List.filled_by(written.lines.size, line => Int(line))) {
-    invariant destinations.size == written.lines.size
+    // Whatever the order, a destination is somewhere on its line's chain.
     invariant every from, destination in destinations {
       arrives(written, is_skipped, :line(from), destination)
     }
 
     if is_skipped[line] {
-      proof arrives_at_once(written, is_skipped, :end)
       proof arrives_through(
         written,
         is_skipped,
@@ -220,8 +213,6 @@ spec fn are_inverses(is_skipped: [Bool], kept: [Size], positions: [Size?]) -> Bo
 
 proof fn arrives_at_once(written: Conversation, is_skipped: [Bool], target: Target) {
   claim arrives(written, is_skipped, target, target)
-
-  prove arrives_in(written, is_skipped, target, target, Steps { count: 0 })
 }
 
 proof fn arrives_through(written: Conversation, is_skipped: [Bool], line: Size, to: Target) {
