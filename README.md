@@ -55,6 +55,17 @@ A line's last note is `can get stuck` if it has a route to an ending and some pl
 
 Conditions are always checked if plays reach at most 1,000,000 combinations of line, flags and used replies. Above that, they're still checked if few flags bear on each trap, however many others there are. Otherwise the program gives up after some seconds, and the summary ends `conditions not checked`, with no such notes or walkthrough.
 
+## Skipping relays
+
+    == back
+    -> menu
+
+A relay is a line with no text and just one reply, which has no words and no terms. It may have a speaker, or be unreachable. `--skip-relays` leaves relays out of the table and the sheets. A reply that went to one goes straight to where it leads, through several if need be, and is otherwise as written.
+
+- The first line always stays. So do relays that lead round in a ring, which are marked as an inescapable loop.
+- Numbers, topics, notes, sheets and the walkthrough go by the lines that remain. The summary counts both kinds, as in `5 lines (2 relays skipped)`.
+- Mistakes are still found in the file as it's written.
+
 ## Reading a sheet
 
 | You see | It means |
@@ -86,12 +97,14 @@ In a browser, tags and signs are links.
 
 The proofs begin once the file has been read. Apart from those on saving, they stop before anything is laid out or printed.
 
-Proved, for every conversation:
+Proved, for every conversation, or with `--skip-relays` for the lines that remain:
 - A line is found to have no route to an ending, and its card's badge says NO WAY OUT, exactly when it has none.
 - Unless conditions weren't checked, a line's notes say `can get stuck`, and its card's badges CAN GET STUCK, exactly when it has a route to an ending and some play arrives there stuck. The proof takes each `once` as a flag of its own, as it was numbered when the file was read.
 - A walkthrough is found exactly when some line has that note. It ends at such a line, with the player stuck.
 - Every route into a topic that's chosen for a box uses the topic's first line.
 - The findings are about the conversation that was read. Renumbering keeps the start, each line's text, the flags, and the replies' words, order, targets and terms. That the numbering leaves out no line is checked on every run.
+- `--skip-relays` leaves out nothing but relays, and never the first line, so no text, words or terms are lost. The other lines keep their replies in order, and each reply goes to where the skipped relays would have passed it on. That it gets past them all is checked on every run.
+- With that option, the summary begins with the number of lines that remain and the number skipped, which add up to the lines that were read.
 - Each reply is given exactly one link, in the written order and to its own target. A return tag never leads to a later line, and an arrow to a line always does.
 - A file is removed only after it has passed the check for this program's sheets, and is written only after it has passed that check or its name was found free. A run that's refused for a taken name has written and removed no file.
 
@@ -105,11 +118,12 @@ If one of those findings were wrong, the program would stop with exit code 101 b
 
 Only tested:
 - Reading the file, its terms and its flags, and refusing mistyped replies. Generated conversations are written out and read back.
+- That every relay is skipped unless it's the first line or in a ring, and that skipping doesn't change which of the other lines are trapped, unreachable, must-pass or can get a player stuck. A slow version checks thousands of generated conversations, and a script tries 10,000 lines with relays between them, and a chain of 200,000.
 - Which topics are chosen for a box, and which files pass for sheets. Saving is tried on generated folders, which also shows that it's refused just when it should be, and names the right file.
 - Which trapped lines form a loop, how a line's number and name are written, and putting the cells into the table. The printed table is compared with slow searches of the written conversation.
 - That the walkthrough has the fewest replies, and how it and the summary are printed. A slow player checks the notes and plays the printed walkthrough on thousands of generated conversations.
 - That the program gives up only above 1,000,000 combinations, and settles ordinary conversations above that. A script tries exactly 1,000,000, menus of 80 questions and a story of 10,000 lines.
-- The drawing: that the marks, boxes, arrows, tags, terms and full text reach the sheets, that each tag, sign and caption names the right line, and that everything is on the page with nothing covering it. The geometry is checked on generated conversations, and a script checks the saved files and the table again at up to 10,000 lines.
+- The drawing: that the marks, boxes, arrows, tags, terms and full text reach the sheets, where terms break, that each tag, sign and caption names the right line, and that everything is on the page with nothing covering it. The geometry is checked on generated conversations, and a script checks the saved files and the table again at up to 10,000 lines.
 - The colors and dashes in the key above, and that text, arrows and boxes show up on what's behind them. A script applies the styles to the example's sheets and to generated ones, with boxes up to 99 deep. No test uses a browser.
 
 Text is wrapped by Helvetica's widths, and by a generous guess outside ASCII. In a viewer with no Helvetica, Arial or Liberation Sans, a row may spill over its card. So may a row that's full of unusually wide characters, such as ⟹.
