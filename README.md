@@ -95,34 +95,34 @@ In a browser, tags and signs are links.
 
 ## What's proved and what's tested
 
-The proofs begin once the file has been read. Apart from those on saving, they stop before anything is laid out or printed.
+The proofs begin once the file has been read. Apart from those on saving, they stop before anything is laid out or printed. A route may use any reply, whatever its terms, while a play uses only those that are offered.
 
 Proved, for every conversation, or with `--skip-relays` for the lines that remain:
-- A line is found to have no route to an ending, and its card's badge says NO WAY OUT, exactly when it has none.
-- Unless conditions weren't checked, a line's notes say `can get stuck`, and its card's badges CAN GET STUCK, exactly when it has a route to an ending and some play arrives there stuck. The proof takes each `once` as a flag of its own, as it was numbered when the file was read.
+- A card's badge says NO WAY OUT exactly when its line has no route to an ending. The table's note for that is only tested.
+- Unless conditions weren't checked, a line's notes say `can get stuck`, and its card's badges CAN GET STUCK, exactly when it has a route to an ending and some play arrives there stuck. That the summary tells you when they weren't checked is only tested.
 - A walkthrough is found exactly when some line has that note. It ends at such a line, with the player stuck.
 - Every route into a topic that's chosen for a box uses the topic's first line.
-- The findings are about the conversation that was read. Renumbering keeps the start, each line's text, the flags, and the replies' words, order, targets and terms. That the numbering leaves out no line is checked on every run.
+- Putting the lines in reading order keeps the start, each line's text, the flags, and the replies' words, order, targets and terms. That it leaves out no line is checked on every run.
 - `--skip-relays` leaves out nothing but relays, and never the first line, so no text, words or terms are lost. The other lines keep their replies in order, and each reply goes to where the skipped relays would have passed it on. That it gets past them all is checked on every run.
 - With that option, the summary begins with the number of lines that remain and the number skipped, which add up to the lines that were read.
-- Each reply is given exactly one link, in the written order and to its own target. A return tag never leads to a later line, and an arrow to a line always does.
-- A file is removed only after it has passed the check for this program's sheets, and is written only after it has passed that check or its name was found free. A run that's refused for a taken name has written and removed no file.
+- Each reply is given exactly one link, in the written order and to its own target. An arrow to a line always leads to a later one, and a return tag never does.
+- Saving replaces or removes only files that have passed for this program's sheets, and otherwise writes only under names that it found free. A run that's refused for a taken name has written and removed no file.
 
 Checked on every run, by a check that's proved (src/audit.stet, and src/plays.stet for plays):
 - The line under "only through" is on every route to its row's line, and is the last such line. There's a `-` just for the start and for unreachable lines.
 - A line is called must-pass, in the table's notes and on its badge, exactly when the conversation can end and every route to an ending uses the line.
 - The table's notes call a line unreachable exactly when no route from the start reaches it.
-- The walkthrough starts with only given flags on, chooses only offered replies, and ends where it says. So does each play that's found by working backward, and it ends stuck. The proofs on getting stuck rest on these checks.
+- The walkthrough starts with only given flags on, chooses only offered replies, and ends where it says. The search for stuck players checks the plays that it finds in the same way, and the proofs on getting stuck rest on these checks.
 
 If one of those findings were wrong, the program would stop with exit code 101 before it printed or saved anything. That it never has to stop is only tested: on every way of linking up to four lines to each other and to END, with the replies in one order, and on larger generated conversations.
 
 Only tested:
-- Reading the file, its terms and its flags, and refusing mistyped replies. Generated conversations are written out and read back.
+- Reading the file, its terms and its flags, keeping one reply's `once` apart from another's, and refusing mistyped replies. Generated conversations are written out and read back.
 - That every relay is skipped unless it's the first line or in a ring, and that skipping doesn't change which of the other lines are trapped, unreachable, must-pass or can get a player stuck. A slow version checks thousands of generated conversations, and a script tries 10,000 lines with relays between them, and a chain of 200,000.
 - Which topics are chosen for a box, and which files pass for sheets. Saving is tried on generated folders, which also shows that it's refused just when it should be, and names the right file.
-- Which trapped lines form a loop, how a line's number and name are written, and putting the cells into the table. The printed table is compared with slow searches of the written conversation.
+- Which trapped lines form a loop, the table's other notes, the summary's other counts, how a line's number and name are written, and putting the cells into the table. The printed table is compared with slow searches of the written conversation.
 - That the walkthrough has the fewest replies, and how it and the summary are printed. A slow player checks the notes and plays the printed walkthrough on thousands of generated conversations.
-- That the program gives up only above 1,000,000 combinations, and settles ordinary conversations above that. A script tries exactly 1,000,000, menus of 80 questions and a story of 10,000 lines.
+- That the program gives up only above 1,000,000 combinations. A script tries exactly that many, and above it, some menus of 80 questions and a story of 10,000 lines. Other ordinary menus can still go unchecked, as REVIEWS.md shows.
 - The drawing: that the marks, boxes, arrows, tags, terms and full text reach the sheets, where terms break, that each tag, sign and caption names the right line, and that everything is on the page with nothing covering it. The geometry is checked on generated conversations, and a script checks the saved files and the table again at up to 10,000 lines.
 - The colors and dashes in the key above, and that text, arrows and boxes show up on what's behind them. A script applies the styles to the example's sheets and to generated ones, with boxes up to 99 deep. No test uses a browser.
 
