@@ -959,3 +959,24 @@ test "keeps the trap that an empty line's terms or a ring of relays make" with s
 
   check_prints(source, expected, "--skip-relays")
 }
+
+test "refuses a 'given:' row below the first heading, and saves nothing" with scenarios {
+  source = """
+    == gate: Guard
+    given: wanted
+    Who goes there?
+    > Pass. -> yard: unless wanted
+
+    == yard
+    > Steal. -> END: set wanted
+
+    """
+
+  message = `a 'given:' row has to come before the first line; begin it with '\' if it's text`
+  with_tool(() => {
+    write_file("talk.txt", source)
+    expect run_command(each("talk.txt", "talk.txt -o out"))
+      == CommandResult { exit_code: 1, stderr: "talk.txt:2: {message}\n" }
+    expect read_file("out/sheet-1.svg") is none
+  })
+}
