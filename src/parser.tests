@@ -390,3 +390,52 @@ test "mistakes in terms are listed with the others, and cause no more" {
 test "a name with slashes in it can have terms after it" {
   expect parse("== a//b\n-> a//b: once").lines[0].replies[0].terms.size == 1
 }
+
+const given_too_low =
+  `a 'given:' row has to come before the first line; begin it with '\' if it's text`
+
+// What a row that begins like a `given:` row may go on with.
+table Piece | text: Str {
+  flag      | "key"
+  more      | ", B_2"
+  comma     | ","
+  space     | " "
+  unseen    | "\u{a0}\u{200b}"
+  stop      | "."
+  accent    | "é"
+}
+
+type Pieces = List<Piece> where it.size <= 4
+
+test "a row that would give flags at the top is never text, unless it's escaped" (pieces: Pieces) {
+  start = each("given:", "\u{feff} given:", "Given:", "given ", "for given:")
+  row = "{start}{pieces.map(piece => piece.text).join("")}".trim()
+  text = "Before. {row} After."
+  expect parse(among_text("\\{row}")).lines[1].text == text
+  if problems_of("{row}\n== a").is_empty() {
+    expect complaints_of(among_text(row)) == [(5, given_too_low)]
+  } else {
+    expect parse(among_text(row)).lines[1].text == text
+  }
+}
+
+test "wherever a 'given:' row is put in the example, it gives its flag or is the one mistake" {
+  rows = ferry.lines()
+  for at in 0..=rows.size {
+    source = (rows[..at] + ["given: wanted"] + rows[at..]).join("\n")
+    problems = problems_of(source)
+    if problems.is_empty() {
+      expect parse(source).flags == ["wanted"]
+    } else {
+      expect problems.map(problem => problem.0) == [at + 1]
+    }
+  }
+}
+
+test "a 'given:' row that's too low is listed among the other mistakes, unless it's one of them" {
+  expect complaints_of("== a\ngiven: key\n-> a: if key\ngiven: key") == [
+    (2, given_too_low),
+    (3, "the flag 'key' is never set or given"),
+    (4, "a line's text has to come before its replies"),
+  ]
+}
