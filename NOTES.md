@@ -20,6 +20,7 @@
 13. Conditions are always checked if plays reach at most 1,000,000 combinations of line, flags and used replies.
 14. Skipping relays never loses a line that has text, or a reply that has words.
 15. The summary's lines and skipped relays add up to the lines in my file.
+16. A well-formed `given:` row never becomes a line's text unless I put `\` before it.
 
 With `--skip-relays`, rules 1 to 7 and 11 to 13 are about the lines that remain, and a reply that went to a skipped relay leads where that relay does.
 
@@ -33,7 +34,7 @@ With `--skip-relays`, rules 1 to 7 and 11 to 13 are about the lines that remain,
 - For `--skip-relays`, a reply has words if there's anything but plain spaces and tabs before its arrow, even something invisible.
 - A must-pass line where a player can get stuck has both badges, and keeps its navy edge. The key has the new color only if some line does.
 - A reply's `if` and `unless` are tested before any of its `set` and `clear` apply, wherever they're written.
-- A flag counts as set if any reply sets it, even one that no play can choose. A flag that's given twice is listed once, at its first place. After the first line, a `given:` row is text.
+- A flag counts as set if any reply sets it, even one that no play can choose. A flag that's given twice is listed once, at its first place. A `given:` row that's too low gives no flag, so a test of its flag may be reported too.
 - A colon with no terms after it, or a comma too many, is a malformed term. A row's malformed terms are reported once, and so is each of its unknown flags.
 - A file with `given:` rows and no terms is a file without terms.
 - When a sheet is full, the largest topics move to later sheets. Sheets have no fixed size, and a line's replies all stay on its sheet.

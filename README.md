@@ -43,6 +43,7 @@ Saving replaces the sheets that this program saved in the folder under the same 
 
 - A reply's target may be followed by a colon and terms. It's offered only while each `if` flag is on, each `unless` flag is off, and, with `once`, it hasn't been chosen yet. Choosing it then applies `set` and `clear` in written order.
 - A flag's name is ASCII letters, digits and `_`, and case matters. Flags start off, except those in `given:` rows before the first line, which come from the game and may start in any combination. Testing or clearing a flag that's never set or given is a mistake.
+- A `given:` row in a line's text is refused, since it would give no flag there. Put `\` before it if it's text.
 
 A play begins at the first line and chooses only offered replies. The player is stuck when no way of playing on reaches an ending. A line that has replies but offers none doesn't end the conversation.
 
@@ -86,6 +87,7 @@ In a browser, tags and signs are links.
 
 - This text format is the only one that's read. A line with no replies is an ending, even if its replies were forgotten.
 - A mistyped reply that the rules on a forgotten `>` and on `//` don't catch is read as it's written. So `Go on. -> knes`, with no `>` and a name that no line has, is text.
+- Below the first heading, a `given:` row is refused only if it's well formed. So `given: the state of the roads, no.` is text, and so is a mistyped one, such as `given: key alarm`.
 - A reply from an unreachable line into a topic's middle takes the topic's box away.
 - Only `can get stuck` and the walkthrough follow conditions. The other findings, the numbers and the boxes follow every arrow, whatever its terms, so a line that no play reaches isn't marked for that.
 - If dozens of flags bear on one trap, checking can take several seconds and a gigabyte of memory, even if it then gives up. With hundreds of replies on offer and thousands of flags as well, it can take a minute.
@@ -117,7 +119,7 @@ Checked on every run, by a check that's proved (src/audit.stet, and src/plays.st
 If one of those findings were wrong, the program would stop with exit code 101 before it printed or saved anything. That it never has to stop is only tested: on every way of linking up to four lines to each other and to END, with the replies in one order, and on larger generated conversations.
 
 Only tested:
-- Reading the file, its terms and its flags, keeping one reply's `once` apart from another's, and refusing mistyped replies. Generated conversations are written out and read back.
+- Reading the file, its terms and its flags, keeping one reply's `once` apart from another's, and refusing mistyped replies and `given:` rows that are too low. Generated conversations are written out and read back.
 - That every relay is skipped unless it's the first line or in a ring, and that skipping doesn't change which of the other lines are trapped, unreachable, must-pass or can get a player stuck. A slow version checks thousands of generated conversations, and a script tries 10,000 lines with relays between them, and a chain of 200,000.
 - Which topics are chosen for a box, and which files pass for sheets. Saving is tried on generated folders, which also shows that it's refused just when it should be, and names the right file.
 - Which trapped lines form a loop, the table's other notes, the summary's other counts, how a line's number and name are written, and putting the cells into the table. The printed table is compared with slow searches of the written conversation.

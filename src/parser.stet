@@ -18,6 +18,7 @@ pub type Mistake =
   | comment_in_reply
   | bad_term
   | bad_given
+  | given_too_low
   | unknown_flag(Text)
 
 pub data Problem { row: Int, mistake: Mistake }
@@ -38,6 +39,8 @@ pub fn Mistake.message(self) -> Text {
     :comment_in_reply => "a comment needs a row of its own"
     :bad_term => "expected 'once', or 'if', 'unless', 'set' or 'clear' and a flag"
     :bad_given => "expected flags with commas between them"
+    :given_too_low =>
+      `a 'given:' row has to come before the first line; begin it with '\' if it's text`
     :unknown_flag(name) => "the flag '{name}' is never set or given"
   }
 }
@@ -222,14 +225,17 @@ fn Draft.add_prose(edit self, text: Str, is_escaped: Bool, headings: Map<Text, H
     return
   }
 
-  if @lines.is_empty() and read_given(text, is_escaped) is some(given) {
-    if given.any(flag => flag is none) { fail Mistake.bad_given }
+  given = read_given(text, is_escaped)
+  gives_flags = given is some(flags) and flags.all(flag => flag is not none)
+  if @lines.is_empty() and given is not none {
+    if not gives_flags { fail Mistake.bad_given }
     return
   }
 
   edit line = @lines.last() else fail Mistake.before_first_line
   if not line.replies.is_empty() { fail Mistake.text_after_replies }
   if not is_escaped and ends_as_reply(text, headings) { fail Mistake.unmarked_reply }
+  if gives_flags { fail Mistake.given_too_low }
   if not line.text.is_empty() {
     line.text.add(if @is_after_blank { "\n" } else { " " })
   }

@@ -308,7 +308,7 @@ test "reads terms, and numbers the given flags first" {
     title: The yard
     given:B_2 ,key
     == a
-    given: text
+    \\given: text
     > Note: left -> right -> a: if key, unless alarm, clear key, set free, once
     -> END :once,if   free ,set Free
     """)
@@ -365,7 +365,8 @@ test "a flag that's tested or cleared has to be set or given somewhere" {
   verb = each("if", "unless", "clear")
   expect complaints_of("== a\n-> a: {verb} key, set Key, {verb} key")
     == [(2, "the flag 'key' is never set or given")]
-  expect problems_of("== a\ngiven: key\n-> a: {verb} key") == [(3, :unknown_flag("key"))]
+  expect problems_of("== a\ngiven: key\n-> a: {verb} key")
+    == [(2, :given_too_low), (3, :unknown_flag("key"))]
   expect problems_of("== a\n-> a: {verb} key\n== unreachable\n-> a: set key") == []
 }
 
