@@ -980,3 +980,38 @@ test "refuses a 'given:' row below the first heading, and saves nothing" with sc
     expect read_file("out/sheet-1.svg") is none
   })
 }
+
+// The table of a conversation of one line, at which a player can get stuck.
+const stuck_at_gate = """
+  gate: 1 line, 0 topics, 0 with no route to an ending, 1 where a player can get stuck
+
+  sheet  line    only through  notes
+      1  1 gate  -             must pass, ending, can get stuck
+
+  """
+
+test "a starting flag that's named none is in quotes" with scenarios {
+  (source, flags) = each(
+    ("given: none\n== gate\n> Bye. -> END: unless none\n", "'none'"),
+    (
+      "given: a, none, None\n== gate\n-> END: unless a\n-> END: unless none\n-> END: unless None",
+      "a, 'none', None",
+    ),
+  )
+  check_prints(source, "{stuck_at_gate}\nstarting flags: {flags}\nstuck at 1 gate\n")
+}
+
+test "a bare none means no flags, and escaped or malformed 'given:' rows are text" with scenarios {
+  source = """
+    given: none
+    == gate: Guard
+    My answer is
+    \\given: never
+    and the reason is
+    given: the state of the roads, no.
+    > Bye. -> END: if none
+
+    """
+
+  check_prints(source, "{stuck_at_gate}\nstarting flags: none\nstuck at 1 gate\n")
+}
