@@ -8,7 +8,8 @@ pub data Option { to: Int, terms: List<(Text, Text)> }
 // The replies of each line. The lines are named n0, n1 and so on.
 pub data Script { given: List<Text>, lines: List<List<Option>> }
 
-const flag_names: List<Text> = ["a", "b", "c", "d"]
+// A flag may be named like a word that means something else in the file or in a walkthrough.
+const flag_names: List<Text> = ["none", "once", "None", "END"]
 const keywords: List<Text> = ["if", "if", "unless", "unless", "set", "set", "clear", "once"]
 
 // Makes up a small conversation, in which most replies go on to the next line or two.

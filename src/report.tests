@@ -99,6 +99,15 @@ type Sparse = List<Replies> where it.size <= 30
 
 test "the table matches slow searches" (picks: Sparse) { check_table(tangled(picks)) }
 
+// The flags that a reader of README.md turns on.
+fn read_starting_flags(row: Str) -> List<Text> {
+  list = row.strip_prefix("starting flags: ") else panic("a walkthrough begins with its flags")
+  if list == "none" { return [] }
+  names = list.split_text(", ").list()
+  expect not names.has("none")
+  names.map(name => if name == "'none'" { "none" } else { "{name}" })
+}
+
 // Plays the printed walkthrough with the slow player, and compares the notes with its searches.
 fn check_conditions(script: Script, limits: Limits) {
   printed = report(Plan(parse(script.source()), 20, limits))
@@ -115,10 +124,8 @@ fn check_conditions(script: Script, limits: Limits) {
   after = rows[3 + script.lines.size..]
   if after.is_empty() { return script.check(marks, none) }
   expect after[0] == ""
-  on = script.given.filter(
-    name => after[1].trim_prefix("starting flags: ").split_text(", ").has(name)
-  )
-  expect after[1] == "starting flags: {if on.is_empty() { "none" } else { on.join(", ") }}"
+  on = read_starting_flags(after[1])
+  expect on == script.given.filter(name => on.has(name))
 
   var line = 0, choices = List<Int>()
   for row in after[2..after.size - 1] {
