@@ -16,7 +16,7 @@
 9. Saving never changes or removes a file that isn't one of this program's sheets under its own number.
 10. When saving is refused, the folder is just as it was.
 11. Unless I'm told that conditions weren't checked, a line is marked "can get stuck" exactly when it has a route to an ending and some play arrives there stuck.
-12. The walkthrough can be played as printed, and leaves the player stuck.
+12. The walkthrough can be played as printed, whatever my flags are called, and leaves the player stuck.
 13. Conditions are always checked if plays reach at most 1,000,000 combinations of line, flags and used replies.
 14. Skipping relays never loses a line that has text, or a reply that has words.
 15. The summary's lines and skipped relays add up to the lines in my file.

@@ -47,7 +47,7 @@ Saving replaces the sheets that this program saved in the folder under the same 
 
 A play begins at the first line and chooses only offered replies. The player is stuck when no way of playing on reaches an ending. A line that has replies but offers none doesn't end the conversation.
 
-A line's last note is `can get stuck` if it has a route to an ending and some play arrives there stuck. The summary counts those lines, and one of the shortest such plays follows the table, with the given flags that start on. The exit code is still 0.
+A line's last note is `can get stuck` if it has a route to an ending and some play arrives there stuck. The summary counts those lines, and one of the shortest such plays follows the table, with the given flags that start on. There, `none` means no flags, and a flag of that name is written `'none'`. The exit code is still 0.
 
     starting flags: key, alarm
     1 gate, reply 2: Sell the key.

@@ -39,9 +39,12 @@ fn notes(plan: Plan, line: Size) -> List<Text> {
 }
 
 fn walkthrough_rows(plan: Plan, play: Walkthrough) -> List<Text> {
+  // A bare `none` means no flags, so the flag of that name is in quotes.
   var flags = List<Text>()
   for flag, name in plan.outline.conversation.flags {
-    if play.starts_on[flag] { flags.push(name) }
+    if play.starts_on[flag] {
+      flags.push(if name == "none" { "'none'" } else { name })
+    }
   }
 
   var rows: List<Text> = [
