@@ -14,6 +14,8 @@ from pathlib import Path
 sys.dont_write_bytecode = True
 from page import SVG, check_page
 
+WARNING = "in.txt: conditions weren't checked, so a player may get stuck at lines that aren't marked\n"
+
 
 def choose(lines, state, position):
     """A state is a line, and a set of the flags that are on and the replies that are used."""
@@ -54,8 +56,10 @@ def run(given, lines, *options):
     for name, replies in lines.items():
         rows += [f"== {name}", *(f"-> {to}: {', '.join(terms)}".rstrip(": ") for to, terms in replies)]
     Path("in.txt").write_text("\n".join(rows))
-    printed = subprocess.check_output([os.environ["PROGRAM"], "in.txt", *options], encoding="utf-8")
-    summary, table, *walkthrough = printed.split("\n\n")
+    command = [os.environ["PROGRAM"], "in.txt", *options]
+    done = subprocess.run(command, encoding="utf-8", capture_output=True, check=True)
+    summary, table, *walkthrough = done.stdout.split("\n\n")
+    assert done.stderr == WARNING * summary.endswith("conditions not checked"), (summary, done.stderr)
     marked = {row.split()[2] for row in table.splitlines() if row.endswith("can get stuck")}
     return summary.split(", ")[-1], marked, "".join(walkthrough).splitlines()
 

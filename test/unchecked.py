@@ -22,3 +22,28 @@ count: 1 line, 0 topics, 0 with no route to an ending, conditions not checked
 sheet  line     only through  notes
     1  1 count  -             must pass, ending
 """ + WARNING, both
+
+
+def run(*options, stdout=subprocess.PIPE):
+    done = subprocess.run([*COMMAND, *options], encoding="utf-8", stdout=stdout, stderr=subprocess.PIPE)
+    return done.returncode, done.stderr
+
+
+for options in [], ["--skip-relays"], ["-o", "sheets"]:
+    assert run(*options) == (0, WARNING), options
+assert "conditions not checked" in Path("sheets/sheet-1.svg").read_text()
+
+# A reader such as `head` may take the summary and leave the rest.
+reader, writer = os.pipe()
+os.close(reader)
+assert run(stdout=writer) == (141, WARNING)
+
+# If no summary is printed, there's just the reason for that.
+with open("/dev/full", "w") as full:
+    assert run(stdout=full) == (3, "dialogue-sheets: standard output: the disk is full\n")
+code, error = run("-o", "talk.txt")
+assert code == 3 and error.startswith("dialogue-sheets: ") and error.count("\n") == 1
+
+# It's the end of the summary that counts.
+Path("talk.txt").write_text("title: conditions not checked\n== a\n-> END: once")
+assert run() == (0, "")
