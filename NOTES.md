@@ -21,6 +21,7 @@
 14. Skipping relays never loses a line that has text, or a reply that has words.
 15. The summary's lines and skipped relays add up to the lines in my file.
 16. A well-formed `given:` row never becomes a line's text unless I put `\` before it.
+17. I'm warned on standard error exactly when the printed summary says that conditions weren't checked.
 
 With `--skip-relays`, rules 1 to 7 and 11 to 13 are about the lines that remain, and a reply that went to a skipped relay leads where that relay does.
 
@@ -42,4 +43,5 @@ With `--skip-relays`, rules 1 to 7 and 11 to 13 are about the lines that remain,
 - Names are case-sensitive, and can't have `:` or `->` in them. With no title, the first line's name is used. Tabs are read as spaces. On a sheet, a run of spaces and form feeds in a line or a reply is shown as one space, and other characters that XML doesn't allow are shown as U+FFFD.
 - Spaces of any kind and other invisible characters, such as a byte order mark, are ignored before a row's mark and around a name, and a row of nothing else is blank.
 - A file passes for a sheet if it begins as this program's sheets do, and its title has the number in its name. One that may not be read doesn't pass, so it's an obstacle if its name is needed, and is otherwise left alone.
+- The warning that conditions weren't checked is given even if a reader such as `head` closes the pipe early, and the exit code is then 141. It isn't given when the exit code is 3.
 - Trapped and unreachable lines are findings and not mistakes, so the exit code is still 0.

@@ -54,7 +54,9 @@ A line's last note is `can get stuck` if it has a route to an ending and some pl
     3 market, reply 1
     stuck at 4 cell
 
-Conditions are always checked if plays reach at most 1,000,000 combinations of line, flags and used replies. Above that, they're still checked if few flags bear on each trap, however many others there are. Otherwise the program gives up after some seconds, and the summary ends `conditions not checked`, with no such notes or walkthrough.
+Conditions are always checked if plays reach at most 1,000,000 combinations of line, flags and used replies. Above that, they're still checked if few flags bear on each trap, however many others there are. Otherwise the program gives up after some seconds, and the summary ends `conditions not checked`, with no such notes or walkthrough. The exit code is still 0, and this follows the table, on standard error:
+
+    talk.txt: conditions weren't checked, so a player may get stuck at lines that aren't marked
 
 ## Skipping relays
 
@@ -101,7 +103,7 @@ The proofs begin once the file has been read. Apart from those on saving, they s
 
 Proved, for every conversation, or with `--skip-relays` for the lines that remain:
 - A card's badge says NO WAY OUT exactly when its line has no route to an ending. The table's note for that is only tested.
-- Unless conditions weren't checked, a line's notes say `can get stuck`, and its card's badges CAN GET STUCK, exactly when it has a route to an ending and some play arrives there stuck. That the summary tells you when they weren't checked is only tested.
+- Unless conditions weren't checked, a line's notes say `can get stuck`, and its card's badges CAN GET STUCK, exactly when it has a route to an ending and some play arrives there stuck. That the summary and the warning tell you when they weren't checked is only tested.
 - A walkthrough is found exactly when some line has that note. It ends at such a line, with the player stuck.
 - Every route into a topic that's chosen for a box uses the topic's first line.
 - Putting the lines in reading order keeps the start, each line's text, the flags, and the replies' words, order, targets and terms. That it leaves out no line is checked on every run.

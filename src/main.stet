@@ -11,6 +11,9 @@ import ./svg
 
 const program = "dialogue-sheets"
 
+const not_checked_warning =
+  "conditions weren't checked, so a player may get stuck at lines that aren't marked"
+
 // A file is only ever replaced or removed once it has been found to be one of our sheets.
 claim before io.save(path, _) { was_free_or_ours(path) }
 claim before io.remove(path, _) { is_our_sheet(path, _) returned true }
@@ -32,7 +35,7 @@ Options is cli.Cli {
   file as "FILE", out as "-o --out FOLDER", lines as "--lines N", skip_relays as "--skip-relays"
 }
 
-type Failure = invalid(parser.Invalid) | read_failed(Text) | write_failed(Text)
+type Failure = invalid(parser.Invalid) | read_failed(Text) | write_failed(Text) | pipe_closed
 
 // Something else has the name that this sheet needs.
 type NameTaken { number: Int }
@@ -60,7 +63,21 @@ fn run(options: Options) {
     }
   }
 
-  io.with_stdout(add => add(report(plan))) catch e { fail Failure.write_failed(e.unquoted()) }
+  print_report(plan, options.file.text())
+}
+
+fn print_report(plan: Plan, file_name: Str) {
+  claim if succeeds { (complain called) == (plan.verdict is :not_checked) }
+
+  // A reader that leaves early, as `head` does, may well have seen the summary.
+  var is_closed = false
+  io.write_stdout(report(plan)) catch e {
+    if e.reason is not :closed { fail Failure.write_failed(e.unquoted()) }
+    is_closed = true
+  }
+
+  if plan.verdict is :not_checked { complain("{file_name}: {not_checked_warning}") }
+  if is_closed { fail Failure.pipe_closed }
 }
 
 fn sheet_path(folder: Path, number: Int) -> Path { "{folder}/{svg.file_name(number)}" }
@@ -114,12 +131,14 @@ fn main() -> u8 {
         complain("{options.file.text()}:{problem.row}: {problem.mistake.message()}")
       }
       :read_failed(message) | :write_failed(message) => complain("{program}: {message}")
+      :pipe_closed => {}
     }
 
     return match failure {
       :invalid(_) => 1
       :read_failed(_) => 2
       :write_failed(_) => 3
+      :pipe_closed => 141  // as for any program that SIGPIPE ends
     }
   }
 
