@@ -33,10 +33,10 @@ def choose(lines, state, position):
 
 
 def is_stuck(lines, state):
-    """If there's a key, the other terms are left out. That only gives the player more ways to end."""
-    if any("set key" in terms for replies in lines.values() for _, terms in replies):
+    """If there's a key or a debt, the other terms are left out. That only gives more ways to end."""
+    if any({"set key", "set owing"} & set(terms) for replies in lines.values() for _, terms in replies):
         lines = {
-            name: [(to, [term for term in terms if term.endswith(" key")]) for to, terms in replies]
+            name: [(to, [term for term in terms if term.endswith((" key", " owing"))]) for to, terms in replies]
             for name, replies in lines.items()
         }
     found, seen = [state], {state}
@@ -111,6 +111,36 @@ def saga(count):
     return lines | {f"m{count}": [("END", ["if key"])]}
 
 
+def bar(needs, tests):
+    """Questions that need the answers to others, and a drink that blocks the goodbye.
+
+    An answer goes on to another line if its tests pass, and otherwise goes straight back.
+    """
+    menu = [(f"a{n}", ["once", f"set h{n}", *(f"if h{it}" for it in own)]) for n, own in enumerate(needs)]
+    lines = {"menu": menu + [("menu", ["set owing"]), ("END", ["unless owing"])]}
+    for n, own in enumerate(tests):
+        lines[f"a{n}"] = [(f"more{n}", [f"{verb} h{it}" for verb, it in own])]
+        lines[f"a{n}"] += [("menu", [f"{'unless' if verb == 'if' else 'if'} h{it}"]) for verb, it in own]
+        lines[f"more{n}"] = [("menu", [])]
+    return lines
+
+
+def story(rooms):
+    """Each room's replies are letters, for Look around, Take the key, Sell it and Unlock the door."""
+    lines = {}
+    for n, letters in enumerate(rooms):
+        room, key = f"room{n}", f"key{n}"
+        replies = {"L": (room, ["once"]), "T": (room, ["once", f"set {key}"]), "S": (room, [f"clear {key}"])}
+        lines[room] = [replies.get(letter, (f"room{n + 1}", [f"if {key}"])) for letter in letters]
+    return lines | {f"room{len(rooms)}": []}
+
+
+def check_story(rooms):
+    """A player is stuck after selling a key, and takes two replies in each room until then."""
+    traps = [n for n, letters in enumerate(rooms) if "S" in letters]
+    assert check([], story(rooms), {f"room{n}" for n in traps}) == (2 * traps[0] + 2 if traps else None)
+
+
 def odometer():
     """Counts from 0 to 999,999, and can end at any number but the last. Every flag bears on that."""
     replies = [("END", [f"unless d{digit}_9"]) for digit in range(6)]
@@ -143,6 +173,42 @@ def check_sheets(lines, marked):
 
 for seed in range(12):
     check(*inn(80, seed), {"cellar", "well"})
+
+lines = bar([[n - 10] * (n >= 10) for n in range(30)], [[("if", (n + 1) % 30)] for n in range(30)])
+assert check([], lines, set(lines)) == 1
+
+# Three answers ask about a question that can only come later.
+needs = """
+    24 26 2 16 32 31 25 19 30 22 37 13 32 8 18 8 48 6 39 51 16 34 45 51 38 57 9 19 6 46 4 42 60 12 45 55
+    40 26 70 61 56 66 33 7 70 1 11 51 80 0 78 63 42 31 41 8 24 72 28 30 18 69 57 11 10 40 65
+""".split()
+tests = """
+    62 13 38 70 37 90 15 70 42 69 26 77 70 75 36 56 11 76 49 40 73 30 37 23 24 23 4 78 84 33 60 8 11 86
+    96 16 19 4 10 89 69 87 50 90 67 35 66 30 27 86 75 53 74 35 57 63 84 82 89 45 10 41 78 14 62 75 80 42
+    24 31 2 93 34 14 90 28 47 21 42 54 7 12 18 89 28 5 73 81 68 77 87 9 3 15 81 24 77 73 15 50
+""".split()
+lines = bar([[]] * 33 + [[it] for it in needs], [[("if", it)] for it in tests])
+assert check([], lines, set(lines) - {"more19", "more40", "more41"}) == 1
+
+check_story(["LTSU"] * 100)
+check_story(["LTU"] * 1500)
+check_story("""
+    ULTLL TLLU TULL ULT LLTU LUTL LUTL LSLTLU UT TUL TLLUL LUSTL TLLU ULT UTSL UT UT LLTLU LTLLU TULL
+    UTLL UT LUT UT TUL SUTL UT TUL UT TU TSU UTL TSU ULTLS UT ULLT TU LULT UTS TU LLTUSL LTU LTLUL TUL
+    LLLTU LUTLL LTSU UT TLLU STU LULLT STU ULTS TLLSLU TU TUSLL LTUS TU LLULT TSULL TULL LUST ULT UTL
+    TUS LTLU ULLLT ULLLT UTL UT TLU UST TLLU TLUL LTUL TLULL SUT SULLLT LLLSTU LTLUL LULT LUT LTLUL SUTL
+    UTLLL LTLLU TU LUT ULLLT ULLT LULT UT UTL TLUL LTLLU TLLU UT TUL LTU TLUSL LLTLU LTUL UT LSULLT UT
+    TU STU ULTLLS LTLUL USTL TU ULLT SULTL TULS TUSL STU ULT UTLL LLTUL UST SULT UTL UT LLTUL LLSTLU
+    TSLLLU LTULS UT LUTL LLULT LUTLSL TU ULTL UT LTSLU LLUTSL UST ULLLT TLU LSLUT UTL ULTL LLLTU STLLU
+    LLLUT LLULT LLTU LTU USTL UT TU SUT TULL SLLULT ULLTL TUL LLLUT LTULL UST LUST LULT LLLUTS LTSUL
+    LTUL LTU ULT UT LTLU UST LTSUL ULLTL UST ULLTL UT STLU LLLTU LSUT LUTLL LLLTU SUT SLTLUL TLLUL USLTL
+    LUSLT SULT UT TUL TLSU LSUT LTU UT LTLU LUST LLTLU LTSLLU UTL LUT LUT TULL ULT UT UST TUS SLTU LTU
+    ULLLT TLLUL SULT USLT TLU TU TU LTLUL ULT LTU ULLLT TU TU TU UT TUS LTU TULL LTU TLUS UT LLUT LLLTU
+    TU TSU TULL USLT LULLT SLLUT UTLLL ULLTL UTL TLU TULLL LLUTSL UT TUS LTLU UTS LUT LULTL ULLT TUL
+    LULT TSU TUS LLTU LUTLL TLLUL LTUL LUT LLUT ULT SUTL ULLTLS ULT LTUL LTLU UT UT TU UTL LTLU TU LLSTU
+    LULLT ULT UT ULT LLULT LUTL TU TU LTU TU TUL TLU UTLL ULTS TULL ULT TSU TUL LTSLU UT ULLTL ULT UT
+    UTLL LSLUTL TU ULTL ULTL LLTUL LLLSTU
+""".split())
 
 # 10,000 lines. Once the key can be dropped in the second act, a player can be stuck from there on.
 lines = saga(1000)
