@@ -111,18 +111,66 @@ def saga(count):
     return lines | {f"m{count}": [("END", ["if key"])]}
 
 
-def bar(needs, tests):
+def bar(needs, tests, drink=()):
     """Questions that need the answers to others, and a drink that blocks the goodbye.
 
     An answer goes on to another line if its tests pass, and otherwise goes straight back.
     """
     menu = [(f"a{n}", ["once", f"set h{n}", *(f"if h{it}" for it in own)]) for n, own in enumerate(needs)]
-    lines = {"menu": menu + [("menu", ["set owing"]), ("END", ["unless owing"])]}
+    menu += [("menu", ["set owing", *(f"if h{it}" for it in drink)]), ("END", ["unless owing"])]
+    lines = {"menu": menu}
     for n, own in enumerate(tests):
         lines[f"a{n}"] = [(f"more{n}", [f"{verb} h{it}" for verb, it in own])]
         lines[f"a{n}"] += [("menu", [f"{'unless' if verb == 'if' else 'if'} h{it}"]) for verb, it in own]
         lines[f"more{n}"] = [("menu", [])]
     return lines
+
+
+def check_any_bar(count, seed):
+    """Draws who unlocks whom, and works out the traps from the order that questions must come in."""
+    rng = random.Random(seed)
+    unlockers = [
+        lambda n: [n - 1] * (n > 0),
+        lambda n: rng.sample(range(n), min(n, rng.randrange(2))),
+        lambda n: rng.sample(range(n), min(n, rng.randrange(5))),
+        lambda n: rng.sample(range(max(0, n - 8), n), min(n, 2)),
+        lambda n: rng.sample(range(n), n // 2),
+        lambda n: rng.sample(range(count), rng.choice([0, 1, 1])),  # These can form rings.
+    ][seed % 6]
+    needs = [unlockers(n) for n in range(count)]
+    verbs, test_count = rng.choice([["if"], ["if", "unless"]]), rng.choice([1, 2])
+    tests = [[(rng.choice(verbs), it) for it in rng.sample(range(count), test_count)] for _ in needs]
+    drink = rng.sample(range(10), seed // 6 % 2)
+
+    # All that has to be asked before each question that can be asked at all.
+    before = {}
+    for _ in needs:
+        for n, own in enumerate(needs):
+            if n not in before and all(it in before for it in own):
+                before[n] = set(own).union(*(before[it] for it in own))
+
+    def can_ask_owing(n, own_tests):
+        first = [*needs[n], *drink, *(it for verb, it in own_tests if verb == "if" and it != n)]
+        if not all(it in before for it in first):
+            return False
+        asked = set(first).union(*(before[it] for it in first))
+        return n not in asked and not any(verb == "unless" and it in asked | {n} for verb, it in own_tests)
+
+    expected = {"menu"} if all(it in before for it in drink) else set()
+    expected |= {f"a{n}" for n in range(count) if can_ask_owing(n, [])}
+    expected |= {f"more{n}" for n in range(count) if can_ask_owing(n, tests[n])}
+    lines = bar(needs, tests, drink)
+    for replies in lines.values():
+        rng.shuffle(replies)
+
+    # Half of the time, the game may have set some flags of its own that answers test.
+    given = [f"g{n}" for n in range(20)] if rng.randrange(2) else []
+    for n, flag in zip(rng.sample(range(count), 20), given):
+        lines[f"more{n}"] = [(f"aside{n}", [f"if {flag}"]), ("menu", [f"unless {flag}"])]
+        lines[f"aside{n}"] = [("menu", [])]
+        expected |= {f"aside{n}"} if f"more{n}" in expected else set()
+    replies = check(given, lines, expected)
+    assert drink or replies == 1
 
 
 def story(rooms):
@@ -139,6 +187,14 @@ def check_story(rooms):
     """A player is stuck after selling a key, and takes two replies in each room until then."""
     traps = [n for n, letters in enumerate(rooms) if "S" in letters]
     assert check([], story(rooms), {f"room{n}" for n in traps}) == (2 * traps[0] + 2 if traps else None)
+
+
+def check_any_story(count, seed):
+    """Draws which keys can be sold, from some room on, and the order of each room's replies."""
+    rng = random.Random(seed)
+    share, first = [0, 0.01, 0.3, 1][seed % 4], [0, count // 2, count - 1][seed % 3]
+    rooms = ["TU" + "L" * rng.randrange(6) + "S" * (n >= first and rng.random() < share) for n in range(count)]
+    check_story([rng.sample(letters, len(letters)) for letters in rooms])
 
 
 def odometer():
@@ -209,6 +265,12 @@ check_story("""
     LULLT ULT UT ULT LLULT LUTL TU TU LTU TU TUL TLU UTLL ULTS TULL ULT TSU TUL LTSLU UT ULLTL ULT UT
     UTLL LSLUTL TU ULTL ULTL LLTUL LLLSTU
 """.split())
+
+for seed in range(36):
+    check_any_bar(100, seed)
+for seed in range(12):
+    check_any_story(100, seed)
+    check_any_story(1500, seed)
 
 # 10,000 lines. Once the key can be dropped in the second act, a player can be stuck from there on.
 lines = saga(1000)
