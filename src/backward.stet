@@ -5,23 +5,27 @@ part proofs/backward
 
 import ./conversation { Conversation, Reply, Term }
 import ./diagrams { Diagram, Diagrams, Setting, empty, full }
+import ./stages { Stages }
 import ./plays {
   Findings, Situation, Walkthrough, applied, are_right, arrival_extends, arrives_stuck, can_arrive,
   can_finish, ending_finishes, finish_extends, holds_on_arrival, is_ending, is_on, is_start, leads,
   moves, never_finishes, offers, passes,
 }
 
-// A reply, as its line and its position there.
-data Source { line: Size, position: Size }
+// A reply, as its line and its position there. It has its line's stage if it leads to a later one.
+data Source { line: Size, position: Size, stage: Size? }
 
 // For each line, the replies that go to it.
-fn find_sources(conversation: Conversation) -> List<List<Source>> {
+fn find_sources(conversation: Conversation, stages: Stages) -> List<List<Source>> {
   claim are_sources(conversation, result)
 
   var sources = List.filled(conversation.lines.size, List<Source>())
   for from, line in conversation.lines {
     for position, reply in line.replies {
-      if reply.target is :line(to) { sources[to].push(Source { line: from, position }) }
+      :line(to) = reply.target else continue
+      own = stages.of_lines[from]
+      stage: Size? = if own < stages.of_lines[to] { own } else { none }
+      sources[to].push(Source { line: from, position, stage })
     }
   }
 
@@ -77,9 +81,9 @@ fn before_reply(
       }
     }
 
-    proof term_is_setting(reply.terms, at, is_heeded.size)
+    proof term_is_setting(reply.terms, at, diagrams.stages)
     value = term.verb.makes else continue
-    set = diagrams.given(set, Setting { first: term.flag, stop: term.flag + 1, value })
+    set = diagrams.given(set, :one(term.flag, value))
   }
 
   // The tests are of the flags as they are before any change, so they come last going backward.
@@ -128,7 +132,10 @@ fn step_back(
 
     spec (earlier, earlier_sets) = (diagrams, sets)
     reply = conversation.lines[source.line].replies[source.position]
-    added = before_reply(edit diagrams, reply, after, is_heeded)
+    var added = before_reply(edit diagrams, reply, after, is_heeded)
+
+    // Otherwise each line's set would ask about the traps of all the later stages too.
+    if source.stage is some(stage) { added = diagrams.given(added, :off_after(stage)) }
     wider = diagrams.union(added, sets[source.line])
     if wider != sets[source.line] { grown.push(source.line) }
     sets[source.line] = wider
@@ -298,12 +305,7 @@ fn find_attempt(
   claim if succeeds { diagrams.extends(old diagrams) }
   claim if succeeds and result is none { never_arrives(conversation, diagrams, lines, goal) }
 
-  at_start = Setting {
-    first: conversation.given_count,
-    stop: conversation.flags.size,
-    value: false,
-  }
-
+  at_start = Setting.off_after(0)
   var sets = List.filled(conversation.lines.size, empty), layer = Layer(), layers = List<Layer>()
   for at, line in lines {
     invariant sets.size == conversation.lines.size
@@ -334,7 +336,7 @@ fn find_attempt(
     prove every start: Situation {
       if is_start(conversation, start) { not covers(earlier, sets, start) }
     } by {
-      prove at_start.turns(start.on, start.on)
+      prove at_start.turns(diagrams.stages, start.on, start.on)
     }
 
     var next = Layer()
@@ -463,8 +465,9 @@ pub fn find_stuck(conversation: Conversation, has_route: [Bool], max_steps: Size
   require has_route.size == conversation.lines.size
   claim if succeeds { are_right(conversation, has_route, result) }
 
-  var diagrams = Diagrams(rank_flags(conversation), max_steps)
-  sources = find_sources(conversation)
+  stages = Stages(conversation)
+  var diagrams = Diagrams(rank_flags(conversation), stages.of_flags, max_steps)
+  sources = find_sources(conversation, stages)
   finishing = find_can_finish(edit diagrams, conversation, sources)
   spec first = diagrams
   proof arrivals_fit(conversation)

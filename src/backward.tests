@@ -23,3 +23,18 @@ test "a flag that many answers test doesn't bring in the flags that unlock their
   found = find_stuck(parse(source), List.filled(72, true), 10_000)
   expect not found.can_get_stuck.has(true) and found.walkthrough is none
 }
+
+// Each room has a key to its own door, and the keys from room `first_sold` on can be sold.
+fn story(count: Size, first_sold: Size) -> Conversation {
+  rooms = List.filled_by(count, n => {
+    sell: Text = if n >= first_sold { "-> room{n}: clear key{n}\n" } else { "" }
+    "== room{n}\n{sell}-> room{n}: once\n-> room{n}: once, set key{n}\n-> room{n + 1}: if key{n}\n"
+  })
+
+  parse("{rooms.join("")}== room{count}")
+}
+
+test "the keys of later rooms don't bear on a room" {
+  found = find_stuck(story(500, first_sold: 500), List.filled(501, true), 500 * 200)
+  expect not found.can_get_stuck.has(true)
+}

@@ -13,11 +13,19 @@ pub const full: Diagram = 1
 // Asks about a flag, and goes on to one diagram if it's off and to another if it's on.
 data Node { flag: Size, off: Diagram, on: Diagram }
 
-// The flags from `first` up to, but not including, `stop` are taken to have this value.
-pub data Setting { first: Size, stop: Size, value: Bool }
+// One flag is taken to have a value, or all the flags of later stages than this to be off.
+pub type Setting = one(flag: Size, value: Bool) | off_after(stage: Size)
+
+fn Setting.value_of(self, flag: Size, stages: [Size]) -> Bool? {
+  match self {
+    :one(own, value) => if flag == own { value } else { none }
+    :off_after(stage) => if stages[flag] > stage { false } else { none }
+  }
+}
 
 pub type Diagrams {
   ranks: List<Size>,  // Flags are asked about in the order of these, which all differ.
+  pub readonly stages: List<Size>,  // For each flag, the first stage in which it can be on.
   nodes: List<Node>,
   positions: Map<Node, Diagram> = Map(),
   choices: Map<(Diagram, Diagram, Diagram), Diagram> = Map(),
@@ -28,17 +36,17 @@ pub type Diagrams {
   claim every at in full + 1..@nodes.size { @nodes[at].off < at and @nodes[at].on < at }
   claim every node, at in @positions { full < at < @nodes.size and @nodes[at] == node }
   claim every parts, chosen in @choices { is_choice(@nodes, parts.0, parts.1, parts.2, chosen) }
-  claim every parts, found in @givens { is_given(@nodes, parts.0, parts.1, found) }
+  claim every parts, found in @givens { is_given(@nodes, @stages, parts.0, parts.1, found) }
 
 // Fails with TooLarge once it has taken this many steps in all.
-pub fn Diagrams.new(take ranks: List<Size>, max_steps: Size) -> Diagrams {
+pub fn Diagrams.new(take ranks: List<Size>, take stages: List<Size>, max_steps: Size) -> Diagrams {
   // These stand in for `empty` and `full`, which ask nothing.
   unused = Node { flag: 0, off: empty, on: empty }
-  Diagrams { ranks, nodes: [unused, unused], steps_left: max_steps }
+  Diagrams { ranks, stages, nodes: [unused, unused], steps_left: max_steps }
 }
 
 fn Diagrams.spend(edit self, steps: Size) {
-  claim @nodes == old @nodes
+  claim @nodes == old @nodes and @stages == old @stages
 
   if @steps_left < steps { fail TooLarge {} }
   @steps_left -= steps
@@ -146,15 +154,15 @@ pub fn Diagrams.given(edit self, diagram: Diagram, setting: Setting) -> Diagram 
   max_depth 4096
   proved require @knows(diagram)
   claim if succeeds { @extends(old self) and @knows(result) }
-  claim if succeeds { is_given(@nodes, diagram, setting, result) }
+  claim if succeeds { is_given(@nodes, @stages, diagram, setting, result) }
 
   @spend(1)
   if diagram <= full { return diagram }
   if @givens.get((diagram, setting)) is some(known) { return known }
 
   node = @nodes[diagram]
-  found = if setting.first <= node.flag < setting.stop {
-    @given(if setting.value { node.on } else { node.off }, setting)
+  found = if setting.value_of(node.flag, @stages) is some(value) {
+    @given(if value { node.on } else { node.off }, setting)
   } else {
     off = @given(node.off, setting)
     on = @given(node.on, setting)
@@ -208,23 +216,32 @@ spec fn is_in(nodes: [Node], diagram: Diagram, on: [Bool]) -> Bool {
 
 // Whether every set that was known is still the same.
 pub spec fn Diagrams.extends(self, before: Diagrams) -> Bool {
-  before.nodes.size <= @nodes.size and every diagram: Diagram {
+  before.stages == @stages and before.nodes.size <= @nodes.size and every diagram: Diagram {
     every on: List<Bool> {
       if before.knows(diagram) { @holds(diagram, on) == before.holds(diagram, on) }
     }
   }
 }
 
-pub spec fn Setting.turns(self, before: [Bool], after: [Bool]) -> Bool {
-  @stop <= before.size and after.size == before.size and every flag in 0..before.size {
-    after[flag] == if @first <= flag < @stop { @value } else { before[flag] }
+pub spec fn Setting.turns(self, stages: [Size], before: [Bool], after: [Bool]) -> Bool {
+  before.size == stages.size and after.size == stages.size and every flag, own in stages {
+    after[flag] == match self {
+      :one(changed, value) => if flag == changed { value } else { before[flag] }
+      :off_after(stage) => own <= stage and before[flag]
+    }
   }
 }
 
-spec fn is_given(nodes: [Node], diagram: Diagram, setting: Setting, found: Diagram) -> Bool {
+spec fn is_given(
+  nodes: [Node],
+  stages: [Size],
+  diagram: Diagram,
+  setting: Setting,
+  found: Diagram,
+) -> Bool {
   diagram < nodes.size and found < nodes.size and every before: List<Bool> {
     every after: List<Bool> {
-      if setting.turns(before, after) {
+      if setting.turns(stages, before, after) {
         is_in(nodes, found, before) == is_in(nodes, diagram, after)
       }
     }

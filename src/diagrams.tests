@@ -5,12 +5,15 @@ type Step =
   | intersection(u8, u8)
   | complement(u8)
   | given(u8, u8, Bool)
+  | off_after(u8, u8)
+
+const flag_stages: List<Size> = [2, 0, 3, 2]
 
 fn combination(number: Int) -> List<Bool> { List.filled_by(4, flag => (number >> flag) % 2 == 1) }
 
 test "diagrams agree with plain sets, and equal sets have the same one" (steps: List<Step>) {
   all = List.filled_by(16, number => combination(number))
-  var diagrams = Diagrams([2, 0, 3, 1], 1_000_000)
+  var diagrams = Diagrams([2, 0, 3, 1], flag_stages, 1_000_000)
   var made: List<(Diagram, List<List<Bool>>)> = [(empty, []), (full, all)]
   for step in steps {
     (diagram, set) = match step {
@@ -28,12 +31,21 @@ test "diagrams agree with plain sets, and equal sets have the same one" (steps: 
         a = made[i % made.size]
         (diagrams.complement(a.0), all.filter(on => not a.1.has(on)))
       }
-      :given(i, span, value) => {
-        (a, first, stop) = (made[i % made.size], span % 4, span % 4 + 1 + span / 4 % 2)
+      :given(i, own, value) => {
+        a = made[i % made.size]
         (
-          diagrams.given(a.0, Setting { first, stop, value }),
+          diagrams.given(a.0, :one(own % 4, value)),
           all.filter(on => {
-            a.1.has(List.filled_by(4, flag => if first <= flag < stop { value } else { on[flag] }))
+            a.1.has(List.filled_by(4, flag => if flag == own % 4 { value } else { on[flag] }))
+          }),
+        )
+      }
+      :off_after(i, stage) => {
+        a = made[i % made.size]
+        (
+          diagrams.given(a.0, :off_after(stage % 4)),
+          all.filter(on => {
+            a.1.has(List.filled_by(4, flag => on[flag] and flag_stages[flag] <= stage % 4))
           }),
         )
       }
@@ -47,7 +59,7 @@ test "diagrams agree with plain sets, and equal sets have the same one" (steps: 
 }
 
 test "work stops at the limit" {
-  var diagrams = Diagrams([0, 1], 2)
+  var diagrams = Diagrams([0, 1], [0, 0], 2)
   a = diagrams.with_flag(0, true)
   b = diagrams.with_flag(1, true)
   expect diagrams.union(a, b) fails TooLarge {}

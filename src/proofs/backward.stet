@@ -30,7 +30,8 @@ spec fn are_sources(conversation: Conversation, sources: [List<Source>]) -> Bool
     and every from, line in conversation.lines {
       every position, reply in line.replies {
         if reply.target is :line(to) {
-          to < sources.size and sources[to].has(Source { line: from, position })
+          to < sources.size
+            and any source in sources[to] { source.line == from and source.position == position }
         }
       }
     }
@@ -40,15 +41,13 @@ spec fn may_offer(terms: [Term], on: [Bool], is_heeded: [Bool]) -> Bool {
   every term in terms { passes(term, on) or not is_on(is_heeded, term.flag) }
 }
 
-proof fn term_is_setting(terms: [Term], at: Int, flag_count: Size) {
-  require 0 <= at < terms.size, terms[at].flag < flag_count
+proof fn term_is_setting(terms: [Term], at: Int, stages: [Size]) {
+  require 0 <= at < terms.size, terms[at].flag < stages.size
   claim every on: List<Bool> {
-    if on.size == flag_count {
+    if on.size == stages.size {
       match terms[at].verb.makes {
-        some(value) => Setting { first: terms[at].flag, stop: terms[at].flag + 1, value }.turns(
-          applied(terms[..at], on),
-          applied(terms[..at + 1], on),
-        )
+        some(value) => Setting.one(terms[at].flag, value)
+          .turns(stages, applied(terms[..at], on), applied(terms[..at + 1], on))
         none => applied(terms[..at + 1], on) == applied(terms[..at], on)
       }
     }
