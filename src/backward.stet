@@ -5,12 +5,13 @@ part proofs/backward
 
 import ./conversation { Conversation, Reply, Term }
 import ./diagrams { Diagram, Diagrams, Setting, empty, full }
-import ./stages { Stages }
 import ./plays {
   Findings, Situation, Walkthrough, applied, are_right, arrival_extends, arrives_stuck, can_arrive,
   can_finish, ending_finishes, finish_extends, holds_on_arrival, is_ending, is_on, is_start, leads,
   moves, never_finishes, offers, passes,
 }
+import ./scouts { Scouts }
+import ./stages { Stages }
 
 // A reply, as its line and its position there. It has its line's stage if it leads to a later one.
 data Source { line: Size, position: Size, stage: Size? }
@@ -369,44 +370,6 @@ fn find_attempt(
   none
 }
 
-// One of the shortest plays that arrive at one of the lines with its flags in `goal`, if any does.
-// Every play is an attempt, so a flag is only heeded once a shortest attempt has broken a test of
-// it.
-fn find_play(
-  edit diagrams: Diagrams,
-  conversation: Conversation,
-  sources: [List<Source>],
-  lines: [Size],
-  goal: Diagram,
-) -> Walkthrough? {
-  proved require are_sources(conversation, sources) and diagrams.knows(goal)
-  claim if succeeds { diagrams.extends(old diagrams) }
-  claim if succeeds {
-    match result {
-      some(play) => can_arrive(conversation, play.end)
-        and lines.has(play.end.line)
-        and diagrams.holds(goal, play.end.on)
-      none => never_arrives(conversation, diagrams, lines, goal)
-    }
-  }
-
-  var is_heeded = List.filled(conversation.flags.size, false)
-  loop {
-    attempt = try find_attempt(edit diagrams, conversation, sources, lines, goal, is_heeded)
-    for flag in attempt.broken { is_heeded[flag] = true }
-    if not attempt.broken.is_empty() { continue }
-
-    play = attempt.play
-    if play.can_be_played(conversation)
-        and lines.has(play.end.line)
-        and diagrams.has(goal, play.end.on) {
-      return play
-    }
-
-    panic("an attempt that breaks no test is a play to its goal")
-  }
-}
-
 // A player who's stuck stays stuck, so playing on finds more lines without a search for each. Each
 // reply is followed once in all.
 fn play_on(
@@ -460,6 +423,56 @@ fn group_lines(finishing: [Diagram], has_route: [Bool]) -> Map<Diagram, List<Siz
   groups
 }
 
+// What the searches for stuck players have come to so far.
+type Progress {
+  is_found: List<Bool>,
+  is_followed: List<List<Bool>>,  // for `play_on`
+  shortest: Walkthrough? = none,
+  scouts: Scouts,
+}
+
+// Whether a play of this many replies would be the shortest yet.
+fn Progress.would_gain(self, replies: Int) -> Bool {
+  not (@shortest is some(best) and best.choices.size <= replies)
+}
+
+// Finds the lines of a group where a player can get stuck, and any shorter play to one. Every play
+// is an attempt, so a flag is only heeded once a shortest attempt has broken a test of it.
+fn Progress.settle(
+  edit self,
+  edit diagrams: Diagrams,
+  conversation: Conversation,
+  sources: [List<Source>],
+  finishing: [Diagram],
+  group: [Size],
+) {
+  stuck = diagrams.complement(finishing[group[0]])
+  var lines = copy group, is_heeded = List.filled(conversation.flags.size, false)
+  var fewest = 0  // No play arrives stuck at one of `lines` in fewer replies.
+  loop {
+    lines.retain(line => not @is_found[line] or @would_gain(fewest))
+    attempt =
+      find_attempt(edit diagrams, conversation, sources, lines, stuck, is_heeded) else return
+    play = attempt.play
+    fewest = max(fewest, play.choices.size)
+    if not attempt.broken.is_empty() {
+      if @scouts.send(edit @is_found, conversation, diagrams, finishing, play) { continue }
+      for flag in attempt.broken { is_heeded[flag] = true }
+      continue
+    }
+
+    if not (play.can_be_played(conversation)
+        and lines.has(play.end.line)
+        and diagrams.has(stuck, play.end.on)) {
+      panic("an attempt that breaks no test is a play to its goal")
+    }
+
+    play_on(edit @is_found, edit @is_followed, conversation, play.end)
+    if @would_gain(play.choices.size) { @shortest = play }
+    is_heeded.fill(false)
+  }
+}
+
 // Only the lines that have a route to an ending are marked. Fails if that takes too many steps.
 pub fn find_stuck(conversation: Conversation, has_route: [Bool], max_steps: Size) -> Findings {
   require has_route.size == conversation.lines.size
@@ -469,39 +482,18 @@ pub fn find_stuck(conversation: Conversation, has_route: [Bool], max_steps: Size
   var diagrams = Diagrams(rank_flags(conversation), stages.of_flags, max_steps)
   sources = find_sources(conversation, stages)
   finishing = find_can_finish(edit diagrams, conversation, sources)
-  spec first = diagrams
-  proof arrivals_fit(conversation)
-
-  var is_found = List.filled(has_route.size, false), shortest: Walkthrough? = none
-  var is_followed = conversation.lines.map(line => List.filled(line.replies.size, false))
-  groups = group_lines(finishing, has_route)
-  for set, group in groups {
-    invariant diagrams.extends(first) and are_found(conversation, has_route, is_found, shortest)
-    invariant every line in 0..is_found.size {
-      if has_route[line] and arrives_stuck(conversation, line) {
-        is_found[line] or _rest.has(finishing[line])
-      }
-    }
-
-    spec was_found = is_found
-    stuck = diagrams.complement(set)
-    spec second = diagrams
-    var lines = copy group
-    loop {
-      invariant diagrams.extends(second) and are_found(conversation, has_route, is_found, shortest)
-      invariant keeps_marks(was_found, is_found)
-      invariant every line in lines { group.has(line) }
-      invariant every line in group { is_found[line] or lines.has(line) }
-
-      play = find_play(edit diagrams, conversation, sources, lines, stuck) else break
-      play_on(edit is_found, edit is_followed, conversation, play.end)
-      lines.retain(line => not is_found[line])
-      if not (shortest is some(best) and best.choices.size <= play.choices.size) { shortest = play }
-    }
-
-    prove every line in lines { not arrives_stuck(conversation, line) }
+  var progress = Progress {
+    is_found: List.filled(has_route.size, false),
+    is_followed: conversation.lines.map(line => List.filled(line.replies.size, false)),
+    scouts: Scouts(stages.of_lines, max_steps),
   }
 
-  can_get_stuck = List.filled_by(has_route.size, line => is_found[line] and has_route[line])
-  Findings { can_get_stuck, walkthrough: shortest }
+  groups = group_lines(finishing, has_route)
+  for _, group in groups {
+    progress.settle(edit diagrams, conversation, sources, finishing, group)
+  }
+
+  can_get_stuck =
+    List.filled_by(has_route.size, line => progress.is_found[line] and has_route[line])
+  Findings { can_get_stuck, walkthrough: progress.shortest }
 }

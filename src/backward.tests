@@ -38,3 +38,16 @@ test "the keys of later rooms don't bear on a room" {
   found = find_stuck(story(500, first_sold: 500), List.filled(501, true), 500 * 200)
   expect not found.can_get_stuck.has(true)
 }
+
+test "answers that need other questions asked first don't each need a long search" {
+  var questions = "", answers = ""
+  for n in 0..30 {
+    questions.add("-> a{n}: once, set h{n}{if n < 10 { "" } else { ", if h{n - 10}" }}\n")
+    answers.add("== a{n}\n-> more{n}: if h{(n + 1) % 30}\n-> menu: unless h{(n + 1) % 30}\n")
+    answers.add("== more{n}\n-> menu\n")
+  }
+
+  source = "== menu\n{questions}-> menu: set owing\n-> END: unless owing\n{answers}"
+  found = find_stuck(parse(source), List.filled(61, true), 20_000)
+  expect not found.can_get_stuck.has(false) and found.walkthrough?.choices == [30]
+}

@@ -2,7 +2,7 @@
 // that decide whether a combination is in its set, so the others cost nothing.
 part proofs/diagrams
 
-import ./plays { TooLarge, is_on }
+import ./plays { Effort, is_on }
 
 // A set is known by the position of its first node. Equal sets have the same one.
 pub type Diagram = u32
@@ -30,7 +30,7 @@ pub type Diagrams {
   positions: Map<Node, Diagram> = Map(),
   choices: Map<(Diagram, Diagram, Diagram), Diagram> = Map(),
   givens: Map<(Diagram, Setting), Diagram> = Map(),
-  steps_left: Int,
+  effort: Effort,
 }
   claim @nodes.size > full
   claim every at in full + 1..@nodes.size { @nodes[at].off < at and @nodes[at].on < at }
@@ -42,14 +42,7 @@ pub type Diagrams {
 pub fn Diagrams.new(take ranks: List<Size>, take stages: List<Size>, max_steps: Size) -> Diagrams {
   // These stand in for `empty` and `full`, which ask nothing.
   unused = Node { flag: 0, off: empty, on: empty }
-  Diagrams { ranks, stages, nodes: [unused, unused], steps_left: max_steps }
-}
-
-fn Diagrams.spend(edit self, steps: Size) {
-  claim @nodes == old @nodes and @stages == old @stages
-
-  if @steps_left < steps { fail TooLarge {} }
-  @steps_left -= steps
+  Diagrams { ranks, stages, nodes: [unused, unused], effort: Effort { steps_left: max_steps } }
 }
 
 fn Diagrams.node(edit self, flag: Size, off: Diagram, on: Diagram) -> Diagram {
@@ -103,7 +96,7 @@ fn Diagrams.choose(edit self, test: Diagram, inside: Diagram, outside: Diagram) 
     @extends(old self) and is_choice(@nodes, test, inside, outside, result)
   }
 
-  @spend(1)
+  @effort.spend(1)
   if test == full or inside == outside { return inside }
   if test == empty { return outside }
   if (inside == full or inside == test) and outside == empty { return test }
@@ -156,7 +149,7 @@ pub fn Diagrams.given(edit self, diagram: Diagram, setting: Setting) -> Diagram 
   claim if succeeds { @extends(old self) and @knows(result) }
   claim if succeeds { is_given(@nodes, @stages, diagram, setting, result) }
 
-  @spend(1)
+  @effort.spend(1)
   if diagram <= full { return diagram }
   if @givens.get((diagram, setting)) is some(known) { return known }
 

@@ -1,3 +1,5 @@
+import ./plays { TooLarge }
+
 // Each number picks one of four flags, or one of the sets that have been made so far.
 type Step =
   | with_flag(u8, Bool)

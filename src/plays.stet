@@ -15,24 +15,37 @@ pub data Findings { can_get_stuck: List<Bool>, walkthrough: Walkthrough? }
 // A search has reached its limit.
 pub data TooLarge {}
 
+// How many more steps a search may take.
+pub data Effort { steps_left: Int }
+
+pub fn Effort.spend(edit self, steps: Int) {
+  @steps_left -= steps
+  if @steps_left < 0 { fail TooLarge {} }
+}
+
 pub fn allows(term: Term, on: [Bool]) -> Bool {
   term.verb.needs is none or term.verb.needs == on[term.flag]
 }
 
-fn is_offered(reply: Reply, on: [Bool]) -> Bool {
+pub fn is_offered(reply: Reply, on: [Bool]) -> Bool {
   claim result == offers(reply, on)
 
   reply.terms.all(term => allows(term, on))
+}
+
+pub fn apply(reply: Reply, edit on: List<Bool>) {
+  claim on == applied(reply.terms, old on)
+
+  for term in reply.terms {
+    if term.verb.makes is some(value) { on[term.flag] = value }
+  }
 }
 
 pub fn flags_after(reply: Reply, before: [Bool]) -> List<Bool> {
   claim result == applied(reply.terms, before)
 
   var on = copy before
-  for term in reply.terms {
-    if term.verb.makes is some(value) { on[term.flag] = value }
-  }
-
+  apply(reply, edit on)
   on
 }
 

@@ -1,0 +1,94 @@
+// Plays a conversation as a thorough player would, who tries every reply and takes one back when
+// there's nothing left to try. That may miss a line, but it doesn't matter how many questions have
+// to be asked on the way there.
+import ./conversation { Conversation, Reply }
+import ./plays { Effort, Situation, is_offered }
+
+// The line of a reply that was chosen, and what the flags in its terms were before.
+data Step { line: Size, flags: List<(Size, Bool)> }
+
+// A play that can be taken back. There may be thousands of flags, so they're changed in place.
+type Trail { here: Situation, steps: List<Step> = [] }
+
+fn Trail.choose(edit self, conversation: Conversation, position: Size) {
+  reply = conversation.lines[@here.line].replies[position]
+  :line(to) = reply.target else panic("a ramble doesn't end the conversation")
+  if not is_offered(reply, @here.on) { panic("a ramble chooses only offered replies") }
+
+  flags = reply.terms.map(term => (term.flag, @here.on[term.flag]))
+  @steps.push(Step { line: @here.line, flags })
+  @here.line = to
+  plays.apply(reply, edit @here.on)
+}
+
+// Returns false at the start of the play.
+fn Trail.take_back(edit self) -> Bool {
+  step = @steps.pop() else return false
+  @here.line = step.line
+  for (flag, was_on) in step.flags { @here.on[flag] = was_on }
+  true
+}
+
+// Whether the reply is offered, and leads to another situation.
+fn leads_on(reply: Reply, here: Situation) -> Bool {
+  :line(to) = reply.target else return false
+  is_offered(reply, here.on)
+    and (to != here.line or reply.terms.any(term => term.verb.makes == not here.on[term.flag]))
+}
+
+// The position of the reply to try next, of those that haven't been tried in this round.
+fn pick(replies: [Reply], here: Situation, tried_in: [Size], round: Size, delays: [Size]) -> Size? {
+  var best: (Size, Size, Size)? = none
+  for position, reply in replies {
+    if tried_in[position] == round or not leads_on(reply, here) { continue }
+    var delay = Size(0)
+    for term in reply.terms {
+      if term.verb.makes == true { delay = max(delay, delays[term.flag]) }
+    }
+
+    rank = (delay, tried_in[position], position)
+    if not (best is some(other) and other < rank) { best = rank }
+  }
+
+  best?.2
+}
+
+// Marks the lines at which it arrives in a situation that's wanted. A reply that turns on a flag is
+// put off until those with shorter `delays` have been tried.
+pub fn ramble(
+  edit is_found: List<Bool>,
+  edit effort: Effort,
+  conversation: Conversation,
+  stages: [Size],
+  start: Situation,
+  delays: [Size],
+  is_wanted: fn(Situation) -> Bool,
+) {
+  effort.spend(stages.size + delays.size)
+
+  // When a flag is first turned on, the replies of that stage are tried again in a new round.
+  var rounds = List.filled((stages.max() else 0) + 1, Size(1)), has_been_on = copy start.on
+  var tried_in = conversation.lines.map(line => List.filled(line.replies.size, Size(0)))
+  var trail = Trail { here: start }
+  loop {
+    line = trail.here.line
+    replies = conversation.lines[line].replies
+    effort.spend(replies.sum(reply => 1 + reply.terms.size))
+    round = rounds[stages[line]]
+    position = pick(replies, trail.here, tried_in[line], round, delays) else {
+      if trail.take_back() { continue }
+      return
+    }
+
+    tried_in[line][position] = round
+    trail.choose(conversation, position)
+    here = trail.here
+    if not is_found[here.line] and is_wanted(here) { is_found[here.line] = true }
+    for term in replies[position].terms {
+      if here.on[term.flag] and not has_been_on[term.flag] {
+        has_been_on[term.flag] = true
+        rounds[stages[here.line]] += 1
+      }
+    }
+  }
+}
