@@ -5,6 +5,7 @@ part proofs/backward
 
 import ./conversation { Conversation, Reply, Term }
 import ./diagrams { Diagram, Diagrams, Setting, empty, full }
+import ./distances
 import ./plays {
   Findings, Situation, Walkthrough, applied, are_right, arrival_extends, arrives_stuck, can_arrive,
   can_finish, ending_finishes, finish_extends, holds_on_arrival, is_ending, is_on, is_start, leads,
@@ -428,6 +429,7 @@ type Progress {
   is_found: List<Bool>,
   is_followed: List<List<Bool>>,  // for `play_on`
   shortest: Walkthrough? = none,
+  fewest_replies: List<Int>,  // No play arrives at a line in fewer.
   scouts: Scouts,
 }
 
@@ -450,7 +452,7 @@ fn Progress.settle(
   var lines = copy group, is_heeded = List.filled(conversation.flags.size, false)
   var fewest = 0  // No play arrives stuck at one of `lines` in fewer replies.
   loop {
-    lines.retain(line => not @is_found[line] or @would_gain(fewest))
+    lines.retain(line => not @is_found[line] or @would_gain(max(fewest, @fewest_replies[line])))
     attempt =
       find_attempt(edit diagrams, conversation, sources, lines, stuck, is_heeded) else return
     play = attempt.play
@@ -485,6 +487,7 @@ pub fn find_stuck(conversation: Conversation, has_route: [Bool], max_steps: Size
   var progress = Progress {
     is_found: List.filled(has_route.size, false),
     is_followed: conversation.lines.map(line => List.filled(line.replies.size, false)),
+    fewest_replies: distances.find_lower_bounds(conversation),
     scouts: Scouts(stages.of_lines, max_steps),
   }
 

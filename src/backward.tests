@@ -51,3 +51,10 @@ test "answers that need other questions asked first don't each need a long searc
   found = find_stuck(parse(source), List.filled(61, true), 20_000)
   expect not found.can_get_stuck.has(false) and found.walkthrough?.choices == [30]
 }
+
+test "traps that are further off than the nearest one don't each need a search" {
+  first_sold = each(0, 250)
+  found = find_stuck(story(500, first_sold), List.filled(501, true), 500 * 200)
+  expect found.can_get_stuck == List.filled_by(501, line => first_sold <= line < 500)
+  expect found.walkthrough?.choices.size == 2 * first_sold + 2
+}
