@@ -438,6 +438,11 @@ fn Progress.would_gain(self, replies: Int) -> Bool {
   not (@shortest is some(best) and best.choices.size <= replies)
 }
 
+// A line that's marked needs no search, unless that could give a shorter walkthrough.
+fn Progress.needs_search(self, line: Size, fewest: Int) -> Bool {
+  not @is_found[line] or @would_gain(max(fewest, @fewest_replies[line]))
+}
+
 // Finds the lines of a group where a player can get stuck, and any shorter play to one. Every play
 // is an attempt, so a flag is only heeded once a shortest attempt has broken a test of it.
 fn Progress.settle(
@@ -452,14 +457,17 @@ fn Progress.settle(
   var lines = copy group, is_heeded = List.filled(conversation.flags.size, false)
   var fewest = 0  // No play arrives stuck at one of `lines` in fewer replies.
   loop {
-    lines.retain(line => not @is_found[line] or @would_gain(max(fewest, @fewest_replies[line])))
+    lines.retain(line => @needs_search(line, fewest))
     attempt =
       find_attempt(edit diagrams, conversation, sources, lines, stuck, is_heeded) else return
     play = attempt.play
     fewest = max(fewest, play.choices.size)
     if not attempt.broken.is_empty() {
-      if @scouts.send(edit @is_found, conversation, diagrams, finishing, play) { continue }
-      for flag in attempt.broken { is_heeded[flag] = true }
+      @scouts.send(edit @is_found, edit lines, conversation, diagrams, finishing, stuck, play)
+      if lines.has(play.end.line) and @needs_search(play.end.line, fewest) {
+        for flag in attempt.broken { is_heeded[flag] = true }
+      }
+
       continue
     }
 

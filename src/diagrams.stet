@@ -2,6 +2,7 @@
 // that decide whether a combination is in its set, so the others cost nothing.
 part proofs/diagrams
 
+import bitset { BitSet }
 import ./plays { Effort, is_on }
 
 // A set is known by the position of its first node. Equal sets have the same one.
@@ -176,6 +177,22 @@ pub fn Diagrams.has(self, diagram: Diagram, on: [Bool]) -> Bool {
   }
 
   at == full
+}
+
+// Whether the set has a combination with no flags on but some of these.
+pub fn Diagrams.has_within(self, diagram: Diagram, flags: BitSet, edit effort: Effort) -> Bool {
+  var reached = Set.of([diagram]), done = 0
+  while done < reached.size {
+    effort.spend(1)
+    at = reached.key_at(done)
+    done += 1
+    if at <= full { continue }
+    node = @nodes[at]
+    reached.add(node.off)
+    if flags.has(node.flag) { reached.add(node.on) }
+  }
+
+  reached.has(full)
 }
 
 // A combination from a set that isn't empty, with each flag in turn off if it can be.

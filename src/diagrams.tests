@@ -56,6 +56,9 @@ test "diagrams agree with plain sets, and equal sets have the same one" (steps: 
     expect all.filter(on => diagrams.has(diagram, on)) == set
     expect made.all(other => (other.0 == diagram) == (other.1 == set))
     expect diagram == empty or set.has(diagrams.pick(diagram))
+    var effort = Effort { steps_left: 100 }
+    expect diagrams.has_within(diagram, BitSet.of([1, 3]), edit effort)
+      == set.any(on => not on[0] and not on[2])
     made.push((diagram, set))
   }
 }

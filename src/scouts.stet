@@ -4,17 +4,24 @@ import ./conversation { Conversation }
 import ./diagrams { Diagram, Diagrams }
 import ./plays { Effort, Situation, Walkthrough }
 import ./rambles
+import ./surveys
 
-// A scout's step takes a small part of the time that a diagram's does.
-const steps_to_a_diagram_step = 16
+// A scout's step takes a small part of the time that a diagram's does. For each step that diagrams
+// may take, scouts may take this many on one trip, and this many in all.
+const steps_per_trip = 4
+const steps_in_all = 64
 
-pub type Scouts { stages: List<Size>, was_sent_to: List<Bool>, effort: Effort }
+// A trip that doesn't settle its line counts this many times, so useless ones are soon called off.
+const cost_of_waste = 64
 
-// `stages` has each line's. The scouts take about as long as `max_steps` on diagrams, at most.
+pub type Scouts { stages: List<Size>, was_sent_to: List<Bool>, trip: Effort, steps_left: Int }
+
+// `stages` has each line's, and `max_steps` is the limit for diagrams.
 pub fn Scouts.new(take stages: List<Size>, max_steps: Size) -> Scouts {
   Scouts {
     was_sent_to: List.filled(stages.size, false),
-    effort: Effort { steps_left: steps_to_a_diagram_step * max_steps },
+    trip: Effort { steps_left: steps_per_trip * max_steps },
+    steps_left: steps_in_all * max_steps,
     stages,
   }
 }
@@ -39,31 +46,63 @@ fn find_needs(conversation: Conversation, attempt: Walkthrough) -> (Situation, L
   (start, delays)
 }
 
-// Marks lines where a player can get stuck. Returns whether that has newly settled the attempt's
-// line. `finishing` has each line's combinations that can finish.
+// Drops the lines at which a survey shows that no play arrives with its flags in `goal`.
+fn rule_out(
+  edit lines: List<Size>,
+  edit effort: Effort,
+  conversation: Conversation,
+  diagrams: Diagrams,
+  goal: Diagram,
+  flag: Size,
+) {
+  may_be_on = surveys.survey(edit effort, conversation, flag)
+  var kept = List<Size>()
+  for line in lines {
+    for is_on in [false, true] {
+      flags = may_be_on[surveys.spot(line, is_on)] else continue
+      if diagrams.has_within(goal, flags, edit effort) {
+        kept.push(line)
+        break
+      }
+    }
+  }
+
+  lines = kept
+}
+
+// Marks lines where a player can get stuck, and drops some of `lines` where none can. They
+// aim for the attempt's line. `finishing` has each line's combinations that can finish, and `stuck`
+// has the others for each of `lines`.
 pub fn Scouts.send(
   edit self,
   edit is_found: List<Bool>,
+  edit lines: List<Size>,
   conversation: Conversation,
   diagrams: Diagrams,
   finishing: [Diagram],
+  stuck: Diagram,
   attempt: Walkthrough,
-) -> Bool {
+) {
   line = attempt.end.line
-  if is_found[line] or @was_sent_to[line] or @effort.steps_left <= 0 { return false }
+  if is_found[line] or @was_sent_to[line] or @steps_left <= 0 { return }
   @was_sent_to[line] = true
 
-  had = @effort.steps_left
+  var effort = copy @trip
   (start, delays) = find_needs(conversation, attempt)
   {
-    rambles.ramble(edit is_found, edit @effort, conversation, @stages, start, delays, here => {
+    rambles.ramble(edit is_found, edit effort, conversation, @stages, start, delays, here => {
       not diagrams.has(finishing[here.line], here.on)
     })
+
+    // If that didn't get there, a flag that has to stay off may be in the way.
+    for flag, delay in delays {
+      if delay > 0 and not is_found[line] and lines.has(line) {
+        rule_out(edit lines, edit effort, conversation, diagrams, stuck, flag)
+      }
+    }
   } catch _ {}
 
-  if is_found[line] { return true }
-
-  // Steps that were wasted count many times over, so scouts that don't help are soon called off.
-  @effort.steps_left -= 16 * (had - @effort.steps_left)
-  false
+  is_settled = is_found[line] or not lines.has(line)
+  steps = @trip.steps_left - effort.steps_left
+  @steps_left -= if is_settled { steps } else { cost_of_waste * steps }
 }
