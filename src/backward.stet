@@ -14,8 +14,8 @@ import ./plays {
 import ./scouts { Scouts }
 import ./stages { Stages }
 
-// A reply, as its line and its position there. It has its line's stage if it leads to a later one.
-data Source { line: Size, position: Size, stage: Size? }
+// A reply, as its line and its position there, with that line's stage.
+data Source { line: Size, position: Size, stage: Size }
 
 // For each line, the replies that go to it.
 fn find_sources(conversation: Conversation, stages: Stages) -> List<List<Source>> {
@@ -25,9 +25,7 @@ fn find_sources(conversation: Conversation, stages: Stages) -> List<List<Source>
   for from, line in conversation.lines {
     for position, reply in line.replies {
       :line(to) = reply.target else continue
-      own = stages.of_lines[from]
-      stage: Size? = if own < stages.of_lines[to] { own } else { none }
-      sources[to].push(Source { line: from, position, stage })
+      sources[to].push(Source { line: from, position, stage: stages.of_lines[from] })
     }
   }
 
@@ -134,10 +132,10 @@ fn step_back(
 
     spec (earlier, earlier_sets) = (diagrams, sets)
     reply = conversation.lines[source.line].replies[source.position]
-    var added = before_reply(edit diagrams, reply, after, is_heeded)
+    before = before_reply(edit diagrams, reply, after, is_heeded)
 
     // Otherwise each line's set would ask about the traps of all the later stages too.
-    if source.stage is some(stage) { added = diagrams.given(added, :off_after(stage)) }
+    added = diagrams.at_stage(before, source.stage)
     wider = diagrams.union(added, sets[source.line])
     if wider != sets[source.line] { grown.push(source.line) }
     sets[source.line] = wider

@@ -58,3 +58,12 @@ test "traps that are further off than the nearest one don't each need a search" 
   expect found.can_get_stuck == List.filled_by(501, line => first_sold <= line < 500)
   expect found.walkthrough?.choices.size == 2 * first_sold + 2
 }
+
+test "many stages don't use up the steps that a large trap needs" {
+  given = List.filled_by(100, n => "given: g{n}\n").join("")
+  corridor = List.filled_by(100, n => "== n{n}\n-> n{n + 1}: set x{n}\n").join("")
+  door = List.filled_by(100, n => "if g{n}").join(", ")
+  conversation = parse("{given}{corridor}== n100\n-> END: {door}")
+  found = find_stuck(conversation, List.filled(101, true), 60_000)
+  expect not found.can_get_stuck.has(false)
+}

@@ -28,10 +28,12 @@ pub type Diagrams {
   ranks: List<Size>,  // Flags are asked about in the order of these, which all differ.
   pub readonly stages: List<Size>,  // For each flag, the first stage in which it can be on.
   nodes: List<Node>,
+  last_stages: List<Size> = [0, 0],  // For each diagram, the last stage of a flag in it.
   positions: Map<Node, Diagram> = Map(),
   choices: Map<(Diagram, Diagram, Diagram), Diagram> = Map(),
   givens: Map<(Diagram, Setting), Diagram> = Map(),
   effort: Effort,
+  stage_steps_left: Int,
 }
   claim @nodes.size > full
   claim every at in full + 1..@nodes.size { @nodes[at].off < at and @nodes[at].on < at }
@@ -39,11 +41,12 @@ pub type Diagrams {
   claim every parts, chosen in @choices { is_choice(@nodes, parts.0, parts.1, parts.2, chosen) }
   claim every parts, found in @givens { is_given(@nodes, @stages, parts.0, parts.1, found) }
 
-// Fails with TooLarge once it has taken this many steps in all.
+// Fails with TooLarge once it has taken this many steps, apart from those of `at_stage`.
 pub fn Diagrams.new(take ranks: List<Size>, take stages: List<Size>, max_steps: Size) -> Diagrams {
   // These stand in for `empty` and `full`, which ask nothing.
   unused = Node { flag: 0, off: empty, on: empty }
-  Diagrams { ranks, stages, nodes: [unused, unused], effort: Effort { steps_left: max_steps } }
+  effort = Effort { steps_left: max_steps }
+  Diagrams { ranks, stages, nodes: [unused, unused], effort, stage_steps_left: max_steps }
 }
 
 fn Diagrams.node(edit self, flag: Size, off: Diagram, on: Diagram) -> Diagram {
@@ -59,6 +62,7 @@ fn Diagrams.node(edit self, flag: Size, off: Diagram, on: Diagram) -> Diagram {
 
   added = Diagram(@nodes.size)
   @nodes.push(node)
+  @last_stages.push(max(@stages[flag], max(@last_stages[off], @last_stages[on])))
   proof sets_stay(old @nodes, @nodes)
   @positions[node] = added
   added
@@ -164,6 +168,17 @@ pub fn Diagrams.given(edit self, diagram: Diagram, setting: Setting) -> Diagram 
   }
 
   @givens[(diagram, setting)] = found
+  found
+}
+
+// A set that's the same wherever the flags of later stages are off, and usually simpler. This has a
+// limit of its own, so that it never uses up steps that a search could have finished with.
+pub fn Diagrams.at_stage(edit self, diagram: Diagram, stage: Size) -> Diagram {
+  if @last_stages[diagram] <= stage or @stage_steps_left <= 0 { return diagram }
+  had = @effort.steps_left
+  found = @given(diagram, :off_after(stage))
+  @stage_steps_left -= had - @effort.steps_left
+  @effort.steps_left = had
   found
 }
 

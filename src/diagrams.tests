@@ -45,7 +45,7 @@ test "diagrams agree with plain sets, and equal sets have the same one" (steps: 
       :off_after(i, stage) => {
         a = made[i % made.size]
         (
-          diagrams.given(a.0, :off_after(stage % 4)),
+          diagrams.at_stage(a.0, stage % 4),
           all.filter(on => {
             a.1.has(List.filled_by(4, flag => on[flag] and flag_stages[flag] <= stage % 4))
           }),
