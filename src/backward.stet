@@ -9,17 +9,19 @@ import ./distances
 import ./plays {
   Findings, Situation, Walkthrough, applied, are_right, arrival_extends, arrives_stuck, can_arrive,
   can_finish, ending_finishes, finish_extends, holds_on_arrival, is_ending, is_on, is_start, leads,
-  moves, never_finishes, offers, passes,
+  moves, never_finishes, offers, passes, are_stuck_lines, is_stuck_arrival, keeps_marks,
+  start_arrives,
 }
 import ./scouts { Scouts }
-import ./stages { Stages }
+import ./stages { Stages, are_given_first, is_at_stage }
 
 // A reply, as its line and its position there, with that line's stage.
 data Source { line: Size, position: Size, stage: Size }
 
 // For each line, the replies that go to it.
 fn find_sources(conversation: Conversation, stages: Stages) -> List<List<Source>> {
-  claim are_sources(conversation, result)
+  proved require stages.are_true_of(conversation)
+  claim are_sources(conversation, stages.of_flags, result)
 
   var sources = List.filled(conversation.lines.size, List<Source>())
   for from, line in conversation.lines {
@@ -61,6 +63,7 @@ fn before_reply(
   after: Diagram,
   is_heeded: [Bool],
 ) -> Diagram {
+  proved require is_heeded.size == diagrams.stages.size
   proved require diagrams.knows(after) and every term in reply.terms { term.flag < is_heeded.size }
   claim if succeeds { diagrams.extends(old diagrams) and diagrams.knows(result) }
   claim every on: List<Bool> {
@@ -110,7 +113,8 @@ fn step_back(
   after: Diagram,
   is_heeded: [Bool],
 ) -> List<Size> {
-  proved require are_sources(conversation, sources) and is_heeded.size == conversation.flags.size
+  proved require are_sources(conversation, diagrams.stages, sources)
+    and is_heeded.size == conversation.flags.size
   proved require are_sets(conversation, diagrams, sets) and diagrams.knows(after)
   claim if succeeds {
     has_grown(conversation, old diagrams, old sets, diagrams, sets)
@@ -163,7 +167,11 @@ fn find_endings(
   all_flags: [Bool],
 ) -> List<Diagram> {
   proved require all_flags.size == conversation.flags.size and not all_flags.has(false)
-  claim if succeeds { are_sets(conversation, diagrams, result) }
+  proved require all_flags.size == diagrams.stages.size
+  claim if succeeds {
+    diagrams.extends(old diagrams) and are_sets(conversation, diagrams, result)
+  }
+
   claim every situation: Situation {
     if succeeds and fits(conversation, situation) {
       covers(diagrams, result, situation) == is_ending(conversation, situation)
@@ -172,7 +180,7 @@ fn find_endings(
 
   var sets = List.filled(conversation.lines.size, empty)
   for number, line in conversation.lines {
-    invariant are_sets(conversation, diagrams, sets)
+    invariant diagrams.extends(old diagrams) and are_sets(conversation, diagrams, sets)
     invariant every situation: Situation {
       if fits(conversation, situation) and situation.line < number {
         covers(diagrams, sets, situation) == is_ending(conversation, situation)
@@ -209,8 +217,10 @@ fn find_can_finish(
   conversation: Conversation,
   sources: [List<Source>],
 ) -> List<Diagram> {
-  proved require are_sources(conversation, sources)
-  claim if succeeds { are_exact(conversation, diagrams, result) }
+  proved require are_sources(conversation, diagrams.stages, sources)
+  claim if succeeds {
+    diagrams.extends(old diagrams) and are_exact(conversation, diagrams, result)
+  }
 
   all_flags = List.filled(conversation.flags.size, true)
   var sets = find_endings(edit diagrams, conversation, all_flags)
@@ -232,7 +242,7 @@ fn find_can_finish(
       is_waiting[line] or is_followed_back(conversation, diagrams, sets, line, sets[line])
     }
 
-    invariant are_queued(is_waiting, queue.items())
+    invariant diagrams.extends(old diagrams) and are_queued(is_waiting, queue.items())
 
     if not is_waiting[to] { continue }
     is_waiting[to] = false
@@ -300,7 +310,8 @@ fn find_attempt(
   goal: Diagram,
   is_heeded: [Bool],
 ) -> Attempt? {
-  proved require are_sources(conversation, sources) and is_heeded.size == conversation.flags.size
+  proved require are_sources(conversation, diagrams.stages, sources)
+    and is_heeded.size == conversation.flags.size
   proved require diagrams.knows(goal)
   claim if succeeds { diagrams.extends(old diagrams) }
   claim if succeeds and result is none { never_arrives(conversation, diagrams, lines, goal) }
@@ -451,10 +462,30 @@ fn Progress.settle(
   finishing: [Diagram],
   group: [Size],
 ) {
+  proved require are_sources(conversation, diagrams.stages, sources)
+  proved require are_exact(conversation, diagrams, finishing) and @is_sound(conversation)
+  proved require group.size > 0 and every line in group {
+    line < finishing.size and finishing[line] == finishing[group[0]]
+  }
+
+  claim if succeeds {
+    diagrams.extends(old diagrams) and @is_sound(conversation) and @follows(old self, group)
+  }
+
+  claim if succeeds {
+    every line in group { @has_settled(conversation, line) }
+  }
+
+  proof arrivals_fit(conversation)
   stuck = diagrams.complement(finishing[group[0]])
+  spec first = diagrams
   var lines = copy group, is_heeded = List.filled(conversation.flags.size, false)
   var fewest = 0  // No play arrives stuck at one of `lines` in fewer replies.
   loop {
+    invariant diagrams.extends(first) and @is_sound(conversation) and @follows(old self, group)
+    invariant every line in lines { group.has(line) }
+    invariant every line in group { lines.has(line) or @has_settled(conversation, line) }
+
     lines.retain(line => @needs_search(line, fewest))
     attempt =
       find_attempt(edit diagrams, conversation, sources, lines, stuck, is_heeded) else return
@@ -497,8 +528,18 @@ pub fn find_stuck(conversation: Conversation, has_route: [Bool], max_steps: Size
     scouts: Scouts(stages.of_lines, max_steps),
   }
 
+  proof arrivals_fit(conversation)
   groups = group_lines(finishing, has_route)
+  spec first = diagrams
   for _, group in groups {
+    invariant diagrams.extends(first) and progress.is_sound(conversation)
+    invariant if progress.shortest is some(play) { is_on(has_route, play.end.line) }
+    invariant every line in 0..has_route.size {
+      if has_route[line] {
+        progress.has_settled(conversation, line) or _rest.has(finishing[line])
+      }
+    }
+
     progress.settle(edit diagrams, conversation, sources, finishing, group)
   }
 

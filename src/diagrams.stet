@@ -3,7 +3,8 @@
 part proofs/diagrams
 
 import bitset { BitSet }
-import ./plays { Effort, is_on }
+import ./plays { Effort, is_on, is_within }
+import ./stages { is_at_stage }
 
 // A set is known by the position of its first node. Equal sets have the same one.
 pub type Diagram = u32
@@ -18,6 +19,13 @@ data Node { flag: Size, off: Diagram, on: Diagram }
 pub type Setting = one(flag: Size, value: Bool) | off_after(stage: Size)
 
 fn Setting.value_of(self, flag: Size, stages: [Size]) -> Bool? {
+  require flag < stages.size
+  claim every before: List<Bool> {
+    every after: List<Bool> {
+      if @turns(stages, before, after) { is_on(after, flag) == (result else is_on(before, flag)) }
+    }
+  }
+
   match self {
     :one(own, value) => if flag == own { value } else { none }
     :off_after(stage) => if stages[flag] > stage { false } else { none }
@@ -43,6 +51,8 @@ pub type Diagrams {
 
 // Fails with TooLarge once it has taken this many steps, apart from those of `at_stage`.
 pub fn Diagrams.new(take ranks: List<Size>, take stages: List<Size>, max_steps: Size) -> Diagrams {
+  claim result.stages == stages
+
   // These stand in for `empty` and `full`, which ask nothing.
   unused = Node { flag: 0, off: empty, on: empty }
   effort = Effort { steps_left: max_steps }
@@ -174,11 +184,21 @@ pub fn Diagrams.given(edit self, diagram: Diagram, setting: Setting) -> Diagram 
 // A set that's the same wherever the flags of later stages are off, and usually simpler. This has a
 // limit of its own, so that it never uses up steps that a search could have finished with.
 pub fn Diagrams.at_stage(edit self, diagram: Diagram, stage: Size) -> Diagram {
+  proved require @knows(diagram)
+  claim if succeeds { @extends(old self) and @knows(result) }
+  claim every on: List<Bool> {
+    if succeeds and is_at_stage(on, @stages, stage) { @holds(result, on) == @holds(diagram, on) }
+  }
+
   if @last_stages[diagram] <= stage or @stage_steps_left <= 0 { return diagram }
   had = @effort.steps_left
   found = @given(diagram, :off_after(stage))
   @stage_steps_left -= had - @effort.steps_left
   @effort.steps_left = had
+  prove every on: List<Bool> {
+    if is_at_stage(on, @stages, stage) { Setting.off_after(stage).turns(@stages, on, on) }
+  }
+
   found
 }
 
@@ -196,8 +216,15 @@ pub fn Diagrams.has(self, diagram: Diagram, on: [Bool]) -> Bool {
 
 // Whether the set has a combination with no flags on but some of these.
 pub fn Diagrams.has_within(self, diagram: Diagram, flags: BitSet, edit effort: Effort) -> Bool {
+  claim every on: List<Bool> {
+    if succeeds and is_within(on, flags) and @holds(diagram, on) { result }
+  }
+
   var reached = Set.of([diagram]), done = 0
   while done < reached.size {
+    invariant reached.has(diagram) and 0 <= done <= reached.size
+    invariant every at in 0..done { is_followed(@nodes, flags, reached, reached.key_at(at)) }
+
     effort.spend(1)
     at = reached.key_at(done)
     done += 1
@@ -205,6 +232,12 @@ pub fn Diagrams.has_within(self, diagram: Diagram, flags: BitSet, edit effort: E
     node = @nodes[at]
     reached.add(node.off)
     if flags.has(node.flag) { reached.add(node.on) }
+  }
+
+  prove every on: List<Bool> {
+    if is_within(on, flags) and @holds(diagram, on) { reached.has(full) }
+  } by {
+    full_is_reached(@nodes, flags, reached, diagram, on)
   }
 
   reached.has(full)

@@ -1,6 +1,7 @@
 // What a player can do when the replies' terms are followed.
 part proofs/plays
 
+import bitset { BitSet }
 import ./conversation { Conversation, Reply, Term }
 
 // A line that's being shown, and whether each flag is on.
@@ -101,6 +102,13 @@ pub fn Walkthrough.can_be_played(self, conversation: Conversation) -> Bool {
 
 pub spec fn is_on(on: [Bool], flag: Int) -> Bool { 0 <= flag < on.size and on[flag] }
 
+// Whether no flags are on but some of these.
+pub spec fn is_within(on: [Bool], flags: BitSet) -> Bool {
+  every flag in 0..on.size {
+    if on[flag] { flags.has(flag) }
+  }
+}
+
 pub spec fn passes(term: Term, on: [Bool]) -> Bool {
   match term.verb {
     :only_if => is_on(on, term.flag)
@@ -126,6 +134,10 @@ pub spec fn changed_by(term: Term, on: [Bool]) -> [Bool] {
 
 pub spec fn applied(terms: [Term], on: [Bool]) -> [Bool] {
   claim result.size == on.size
+  claim every flag in 0..on.size {
+    result[flag] == on[flag]
+      or any term in terms { term.flag == flag and term.verb.makes == result[flag] }
+  }
 
   last = terms.last() else return on
   changed_by(last, applied(terms[..terms.size - 1], on))
@@ -198,6 +210,22 @@ pub spec fn arrives_stuck(conversation: Conversation, line: Int) -> Bool {
     situation.line == line
       and can_arrive(conversation, situation)
       and not can_finish(conversation, situation)
+  }
+}
+
+pub spec fn is_stuck_arrival(conversation: Conversation, situation: Situation) -> Bool {
+  can_arrive(conversation, situation) and not can_finish(conversation, situation)
+}
+
+pub spec fn are_stuck_lines(conversation: Conversation, is_found: [Bool]) -> Bool {
+  every line in 0..is_found.size {
+    if is_found[line] { arrives_stuck(conversation, line) }
+  }
+}
+
+pub spec fn keeps_marks(before: [Bool], after: [Bool]) -> Bool {
+  after.size == before.size and every line in 0..before.size {
+    if before[line] { after[line] }
   }
 }
 

@@ -2,30 +2,59 @@
 // there's nothing left to try. That may miss a line, but it doesn't matter how many questions have
 // to be asked on the way there.
 import ./conversation { Conversation, Reply }
-import ./plays { Effort, Situation, is_offered }
+import ./plays {
+  Effort, Situation, arrival_extends, can_arrive, is_offered, is_on, keeps_marks, moves,
+}
 
 // The line of a reply that was chosen, and what the flags in its terms were before.
 data Step { line: Size, flags: List<(Size, Bool)> }
 
 // A play that can be taken back. There may be thousands of flags, so they're changed in place.
-type Trail { here: Situation, steps: List<Step> = [] }
+type Trail {
+  here: Situation,
+  steps: List<Step> = [],
+  before: ProofOnly<List<Situation>> = proof_only([]),  // where each step was taken
+}
+  claim @before.size == @steps.size
+  claim every at, step in @steps {
+    undoes(step, if at + 1 < @steps.size { @before[at + 1] } else { @here }, @before[at])
+  }
 
 fn Trail.choose(edit self, conversation: Conversation, position: Size) {
+  proved require @is_real(conversation)
+  claim @is_real(conversation)
+
   reply = conversation.lines[@here.line].replies[position]
   :line(to) = reply.target else panic("a ramble doesn't end the conversation")
   if not is_offered(reply, @here.on) { panic("a ramble chooses only offered replies") }
 
   flags = reply.terms.map(term => (term.flag, @here.on[term.flag]))
+  spec from = @here
   @steps.push(Step { line: @here.line, flags })
+  @before = proof_only(@before + [from])
   @here.line = to
   plays.apply(reply, edit @here.on)
+  prove moves(conversation, from, position, @here)
+  proof arrival_extends(conversation, from, @here)
 }
 
 // Returns false at the start of the play.
 fn Trail.take_back(edit self) -> Bool {
+  claim every conversation: Conversation {
+    if (old self).is_real(conversation) { @is_real(conversation) }
+  }
+
   step = @steps.pop() else return false
+  spec earlier = @before[@before.size - 1]
+  @before = proof_only(@before[..@before.size - 1])
   @here.line = step.line
-  for (flag, was_on) in step.flags { @here.on[flag] = was_on }
+  for at, (flag, was_on) in step.flags {
+    invariant undoes(Step { line: step.line, flags: step.flags[at..] }, @here, earlier)
+
+    @here.on[flag] = was_on
+  }
+
+  prove @here == earlier
   true
 }
 
@@ -64,6 +93,16 @@ pub fn ramble(
   delays: [Size],
   is_wanted: fn(Situation) -> Bool,
 ) {
+  proved require can_arrive(conversation, start)
+  claim keeps_marks(old is_found, is_found)
+  claim every line in 0..is_found.size {
+    if is_found[line] and not (old is_found)[line] {
+      any here: Situation {
+        here.line == line and can_arrive(conversation, here) and is_wanted(here)
+      }
+    }
+  }
+
   effort.spend(stages.size + delays.size)
 
   // When a flag is first turned on, the replies of that stage are tried again in a new round.
@@ -71,6 +110,8 @@ pub fn ramble(
   var tried_in = conversation.lines.map(line => List.filled(line.replies.size, Size(0)))
   var trail = Trail { here: start }
   loop {
+    invariant trail.is_real(conversation)
+
     line = trail.here.line
     replies = conversation.lines[line].replies
     effort.spend(replies.sum(reply => 1 + reply.terms.size))
@@ -91,4 +132,19 @@ pub fn ramble(
       }
     }
   }
+}
+
+// The terms that the claims are written in.
+
+spec fn Trail.is_real(self, conversation: Conversation) -> Bool {
+  can_arrive(conversation, @here) and every earlier in @before { can_arrive(conversation, earlier) }
+}
+
+spec fn undoes(step: Step, after: Situation, before: Situation) -> Bool {
+  step.line == before.line
+    and after.on.size == before.on.size
+    and (every saved in step.flags { saved.0 < before.on.size and saved.1 == before.on[saved.0] })
+    and every flag in 0..before.on.size {
+      after.on[flag] == before.on[flag] or any saved in step.flags { saved.0 == flag }
+    }
 }

@@ -2,7 +2,10 @@
 // it too, but in a long menu or story, far too many bear on the way there.
 import ./conversation { Conversation }
 import ./diagrams { Diagram, Diagrams }
-import ./plays { Effort, Situation, Walkthrough }
+import ./plays {
+  Effort, Situation, Walkthrough, are_stuck_lines, can_arrive, can_finish, is_start, keeps_marks,
+  start_arrives,
+}
 import ./rambles
 import ./surveys
 
@@ -29,7 +32,13 @@ pub fn Scouts.new(take stages: List<Size>, max_steps: Size) -> Scouts {
 // Where an attempt would start if the given flags that it needs were on, and for each flag, how
 // many replies into the attempt it last has to be off, or 0.
 fn find_needs(conversation: Conversation, attempt: Walkthrough) -> (Situation, List<Size>) {
-  var start = Situation { line: 0, on: attempt.starts_on }, line = Size(0)
+  claim is_start(conversation, result.0)
+
+  on = List.filled_by(conversation.flags.size, flag => {
+    flag < conversation.given_count and attempt.starts_on[flag]
+  })
+
+  var start = Situation { line: 0, on }, line = Size(0)
   var delays = List.filled(conversation.flags.size, Size(0))
   for at, position in attempt.choices {
     reply = conversation.lines[line].replies[position]
@@ -55,6 +64,8 @@ fn rule_out(
   goal: Diagram,
   flag: Size,
 ) {
+  claim drops_only_safe(conversation, diagrams, goal, old lines, lines)
+
   may_be_on = surveys.survey(edit effort, conversation, flag)
   var kept = List<Size>()
   for line in lines {
@@ -83,12 +94,24 @@ pub fn Scouts.send(
   stuck: Diagram,
   attempt: Walkthrough,
 ) {
+  proved require are_stuck_lines(conversation, is_found)
+  proved require every here: Situation {
+    if can_arrive(conversation, here) {
+      here.line < finishing.size
+        and diagrams.holds(finishing[here.line], here.on) == can_finish(conversation, here)
+    }
+  }
+
+  claim are_stuck_lines(conversation, is_found) and keeps_marks(old is_found, is_found)
+  claim drops_only_safe(conversation, diagrams, stuck, old lines, lines)
+
   line = attempt.end.line
   if is_found[line] or @was_sent_to[line] or @steps_left <= 0 { return }
   @was_sent_to[line] = true
 
   var effort = copy @trip
   (start, delays) = find_needs(conversation, attempt)
+  proof start_arrives(conversation, start)
   {
     rambles.ramble(edit is_found, edit effort, conversation, @stages, start, delays, here => {
       not diagrams.has(finishing[here.line], here.on)
@@ -105,4 +128,19 @@ pub fn Scouts.send(
   is_settled = is_found[line] or not lines.has(line)
   steps = @trip.steps_left - effort.steps_left
   @steps_left -= if is_settled { steps } else { cost_of_waste * steps }
+}
+
+// Whether no play arrives with its flags in `goal` at any line that has been dropped.
+spec fn drops_only_safe(
+  conversation: Conversation,
+  diagrams: Diagrams,
+  goal: Diagram,
+  before: [Size],
+  after: [Size],
+) -> Bool {
+  (every line in after { before.has(line) }) and every here: Situation {
+    if before.has(here.line) and can_arrive(conversation, here) and diagrams.holds(goal, here.on) {
+      after.has(here.line)
+    }
+  }
 }

@@ -1,8 +1,11 @@
 // Why working backward finds just the situations that can finish, and misses no play.
 part of backward
 
+// The sets only have to be right where a play can arrive.
 spec fn fits(conversation: Conversation, situation: Situation) -> Bool {
-  situation.line < conversation.lines.size and situation.on.size == conversation.flags.size
+  situation.line < conversation.lines.size
+    and situation.on.size == conversation.flags.size
+    and can_arrive(conversation, situation)
 }
 
 proof fn arrivals_fit(conversation: Conversation) {
@@ -10,7 +13,19 @@ proof fn arrivals_fit(conversation: Conversation) {
     if can_arrive(conversation, situation) { fits(conversation, situation) }
   }
 
-  holds_on_arrival(conversation, situation => fits(conversation, situation))
+  holds_on_arrival(conversation, situation => {
+    situation.line < conversation.lines.size and situation.on.size == conversation.flags.size
+  })
+}
+
+proof fn plays_go_on(conversation: Conversation) {
+  claim every from: Situation {
+    every to: Situation {
+      if fits(conversation, from) and leads(conversation, from, to) { fits(conversation, to) }
+    }
+  } by {
+    arrival_extends(conversation, from, to)
+  }
 }
 
 // One reply back.
@@ -22,10 +37,22 @@ spec fn goes_to(conversation: Conversation, line: Int, position: Int, to: Int) -
     and target == to
 }
 
-spec fn are_sources(conversation: Conversation, sources: [List<Source>]) -> Bool {
+spec fn has_stage(conversation: Conversation, stages: [Size], source: Source) -> Bool {
+  every from: Situation {
+    if can_arrive(conversation, from) and from.line == source.line {
+      is_at_stage(from.on, stages, source.stage)
+    }
+  }
+}
+
+spec fn are_sources(conversation: Conversation, stages: [Size], sources: [List<Source>]) -> Bool {
   sources.size == conversation.lines.size
+    and are_given_first(conversation, stages)
     and (every to in 0..sources.size {
-      every source in sources[to] { goes_to(conversation, source.line, source.position, to) }
+      every source in sources[to] {
+        goes_to(conversation, source.line, source.position, to)
+          and has_stage(conversation, stages, source)
+      }
     })
     and every from, line in conversation.lines {
       every position, reply in line.replies {
@@ -208,7 +235,11 @@ proof fn reply_finishes(
   }
 
   next = Situation { line: to, on: applied(reply.terms, from.on) }
-  if offers(reply, from.on) { finish_extends(conversation, from, next) }
+  if offers(reply, from.on) {
+    prove moves(conversation, from, position, next)
+    arrival_extends(conversation, from, next)
+    finish_extends(conversation, from, next)
+  }
 }
 
 proof fn rest_is_stuck(conversation: Conversation, diagrams: Diagrams, sets: [Diagram]) {
@@ -219,6 +250,7 @@ proof fn rest_is_stuck(conversation: Conversation, diagrams: Diagrams, sets: [Di
     }
   }
 
+  plays_go_on(conversation)
   never_finishes(conversation, situation => is_outside(conversation, diagrams, sets, situation))
 }
 
@@ -257,37 +289,33 @@ proof fn no_play_is_covered(conversation: Conversation, diagrams: Diagrams, sets
     if can_arrive(conversation, situation) { is_outside(conversation, diagrams, sets, situation) }
   }
 
+  plays_go_on(conversation)
+  prove every start: Situation {
+    if is_start(conversation, start) { can_arrive(conversation, start) }
+  } by {
+    start_arrives(conversation, start)
+  }
+
   holds_on_arrival(conversation, situation => is_outside(conversation, diagrams, sets, situation))
 }
 
 // What has been found.
 
-spec fn is_stuck_arrival(conversation: Conversation, situation: Situation) -> Bool {
-  can_arrive(conversation, situation) and not can_finish(conversation, situation)
+spec fn Progress.is_sound(self, conversation: Conversation) -> Bool {
+  @is_found.size == conversation.lines.size
+    and are_stuck_lines(conversation, @is_found)
+    and if @shortest is some(play) {
+      is_on(@is_found, play.end.line) and not can_finish(conversation, play.end)
+    }
 }
 
-spec fn are_stuck_lines(conversation: Conversation, is_found: [Bool]) -> Bool {
-  every line in 0..is_found.size {
-    if is_found[line] { arrives_stuck(conversation, line) }
-  }
+// Whether a line is marked if it should be, and then there's a walkthrough.
+spec fn Progress.has_settled(self, conversation: Conversation, line: Int) -> Bool {
+  if arrives_stuck(conversation, line) { is_on(@is_found, line) and @shortest is not none }
 }
 
-spec fn keeps_marks(before: [Bool], after: [Bool]) -> Bool {
-  after.size == before.size and every line in 0..before.size {
-    if before[line] { after[line] }
-  }
-}
-
-spec fn are_found(
-  conversation: Conversation,
-  has_route: [Bool],
-  is_found: [Bool],
-  shortest: Walkthrough?,
-) -> Bool {
-  is_found.size == has_route.size and are_stuck_lines(conversation, is_found) and match shortest {
-    some(play) => is_on(is_found, play.end.line)
-      and is_on(has_route, play.end.line)
-      and not can_finish(conversation, play.end)
-    none => not is_found.has(true)
-  }
+// Whether nothing has been lost, and any new walkthrough ends at one of these lines.
+spec fn Progress.follows(self, before: Progress, lines: [Size]) -> Bool {
+  keeps_marks(before.is_found, @is_found)
+    and (@shortest == before.shortest or @shortest is some(play) and lines.has(play.end.line))
 }

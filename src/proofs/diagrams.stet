@@ -26,3 +26,28 @@ proof fn sets_stay(before: [Node], after: [Node]) {
     }
   }
 }
+
+// Whether the ways on from a node that these flags allow have been reached.
+spec fn is_followed(nodes: [Node], flags: BitSet, reached: Set<Diagram>, at: Diagram) -> Bool {
+  if full < at < nodes.size {
+    reached.has(nodes[at].off) and if flags.has(nodes[at].flag) { reached.has(nodes[at].on) }
+  }
+}
+
+proof fn full_is_reached(
+  nodes: [Node],
+  flags: BitSet,
+  reached: Set<Diagram>,
+  at: Diagram,
+  on: [Bool],
+) {
+  require every other in reached { is_followed(nodes, flags, reached, other) }
+  require reached.has(at), is_within(on, flags), is_in(nodes, at, on)
+  claim reached.has(full)
+  decreases at
+
+  if at > full {
+    next = if is_on(on, nodes[at].flag) { nodes[at].on } else { nodes[at].off }
+    full_is_reached(nodes, flags, reached, next, on)
+  }
+}
