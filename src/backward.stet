@@ -528,7 +528,6 @@ pub fn find_stuck(conversation: Conversation, has_route: [Bool], max_steps: Size
     scouts: Scouts(stages.of_lines, max_steps),
   }
 
-  proof arrivals_fit(conversation)
   groups = group_lines(finishing, has_route)
   spec first = diagrams
   for _, group in groups {

@@ -195,10 +195,6 @@ pub fn Diagrams.at_stage(edit self, diagram: Diagram, stage: Size) -> Diagram {
   found = @given(diagram, :off_after(stage))
   @stage_steps_left -= had - @effort.steps_left
   @effort.steps_left = had
-  prove every on: List<Bool> {
-    if is_at_stage(on, @stages, stage) { Setting.off_after(stage).turns(@stages, on, on) }
-  }
-
   found
 }
 

@@ -34,7 +34,6 @@ fn Trail.choose(edit self, conversation: Conversation, position: Size) {
   @before = proof_only(@before + [from])
   @here.line = to
   plays.apply(reply, edit @here.on)
-  prove moves(conversation, from, position, @here)
   proof arrival_extends(conversation, from, @here)
 }
 

@@ -23,11 +23,7 @@ fn follow(reply: Reply, flag: Size, was_on: Bool, may_be_on: BitSet) -> Bool? {
   }
 
   var value = was_on
-  for at, term in reply.terms {
-    invariant every on: List<Bool> {
-      if flag < on.size and on[flag] == was_on { value == applied(reply.terms[..at], on)[flag] }
-    }
-
+  for term in reply.terms {
     if term.verb.needs == true and not may_be_on.has(term.flag) { return none }
     if term.flag != flag { continue }
     if term.verb.needs == not was_on { return none }

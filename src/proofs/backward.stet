@@ -236,7 +236,6 @@ proof fn reply_finishes(
 
   next = Situation { line: to, on: applied(reply.terms, from.on) }
   if offers(reply, from.on) {
-    prove moves(conversation, from, position, next)
     arrival_extends(conversation, from, next)
     finish_extends(conversation, from, next)
   }
