@@ -7,10 +7,10 @@ import ./conversation { Conversation, Reply, Term }
 import ./diagrams { Diagram, Diagrams, Setting, empty, full }
 import ./distances
 import ./plays {
-  Findings, Situation, Walkthrough, applied, are_right, arrival_extends, arrives_stuck, can_arrive,
-  can_finish, ending_finishes, finish_extends, holds_on_arrival, is_ending, is_on, is_start, leads,
-  moves, never_finishes, offers, passes, are_stuck_lines, is_stuck_arrival, keeps_marks,
-  start_arrives,
+  Findings, Situation, Walkthrough, applied, are_right, are_stuck_lines, arrival_extends,
+  arrives_stuck, can_arrive, can_finish, ending_finishes, finish_extends, holds_on_arrival,
+  is_ending, is_on, is_start, is_stuck_arrival, keeps_marks, leads, moves, never_finishes, offers,
+  passes, start_arrives,
 }
 import ./scouts { Scouts }
 import ./stages { Stages, are_given_first, is_at_stage }
@@ -211,7 +211,8 @@ fn find_endings(
   sets
 }
 
-// For each line, the combinations with which some way of playing on reaches an ending.
+// For each line, the combinations with which some way of playing on reaches an ending. One that no
+// play can have there may be in or out.
 fn find_can_finish(
   edit diagrams: Diagrams,
   conversation: Conversation,

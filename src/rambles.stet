@@ -2,9 +2,7 @@
 // there's nothing left to try. That may miss a line, but it doesn't matter how many questions have
 // to be asked on the way there.
 import ./conversation { Conversation, Reply }
-import ./plays {
-  Effort, Situation, arrival_extends, can_arrive, is_offered, is_on, keeps_marks, moves,
-}
+import ./plays { Effort, Situation, arrival_extends, can_arrive, is_offered, keeps_marks }
 
 // The line of a reply that was chosen, and what the flags in its terms were before.
 data Step { line: Size, flags: List<(Size, Bool)> }

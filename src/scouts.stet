@@ -1,10 +1,10 @@
-// Quick ways to settle a line that an attempt has failed to reach. Heeding more flags would settle
-// it too, but in a long menu or story, far too many bear on the way there.
+// Quick ways to settle a line that backward's attempt reaches only by breaking tests. Heeding more
+// flags would settle it too, but in a long menu or story, far too many bear on the way there.
 import ./conversation { Conversation }
 import ./diagrams { Diagram, Diagrams }
 import ./plays {
-  Effort, Situation, Walkthrough, are_stuck_lines, can_arrive, can_finish, is_start, keeps_marks,
-  start_arrives,
+  Effort, Situation, TooLarge, Walkthrough, are_stuck_lines, can_arrive, can_finish, is_start,
+  keeps_marks, start_arrives,
 }
 import ./rambles
 import ./surveys
@@ -81,9 +81,9 @@ fn rule_out(
   lines = kept
 }
 
-// Marks lines where a player can get stuck, and drops some of `lines` where none can. They
-// aim for the attempt's line. `finishing` has each line's combinations that can finish, and `stuck`
-// has the others for each of `lines`.
+// Tries to settle the attempt's line, and may settle others on the way. Marks lines where a player
+// can get stuck, and drops those of `lines` where it finds that none can. `finishing` has each
+// line's combinations that can finish, and `stuck` is the rest for all of `lines`.
 pub fn Scouts.send(
   edit self,
   edit is_found: List<Bool>,
@@ -123,7 +123,7 @@ pub fn Scouts.send(
         rule_out(edit lines, edit effort, conversation, diagrams, stuck, flag)
       }
     }
-  } catch _ {}
+  } catch TooLarge(_) {}
 
   is_settled = is_found[line] or not lines.has(line)
   steps = @trip.steps_left - effort.steps_left

@@ -4,7 +4,7 @@ part proofs/stages
 
 import graph
 import ./conversation { Conversation, Reply }
-import ./plays { Situation, applied, can_arrive, holds_on_arrival, is_on, leads, moves }
+import ./plays { Situation, can_arrive, holds_on_arrival }
 
 // Lines are in stages from 1, and the given flags have stage 0.
 pub data Stages { of_lines: List<Size>, of_flags: List<Size> }
