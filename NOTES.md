@@ -17,7 +17,7 @@
 10. When saving is refused, the folder is just as it was.
 11. Unless I'm told that conditions weren't checked, a line is marked "can get stuck" exactly when it has a route to an ending and some play arrives there stuck.
 12. The walkthrough can be played as printed, whatever my flags are called, and leaves the player stuck.
-13. Conditions are always checked if plays reach at most 1,000,000 combinations of line, flags and used replies.
+13. Conditions are always checked if plays reach at most 1,000,000 combinations of line, flags and used replies. So are the menus of 100 questions and the stories of 1,500 rooms that README.md describes, in seconds.
 14. Skipping relays never loses a line that has text, or a reply that has words.
 15. The summary's lines and skipped relays add up to the lines in my file.
 16. A well-formed `given:` row never becomes a line's text unless I put `\` before it.

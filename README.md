@@ -54,7 +54,18 @@ A line's last note is `can get stuck` if it has a route to an ending and some pl
     3 market, reply 1
     stuck at 4 cell
 
-Conditions are always checked if plays reach at most 1,000,000 combinations of line, flags and used replies. Above that, they're still checked if few flags bear on each trap, however many others there are. Otherwise the program gives up after some seconds, and the summary ends `conditions not checked`, with no such notes or walkthrough. The exit code is still 0, and this follows the table, on standard error:
+Conditions are always checked if plays reach at most 1,000,000 combinations of line, flags and used replies. Above that, they're usually still checked if few flags bear on each trap, however many others there are. These take a second or less, whatever the order of the replies:
+
+- A menu of 100 once-only questions, whichever unlock which, with answers that depend on what's been asked, and a reply that blocks the goodbye.
+- A story of 1,500 rooms, each with a key to its own door, whichever keys can be sold.
+
+These exceptions may go unchecked, even if one flag decides whether a player is stuck:
+
+- A trap that can only be sprung after more than about 20 questions that can be asked in any order. The flags on the way to a trap bear on it too.
+- A menu of more than about 300 questions.
+- A story of more than about 500 rooms, if a player can walk back to earlier ones, if keys open later rooms' doors, or if taking and selling a key lead through lines of their own.
+
+Other large conversations with many flags may be exceptions too, and only running the program will tell. When it can't settle one, it gives up after some seconds, and the summary ends `conditions not checked`, with no such notes or walkthrough. The exit code is still 0, and this follows the table, on standard error:
 
     talk.txt: conditions weren't checked, so a player may get stuck at lines that aren't marked
 
@@ -116,7 +127,7 @@ Checked on every run, by a check that's proved (src/audit.stet, and src/plays.st
 - The line under "only through" is on every route to its row's line, and is the last such line. There's a `-` just for the start and for unreachable lines.
 - A line is called must-pass, in the table's notes and on its badge, exactly when the conversation can end and every route to an ending uses the line.
 - The table's notes call a line unreachable exactly when no route from the start reaches it.
-- The walkthrough starts with only given flags on, chooses only offered replies, and ends where it says. The search for stuck players checks the plays that it finds in the same way, and the proofs on getting stuck rest on these checks.
+- The walkthrough starts with only given flags on, chooses only offered replies, and ends where it says. The search for stuck players checks the plays that it finds in the same way, and that no reply leads back to a part of the story that it took to be over (src/stages.stet). The proofs on getting stuck rest on these checks.
 
 If one of those findings were wrong, the program would stop with exit code 101 before it printed or saved anything. That it never has to stop is only tested: on every way of linking up to four lines to each other and to END, with the replies in one order, and on larger generated conversations.
 
@@ -126,7 +137,7 @@ Only tested:
 - Which topics are chosen for a box, and which files pass for sheets. Saving is tried on generated folders, which also shows that it's refused just when it should be, and names the right file.
 - Which trapped lines form a loop, the table's other notes, the summary's other counts, how a line's number and name are written, and putting the cells into the table. The printed table is compared with slow searches of the written conversation.
 - That the walkthrough has the fewest replies, and how it and the summary are printed. A slow player checks the notes and plays the printed walkthrough on thousands of generated conversations.
-- That the program gives up only above 1,000,000 combinations. A script tries exactly that many, and above it, some menus of 80 questions and a story of 10,000 lines. Other ordinary menus can still go unchecked, as REVIEWS.md shows.
+- That the program gives up only above 1,000,000 combinations. A script tries exactly that many. Above it, it tries dozens of generated menus of 100 questions and stories of up to 1,500 rooms, and a story of 10,000 lines. The times and the exceptions' sizes were measured by hand.
 - The drawing: that the marks, boxes, arrows, tags, terms and full text reach the sheets, where terms break, that each tag, sign and caption names the right line, and that everything is on the page with nothing covering it. The geometry is checked on generated conversations, and a script checks the saved files and the table again at up to 10,000 lines.
 - The colors and dashes in the key above, and that text, arrows and boxes show up on what's behind them. A script applies the styles to the example's sheets and to generated ones, with boxes up to 99 deep. No test uses a browser.
 
