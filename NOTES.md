@@ -1,8 +1,7 @@
 # Notes
 
 ## Open questions
-- Should `--skip-relays` leave out an empty line whose one reply has terms, such as `-> menu: set paid`? It stays for now. Dropping its terms could hide a trap or invent one (rules 11 and 12), and moving them would change a reply that's meant to stay as written.
-- What should become of relays that lead round in a ring? They lead to no other line and not to `END`, so all of the ring stays for now, marked as an inescapable loop (rules 2 and 4). Relays that only lead into it are skipped.
+None.
 
 ## Rules that must always hold
 1. If I see a box around a topic, every route into it uses its first line.

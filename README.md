@@ -76,7 +76,8 @@ Other large conversations with many flags may be exceptions too, and only runnin
 
 A relay is a line with no text and just one reply, which has no words and no terms. It may have a speaker, or be unreachable. `--skip-relays` leaves relays out of the table and the sheets. A reply that went to one goes straight to where it leads, through several if need be, and is otherwise as written.
 
-- The first line always stays. So do relays that lead round in a ring, which are marked as an inescapable loop.
+- The first line always stays. So do relays that lead round in a ring, which are marked as an inescapable loop. But if the first line is in the ring, the others are skipped, and it leads back to itself.
+- An empty line whose reply has terms is no relay, so it stays.
 - Numbers, topics, notes, sheets and the walkthrough go by the lines that remain. The summary counts both kinds, as in `5 lines (2 relays skipped)`.
 - Mistakes are still found in the file as it's written.
 
