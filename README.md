@@ -61,7 +61,7 @@ Conditions are always checked if plays reach at most 1,000,000 combinations of l
 
 These exceptions may go unchecked, even if one flag decides whether a player is stuck:
 
-- A trap that can only be sprung after more than about 20 questions that can be asked in any order. The flags on the way to a trap bear on it too.
+- A trap that can only be sprung after more than about 20 of a menu's questions have been asked. The flags on the way to a trap bear on it too.
 - A menu of more than about 300 questions.
 - A story of more than about 500 rooms, if a player can walk back to earlier ones, if keys open later rooms' doors, or if taking and selling a key lead through lines of their own.
 
@@ -134,7 +134,7 @@ If one of those findings were wrong, the program would stop with exit code 101 b
 
 Only tested:
 - Reading the file, its terms and its flags, keeping one reply's `once` apart from another's, and refusing mistyped replies and `given:` rows that are too low. Generated conversations are written out and read back.
-- That every relay is skipped unless it's the first line or in a ring, and that skipping doesn't change which of the other lines are trapped, unreachable, must-pass or can get a player stuck. A slow version checks thousands of generated conversations, and a script tries 10,000 lines with relays between them, and a chain of 200,000.
+- That every relay is skipped unless it's the first line or in a ring without that line, and that skipping doesn't change which of the other lines are trapped, unreachable, must-pass or can get a player stuck. A slow version checks thousands of generated conversations, and a script tries 10,000 lines with relays between them, and a chain of 200,000.
 - Which topics are chosen for a box, and which files pass for sheets. Saving is tried on generated folders, which also shows that it's refused just when it should be, and names the right file.
 - Which trapped lines form a loop, the table's other notes, the summary's other counts, how a line's number and name are written, and putting the cells into the table. The printed table is compared with slow searches of the written conversation.
 - That the walkthrough has the fewest replies, and how it and the summary are printed. A slow player checks the notes and plays the printed walkthrough on thousands of generated conversations.
