@@ -2,7 +2,7 @@
 part of backward
 
 // The sets only have to be right where a play can arrive.
-spec fn fits(conversation: Conversation, situation: Situation) -> Bool {
+pub spec fn fits(conversation: Conversation, situation: Situation) -> Bool {
   situation.line < conversation.lines.size
     and situation.on.size == conversation.flags.size
     and can_arrive(conversation, situation)
@@ -18,7 +18,7 @@ proof fn arrivals_fit(conversation: Conversation) {
   })
 }
 
-proof fn plays_go_on(conversation: Conversation) {
+pub proof fn plays_go_on(conversation: Conversation) {
   claim every from: Situation {
     every to: Situation {
       if fits(conversation, from) and leads(conversation, from, to) { fits(conversation, to) }
@@ -45,7 +45,11 @@ spec fn has_stage(conversation: Conversation, stages: [Size], source: Source) ->
   }
 }
 
-spec fn are_sources(conversation: Conversation, stages: [Size], sources: [List<Source>]) -> Bool {
+pub spec fn are_sources(
+  conversation: Conversation,
+  stages: [Size],
+  sources: [List<Source>],
+) -> Bool {
   sources.size == conversation.lines.size
     and are_given_first(conversation, stages)
     and (every to in 0..sources.size {
@@ -83,11 +87,11 @@ proof fn term_is_setting(terms: [Term], at: Int, stages: [Size]) {
 
 // A set for each line.
 
-spec fn are_sets(conversation: Conversation, diagrams: Diagrams, sets: [Diagram]) -> Bool {
+pub spec fn are_sets(conversation: Conversation, diagrams: Diagrams, sets: [Diagram]) -> Bool {
   sets.size == conversation.lines.size and every set in sets { diagrams.knows(set) }
 }
 
-spec fn covers(diagrams: Diagrams, sets: [Diagram], situation: Situation) -> Bool {
+pub spec fn covers(diagrams: Diagrams, sets: [Diagram], situation: Situation) -> Bool {
   situation.line < sets.size and diagrams.holds(sets[situation.line], situation.on)
 }
 
@@ -138,7 +142,7 @@ spec fn has_source(
 }
 
 // The same, for all the replies to a line.
-spec fn is_followed_back(
+pub spec fn is_followed_back(
   conversation: Conversation,
   diagrams: Diagrams,
   sets: [Diagram],
@@ -174,12 +178,12 @@ proof fn followed_stays(
   }
 }
 
-spec fn are_closed(conversation: Conversation, diagrams: Diagrams, sets: [Diagram]) -> Bool {
+pub spec fn are_closed(conversation: Conversation, diagrams: Diagrams, sets: [Diagram]) -> Bool {
   are_sets(conversation, diagrams, sets)
     and every line, set in sets { is_followed_back(conversation, diagrams, sets, line, set) }
 }
 
-spec fn is_outside(
+pub spec fn is_outside(
   conversation: Conversation,
   diagrams: Diagrams,
   sets: [Diagram],
@@ -188,33 +192,13 @@ spec fn is_outside(
   fits(conversation, situation) and not covers(diagrams, sets, situation)
 }
 
-// The search from the endings.
+// Sets that hold nothing that's stuck.
 
-spec fn are_sound(conversation: Conversation, diagrams: Diagrams, sets: [Diagram]) -> Bool {
+pub spec fn are_sound(conversation: Conversation, diagrams: Diagrams, sets: [Diagram]) -> Bool {
   every situation: Situation {
     if fits(conversation, situation) and covers(diagrams, sets, situation) {
       can_finish(conversation, situation)
     }
-  }
-}
-
-spec fn are_exact(conversation: Conversation, diagrams: Diagrams, sets: [Diagram]) -> Bool {
-  are_sets(conversation, diagrams, sets) and every situation: Situation {
-    if fits(conversation, situation) {
-      covers(diagrams, sets, situation) == can_finish(conversation, situation)
-    }
-  }
-}
-
-spec fn have_endings(conversation: Conversation, diagrams: Diagrams, sets: [Diagram]) -> Bool {
-  every end: Situation {
-    if fits(conversation, end) and is_ending(conversation, end) { covers(diagrams, sets, end) }
-  }
-}
-
-spec fn are_queued(is_waiting: [Bool], queue: [(Bool, Int)]) -> Bool {
-  every line in 0..is_waiting.size {
-    if is_waiting[line] { queue.has((true, line)) or queue.has((false, line)) }
   }
 }
 
@@ -239,18 +223,6 @@ proof fn reply_finishes(
     arrival_extends(conversation, from, next)
     finish_extends(conversation, from, next)
   }
-}
-
-proof fn rest_is_stuck(conversation: Conversation, diagrams: Diagrams, sets: [Diagram]) {
-  require are_closed(conversation, diagrams, sets), have_endings(conversation, diagrams, sets)
-  claim every situation: Situation {
-    if is_outside(conversation, diagrams, sets, situation) {
-      not can_finish(conversation, situation)
-    }
-  }
-
-  plays_go_on(conversation)
-  never_finishes(conversation, situation => is_outside(conversation, diagrams, sets, situation))
 }
 
 // The searches for plays.
