@@ -1,26 +1,20 @@
-// Finds where a player can get stuck by working backward, with a set of flag combinations for each
-// line: first from the endings, and then from the situations that lead to none. A flag that doesn't
-// bear on those never comes into it, however many situations the plays reach.
+// Steps back by one reply: from a set of flag combinations at a line, to the situations that lead
+// there. finishes.stet and attempts.stet both repeat this step, as search.stet describes.
 part proofs/backward
 
-import ./attempts { find_attempt }
 import ./conversation { Conversation, Reply, Term }
-import ./diagrams { Diagram, Diagrams, Setting, full }
-import ./distances
-import ./finishes { are_exact, find_can_finish }
+import ./diagrams { Diagram, Diagrams, Setting }
 import ./plays {
-  Findings, Situation, Walkthrough, applied, are_right, are_stuck_lines, arrival_extends,
-  arrives_stuck, can_arrive, can_finish, finish_extends, holds_on_arrival, is_on, is_stuck_arrival,
-  keeps_marks, leads, moves, offers, passes,
+  Situation, applied, arrival_extends, can_arrive, can_finish, finish_extends, holds_on_arrival,
+  is_on, leads, moves, offers, passes,
 }
-import ./scouts { Scouts }
 import ./stages { Stages, are_given_first, is_at_stage }
 
 // A reply, as its line and its position there, with that line's stage.
 pub data Source { line: Size, position: Size, stage: Size }
 
 // For each line, the replies that go to it.
-fn find_sources(conversation: Conversation, stages: Stages) -> List<List<Source>> {
+pub fn find_sources(conversation: Conversation, stages: Stages) -> List<List<Source>> {
   proved require stages.are_true_of(conversation)
   claim are_sources(conversation, stages.of_flags, result)
 
@@ -33,27 +27,6 @@ fn find_sources(conversation: Conversation, stages: Stages) -> List<List<Source>
   }
 
   sources
-}
-
-// Diagrams stay small if flags that change together are asked about together. So a flag is ranked
-// by the first reply that changes it, and a menu's question counts as coming just before its
-// answer.
-fn rank_flags(conversation: Conversation) -> List<Size> {
-  var replies = List<(Size, Reply)>()
-  for from, line in conversation.lines {
-    for reply in line.replies {
-      replies.push((if reply.target is :line(to) { max(from, to) } else { from }, reply))
-    }
-  }
-
-  terms = replies.sorted_by(it => it.0).flat_map(it => it.1.terms)
-  var ranks = List.filled_by(conversation.flags.size, flag => Size(terms.size + flag))
-  for rank, term in reverse terms { ranks[term.flag] = rank }
-  for rank, term in reverse terms {
-    if term.verb.makes is not none { ranks[term.flag] = rank }
-  }
-
-  ranks
 }
 
 // The combinations in which the reply is offered, and choosing it gives one in `after`. A test of a
@@ -159,171 +132,4 @@ pub fn step_back(
   }
 
   grown
-}
-
-// A player who's stuck stays stuck, so playing on finds more lines without a search for each. Each
-// reply is followed once in all.
-fn play_on(
-  edit is_found: List<Bool>,
-  edit is_followed: List<List<Bool>>,
-  conversation: Conversation,
-  stuck: Situation,
-) {
-  proved require is_stuck_arrival(conversation, stuck) and are_stuck_lines(conversation, is_found)
-  claim are_stuck_lines(conversation, is_found) and is_on(is_found, stuck.line)
-  claim keeps_marks(old is_found, is_found)
-
-  is_found[stuck.line] = true
-  var trail: List<Situation> = [stuck]
-  while trail.pop() is some(situation) {
-    invariant every waiting in trail { is_stuck_arrival(conversation, waiting) }
-
-    for position in 0..conversation.lines[situation.line].replies.size {
-      if is_followed[situation.line][position] { continue }
-      next = situation.choose(conversation, position) else continue
-      proof arrival_extends(conversation, situation, next)
-      proof finish_extends(conversation, situation, next)
-      is_found[next.line] = true
-      is_followed[situation.line][position] = true
-      trail.push(situation)
-      trail.push(next)
-      break
-    }
-  }
-}
-
-// Lines where the same combinations can finish share their searches. A line that has no route to an
-// ending needs none, and nor does one where every combination can finish.
-fn group_lines(finishing: [Diagram], has_route: [Bool]) -> Map<Diagram, List<Size>> {
-  claim every _, group in result { group.size > 0 }
-  claim every set, group in result {
-    every line in group {
-      line < finishing.size and finishing[line] == set and is_on(has_route, line)
-    }
-  }
-
-  claim every line, set in finishing {
-    if is_on(has_route, line) and set != full { result.has(set) and result[set].has(line) }
-  }
-
-  var groups = Map<Diagram, List<Size>>()
-  for line, set in finishing {
-    if has_route[line] and set != full { groups.get_or_insert(set, []).push(line) }
-  }
-
-  groups
-}
-
-// What the searches for stuck players have come to so far.
-type Progress {
-  is_found: List<Bool>,
-  is_followed: List<List<Bool>>,  // for `play_on`
-  shortest: Walkthrough? = none,
-  fewest_replies: List<Int>,  // No play arrives at a line in fewer.
-  scouts: Scouts,
-}
-
-// Whether a play of this many replies would be the shortest yet.
-fn Progress.would_gain(self, replies: Int) -> Bool {
-  not (@shortest is some(best) and best.choices.size <= replies)
-}
-
-// A line that's marked needs no search, unless that could give a shorter walkthrough.
-fn Progress.needs_search(self, line: Size, fewest: Int) -> Bool {
-  not @is_found[line] or @would_gain(max(fewest, @fewest_replies[line]))
-}
-
-// Finds the lines of a group where a player can get stuck, and any shorter play to one. Every play
-// is an attempt, so a flag is only heeded once a shortest attempt has broken a test of it.
-fn Progress.settle(
-  edit self,
-  edit diagrams: Diagrams,
-  conversation: Conversation,
-  sources: [List<Source>],
-  finishing: [Diagram],
-  group: [Size],
-) {
-  proved require are_sources(conversation, diagrams.stages, sources)
-  proved require are_exact(conversation, diagrams, finishing) and @is_sound(conversation)
-  proved require group.size > 0 and every line in group {
-    line < finishing.size and finishing[line] == finishing[group[0]]
-  }
-
-  claim if succeeds {
-    diagrams.extends(old diagrams) and @is_sound(conversation) and @follows(old self, group)
-  }
-
-  claim if succeeds {
-    every line in group { @has_settled(conversation, line) }
-  }
-
-  proof arrivals_fit(conversation)
-  stuck = diagrams.complement(finishing[group[0]])
-  spec first = diagrams
-  var lines = copy group, is_heeded = List.filled(conversation.flags.size, false)
-  var fewest = 0  // No play arrives stuck at one of `lines` in fewer replies.
-  loop {
-    invariant diagrams.extends(first) and @is_sound(conversation) and @follows(old self, group)
-    invariant every line in lines { group.has(line) }
-    invariant every line in group { lines.has(line) or @has_settled(conversation, line) }
-
-    lines.retain(line => @needs_search(line, fewest))
-    attempt =
-      find_attempt(edit diagrams, conversation, sources, lines, stuck, is_heeded) else return
-    play = attempt.play
-    fewest = max(fewest, play.choices.size)
-    if not attempt.broken.is_empty() {
-      @scouts.send(edit @is_found, edit lines, conversation, diagrams, finishing, stuck, play)
-      if lines.has(play.end.line) and @needs_search(play.end.line, fewest) {
-        for flag in attempt.broken { is_heeded[flag] = true }
-      }
-
-      continue
-    }
-
-    if not (play.can_be_played(conversation)
-        and lines.has(play.end.line)
-        and diagrams.has(stuck, play.end.on)) {
-      panic("an attempt that breaks no test is a play to its goal")
-    }
-
-    play_on(edit @is_found, edit @is_followed, conversation, play.end)
-    if @would_gain(play.choices.size) { @shortest = play }
-    is_heeded.fill(false)
-  }
-}
-
-// Only the lines that have a route to an ending are marked. Fails if that takes too many steps.
-pub fn find_stuck(conversation: Conversation, has_route: [Bool], max_steps: Size) -> Findings {
-  require has_route.size == conversation.lines.size
-  claim if succeeds { are_right(conversation, has_route, result) }
-
-  stages = Stages(conversation)
-  var diagrams = Diagrams(rank_flags(conversation), stages.of_flags, max_steps)
-  sources = find_sources(conversation, stages)
-  finishing = find_can_finish(edit diagrams, conversation, sources)
-  var progress = Progress {
-    is_found: List.filled(has_route.size, false),
-    is_followed: conversation.lines.map(line => List.filled(line.replies.size, false)),
-    fewest_replies: distances.find_lower_bounds(conversation),
-    scouts: Scouts(stages.of_lines, max_steps),
-  }
-
-  groups = group_lines(finishing, has_route)
-  spec first = diagrams
-  for _, group in groups {
-    invariant diagrams.extends(first) and progress.is_sound(conversation)
-    invariant if progress.shortest is some(play) { is_on(has_route, play.end.line) }
-    invariant every line in 0..has_route.size {
-      if has_route[line] {
-        progress.has_settled(conversation, line) or _rest.has(finishing[line])
-      }
-    }
-
-    progress.settle(edit diagrams, conversation, sources, finishing, group)
-  }
-
-  can_get_stuck =
-    List.filled_by(has_route.size, line => progress.is_found[line] and has_route[line])
-  Findings { can_get_stuck, walkthrough: progress.shortest }
 }

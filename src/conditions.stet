@@ -1,28 +1,28 @@
 // Follows a conversation's terms, to find where a player can get stuck.
 part proofs/conditions
 
-import ./backward
 import ./census
 import ./conversation { Conversation, Route }
 import ./plays {
   Findings, Play, Situation, are_right, arrives_stuck, can_finish, describes, ending_finishes,
   finish_extends,
 }
+import ./search
 import ./traps { Fate, has_way_out }
 
 pub data Limits {
-  steps: Size = 25_000_000,  // of working backward, which take a few seconds
+  steps: Size = 25_000_000,  // of the search, which take a few seconds
   situations: Size = 1_000_000,
 }
 
 pub type Verdict = no_terms | not_checked | checked(Findings)
 
-// Working backward is quick if few flags bear on each trap. If many do, the plays may still reach
-// few enough situations to list them all.
-fn search(conversation: Conversation, has_route: [Bool], limits: Limits) -> Findings? {
+// The search that search.stet describes usually settles a conversation, however many situations its
+// plays reach. If it runs out of steps, they may still reach few enough for a census to list.
+fn find_stuck(conversation: Conversation, has_route: [Bool], limits: Limits) -> Findings? {
   claim if result is some(findings) { are_right(conversation, has_route, findings) }
 
-  backward.find_stuck(conversation, has_route, limits.steps) catch _ {
+  search.find_stuck(conversation, has_route, limits.steps) catch _ {
     census.find_stuck(conversation, has_route, limits.situations) catch _ { return none }
   }
 }
@@ -39,7 +39,7 @@ pub fn check(conversation: Conversation, fates: [Fate], limits: Limits) -> Verdi
   }
 
   has_route = fates.map(fate => fate is :can_end)
-  findings = search(conversation, has_route, limits) else return :not_checked
+  findings = find_stuck(conversation, has_route, limits) else return :not_checked
   if findings.walkthrough is some(play) and not play.can_be_played(conversation) {
     panic("the walkthrough can be played")
   }

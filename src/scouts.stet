@@ -1,4 +1,4 @@
-// Quick ways to settle a line that backward's attempt reaches only by breaking tests. Heeding more
+// Quick ways to settle a line that an attempt reaches only by breaking tests. Heeding more
 // flags would settle it too, but in a long menu or story, far too many bear on the way there.
 import ./conversation { Conversation }
 import ./diagrams { Diagram, Diagrams }

@@ -1,4 +1,4 @@
-// Why working backward finds just the situations that can finish, and misses no play.
+// What a step back does to the sets, in the terms that the searches' own proofs build on.
 part of backward
 
 // The sets only have to be right where a play can arrive.
@@ -8,7 +8,7 @@ pub spec fn fits(conversation: Conversation, situation: Situation) -> Bool {
     and can_arrive(conversation, situation)
 }
 
-proof fn arrivals_fit(conversation: Conversation) {
+pub proof fn arrivals_fit(conversation: Conversation) {
   claim every situation: Situation {
     if can_arrive(conversation, situation) { fits(conversation, situation) }
   }
@@ -217,25 +217,4 @@ proof fn reply_finishes(
     arrival_extends(conversation, from, next)
     finish_extends(conversation, from, next)
   }
-}
-
-// What has been found.
-
-spec fn Progress.is_sound(self, conversation: Conversation) -> Bool {
-  @is_found.size == conversation.lines.size
-    and are_stuck_lines(conversation, @is_found)
-    and if @shortest is some(play) {
-      is_on(@is_found, play.end.line) and not can_finish(conversation, play.end)
-    }
-}
-
-// Whether a line is marked if it should be, and then there's a walkthrough.
-spec fn Progress.has_settled(self, conversation: Conversation, line: Int) -> Bool {
-  if arrives_stuck(conversation, line) { is_on(@is_found, line) and @shortest is not none }
-}
-
-// Whether nothing has been lost, and any new walkthrough ends at one of these lines.
-spec fn Progress.follows(self, before: Progress, lines: [Size]) -> Bool {
-  keeps_marks(before.is_found, @is_found)
-    and (@shortest == before.shortest or @shortest is some(play) and lines.has(play.end.line))
 }

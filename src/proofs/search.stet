@@ -1,0 +1,21 @@
+// What stays true of the marks and the walkthrough as the search goes on.
+part of search
+
+spec fn Progress.is_sound(self, conversation: Conversation) -> Bool {
+  @is_found.size == conversation.lines.size
+    and are_stuck_lines(conversation, @is_found)
+    and if @shortest is some(play) {
+      is_on(@is_found, play.end.line) and not can_finish(conversation, play.end)
+    }
+}
+
+// Whether a line is marked if it should be, and then there's a walkthrough.
+spec fn Progress.has_settled(self, conversation: Conversation, line: Int) -> Bool {
+  if arrives_stuck(conversation, line) { is_on(@is_found, line) and @shortest is not none }
+}
+
+// Whether nothing has been lost, and any new walkthrough ends at one of these lines.
+spec fn Progress.follows(self, before: Progress, lines: [Size]) -> Bool {
+  keeps_marks(before.is_found, @is_found)
+    and (@shortest == before.shortest or @shortest is some(play) and lines.has(play.end.line))
+}
