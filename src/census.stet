@@ -1,9 +1,10 @@
 // Finds where a player can get stuck by listing every situation that a play reaches.
 part proofs/census
 
+import ./budgets { TooLarge }
 import ./conversation { Conversation }
 import ./plays {
-  Findings, Situation, TooLarge, Walkthrough, are_right, arrival_extends, can_arrive, can_finish,
+  Findings, Situation, Walkthrough, are_right, arrival_extends, can_arrive, can_finish,
   ending_finishes, finish_extends, holds_on_arrival, is_ending, is_start, leads, moves,
   never_finishes, start_arrives,
 }

@@ -1,6 +1,7 @@
 // Follows a conversation's terms, to find where a player can get stuck.
 part proofs/conditions
 
+import ./budgets { Budgets }
 import ./census
 import ./conversation { Conversation, Route }
 import ./plays {
@@ -11,8 +12,8 @@ import ./search
 import ./traps { Fate, has_way_out }
 
 pub data Limits {
-  steps: Size = 25_000_000,  // of the search, which take a few seconds
-  situations: Size = 1_000_000,
+  budgets: Budgets = Budgets(25_000_000),  // for the search, which uses them up in a few seconds
+  situations: Size = 1_000_000,            // for the census
 }
 
 pub type Verdict = no_terms | not_checked | checked(Findings)
@@ -22,7 +23,7 @@ pub type Verdict = no_terms | not_checked | checked(Findings)
 fn find_stuck(conversation: Conversation, has_route: [Bool], limits: Limits) -> Findings? {
   claim if result is some(findings) { are_right(conversation, has_route, findings) }
 
-  search.find_stuck(conversation, has_route, limits.steps) catch _ {
+  search.find_stuck(conversation, has_route, limits.budgets) catch _ {
     census.find_stuck(conversation, has_route, limits.situations) catch _ { return none }
   }
 }

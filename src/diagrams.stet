@@ -3,7 +3,8 @@
 part proofs/diagrams
 
 import bitset { BitSet }
-import ./plays { Effort, is_on, is_within }
+import ./budgets { Budgets, Effort }
+import ./plays { is_on, is_within }
 import ./stages { is_at_stage }
 
 // A set is known by the position of its first node. Equal sets have the same one.
@@ -41,7 +42,7 @@ pub type Diagrams {
   choices: Map<(Diagram, Diagram, Diagram), Diagram> = Map(),
   givens: Map<(Diagram, Setting), Diagram> = Map(),
   effort: Effort,
-  stage_steps_left: Int,
+  stage_effort: Effort,
 }
   claim @nodes.size > full
   claim every at in full + 1..@nodes.size { @nodes[at].off < at and @nodes[at].on < at }
@@ -49,14 +50,19 @@ pub type Diagrams {
   claim every parts, chosen in @choices { is_choice(@nodes, parts.0, parts.1, parts.2, chosen) }
   claim every parts, found in @givens { is_given(@nodes, @stages, parts.0, parts.1, found) }
 
-// Fails with TooLarge once it has taken this many steps, apart from those of `at_stage`.
-pub fn Diagrams.new(take ranks: List<Size>, take stages: List<Size>, max_steps: Size) -> Diagrams {
+// Its methods fail with TooLarge when the budget for diagrams runs out.
+pub fn Diagrams.new(take ranks: List<Size>, take stages: List<Size>, budgets: Budgets) -> Diagrams {
   claim result.stages == stages
 
   // These stand in for `empty` and `full`, which ask nothing.
   unused = Node { flag: 0, off: empty, on: empty }
-  effort = Effort { steps_left: max_steps }
-  Diagrams { ranks, stages, nodes: [unused, unused], effort, stage_steps_left: max_steps }
+  Diagrams {
+    ranks,
+    stages,
+    nodes: [unused, unused],
+    effort: budgets.diagrams,
+    stage_effort: budgets.stages,
+  }
 }
 
 fn Diagrams.node(edit self, flag: Size, off: Diagram, on: Diagram) -> Diagram {
@@ -181,8 +187,10 @@ pub fn Diagrams.given(edit self, diagram: Diagram, setting: Setting) -> Diagram 
   found
 }
 
-// A set that's the same wherever the flags of later stages are off, and usually simpler. This has a
-// limit of its own, so that it never uses up steps that a search could have finished with.
+// A set that's the same wherever the flags of later stages are off, and usually simpler. Its steps
+// are borrowed from the budget for diagrams, so it fails if one call needs more than are left
+// there. Otherwise they're paid back from the budget for stages. Once that's used up, it returns
+// the set as it is.
 pub fn Diagrams.at_stage(edit self, diagram: Diagram, stage: Size) -> Diagram {
   proved require @knows(diagram)
   claim if succeeds { @extends(old self) and @knows(result) }
@@ -190,11 +198,11 @@ pub fn Diagrams.at_stage(edit self, diagram: Diagram, stage: Size) -> Diagram {
     if succeeds and is_at_stage(on, @stages, stage) { @holds(result, on) == @holds(diagram, on) }
   }
 
-  if @last_stages[diagram] <= stage or @stage_steps_left <= 0 { return diagram }
-  had = @effort.steps_left
+  if @last_stages[diagram] <= stage or @stage_effort.is_used_up() { return diagram }
+  before = @effort
   found = @given(diagram, :off_after(stage))
-  @stage_steps_left -= had - @effort.steps_left
-  @effort.steps_left = had
+  @stage_effort.charge(@effort.spent_since(before))
+  @effort = before
   found
 }
 

@@ -1,4 +1,4 @@
-import ./plays { TooLarge }
+import ./budgets { TooLarge }
 
 // Each number picks one of four flags, or one of the sets that have been made so far.
 type Step =
@@ -15,7 +15,7 @@ fn combination(number: Int) -> List<Bool> { List.filled_by(4, flag => (number >>
 
 test "diagrams agree with plain sets, and equal sets have the same one" (steps: List<Step>) {
   all = List.filled_by(16, number => combination(number))
-  var diagrams = Diagrams([2, 0, 3, 1], flag_stages, 1_000_000)
+  var diagrams = Diagrams([2, 0, 3, 1], flag_stages, Budgets(1_000_000))
   var made: List<(Diagram, List<List<Bool>>)> = [(empty, []), (full, all)]
   for step in steps {
     (diagram, set) = match step {
@@ -64,8 +64,23 @@ test "diagrams agree with plain sets, and equal sets have the same one" (steps: 
 }
 
 test "work stops at the limit" {
-  var diagrams = Diagrams([0, 1], [0, 0], 2)
+  var diagrams = Diagrams([0, 1], [0, 0], Budgets(2))
   a = diagrams.with_flag(0, true)
   b = diagrams.with_flag(1, true)
   expect diagrams.union(a, b) fails TooLarge {}
+}
+
+test "leaving out later stages borrows steps, and pays them back until its own are used up" {
+  // Each flag takes two steps to leave out.
+  var diagrams = Diagrams([0, 1], [1, 1], Budgets(2))
+  a = diagrams.with_flag(0, true)
+  b = diagrams.with_flag(1, true)
+  expect diagrams.at_stage(a, 0) == empty and diagrams.effort.steps_left == 2
+  expect diagrams.at_stage(b, 0) == b
+}
+
+test "leaving out later stages fails if there are too few steps to borrow" {
+  var diagrams = Diagrams([0], [1], Budgets { ..Budgets(1), stages: Effort { steps_left: 100 } })
+  a = diagrams.with_flag(0, true)
+  expect diagrams.at_stage(a, 0) fails TooLarge {}
 }

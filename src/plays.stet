@@ -13,17 +13,6 @@ pub data Walkthrough { starts_on: List<Bool>, choices: List<Size>, end: Situatio
 // Which lines a player can get stuck at, and one of the shortest plays that arrive stuck at one.
 pub data Findings { can_get_stuck: List<Bool>, walkthrough: Walkthrough? }
 
-// A search has reached its limit.
-pub data TooLarge {}
-
-// How many more steps a search may take.
-pub data Effort { steps_left: Int }
-
-pub fn Effort.spend(edit self, steps: Int) {
-  @steps_left -= steps
-  if @steps_left < 0 { fail TooLarge {} }
-}
-
 pub fn allows(term: Term, on: [Bool]) -> Bool {
   term.verb.needs is none or term.verb.needs == on[term.flag]
 }

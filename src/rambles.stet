@@ -1,8 +1,9 @@
 // Plays a conversation as a thorough player would, who tries every reply and takes one back when
 // there's nothing left to try. That may miss a line, but it doesn't matter how many questions have
 // to be asked on the way there.
+import ./budgets { Effort }
 import ./conversation { Conversation, Reply }
-import ./plays { Effort, Situation, arrival_extends, can_arrive, is_offered, keeps_marks }
+import ./plays { Situation, arrival_extends, can_arrive, is_offered, keeps_marks }
 
 // The line of a reply that was chosen, and what the flags in its terms were before.
 data Step { line: Size, flags: List<(Size, Bool)> }

@@ -1,6 +1,6 @@
+import ./budgets { TooLarge }
 import ./model { invent }
 import ./parser { parse }
-import ./plays { TooLarge }
 import ./stages { Stages }
 
 // The names of the lines that a ramble comes to. `put_off` names flags, with the longest delay

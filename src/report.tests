@@ -1,5 +1,6 @@
 // These read the printed table, and compare it with searches of the conversation as it was written,
 // so they also cover the renumbering that comes between.
+import ./budgets { Budgets }
 import ./conditions { Limits }
 import ./conversation { Conversation }
 import ./model { Script, State, invent }
@@ -143,13 +144,13 @@ test "the notes and the walkthrough agree with the slow player" {
   // With few steps, working backward stops partway, and the situations are listed.
   for seed in 0..3000 {
     check_conditions(invent(seed), Limits {})
-    check_conditions(invent(seed), Limits { steps: seed % 40 })
+    check_conditions(invent(seed), Limits { budgets: Budgets(seed % 40) })
   }
 }
 
 test "if both searches give up, the summary says so, and there are no notes or walkthrough" {
   conversation = parse("== a\n-> a: once\n-> END: if key, set key")
-  expect report(Plan(conversation, 20, Limits { steps: 0, situations: 1 })) == """
+  expect report(Plan(conversation, 20, Limits { budgets: Budgets(0), situations: 1 })) == """
     a: 1 line, 0 topics, 0 with no route to an ending, conditions not checked
 
     sheet  line  only through  notes

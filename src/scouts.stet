@@ -1,30 +1,31 @@
 // Quick ways to settle a line that an attempt reaches only by breaking tests. Heeding more
 // flags would settle it too, but in a long menu or story, far too many bear on the way there.
+import ./budgets { Budgets, Effort, TooLarge }
 import ./conversation { Conversation }
 import ./diagrams { Diagram, Diagrams }
 import ./plays {
-  Effort, Situation, TooLarge, Walkthrough, are_stuck_lines, can_arrive, can_finish, is_start,
-  keeps_marks, start_arrives,
+  Situation, Walkthrough, are_stuck_lines, can_arrive, can_finish, is_start, keeps_marks,
+  start_arrives,
 }
 import ./rambles
 import ./surveys
 
-// A scout's step takes a small part of the time that a diagram's does. For each step that diagrams
-// may take, scouts may take this many on one trip, and this many in all.
-const steps_per_trip = 4
-const steps_in_all = 64
-
 // A trip that doesn't settle its line counts this many times, so useless ones are soon called off.
 const cost_of_waste = 64
 
-pub type Scouts { stages: List<Size>, was_sent_to: List<Bool>, trip: Effort, steps_left: Int }
+pub type Scouts {
+  stages: List<Size>,
+  was_sent_to: List<Bool>,
+  each_trip: Effort,
+  all_trips: Effort,
+}
 
-// `stages` has each line's, and `max_steps` is the limit for diagrams.
-pub fn Scouts.new(take stages: List<Size>, max_steps: Size) -> Scouts {
+// `stages` has each line's.
+pub fn Scouts.new(take stages: List<Size>, budgets: Budgets) -> Scouts {
   Scouts {
     was_sent_to: List.filled(stages.size, false),
-    trip: Effort { steps_left: steps_per_trip * max_steps },
-    steps_left: steps_in_all * max_steps,
+    each_trip: budgets.each_trip,
+    all_trips: budgets.all_trips,
     stages,
   }
 }
@@ -106,10 +107,10 @@ pub fn Scouts.send(
   claim drops_only_safe(conversation, diagrams, stuck, old lines, lines)
 
   line = attempt.end.line
-  if is_found[line] or @was_sent_to[line] or @steps_left <= 0 { return }
+  if is_found[line] or @was_sent_to[line] or @all_trips.is_used_up() { return }
   @was_sent_to[line] = true
 
-  var effort = copy @trip
+  var effort = copy @each_trip
   (start, delays) = find_needs(conversation, attempt)
   proof start_arrives(conversation, start)
   {
@@ -126,8 +127,8 @@ pub fn Scouts.send(
   } catch TooLarge(_) {}
 
   is_settled = is_found[line] or not lines.has(line)
-  steps = @trip.steps_left - effort.steps_left
-  @steps_left -= if is_settled { steps } else { cost_of_waste * steps }
+  steps = effort.spent_since(@each_trip)
+  @all_trips.charge(if is_settled { steps } else { cost_of_waste * steps })
 }
 
 // Whether no play arrives with its flags in `goal` at any line that has been dropped.

@@ -27,12 +27,13 @@
 //   (surveys.stet), which can only rule lines out.
 //
 // A user can still notice a change to those, since they decide which conversations are settled
-// within the limit, and which of several shortest plays is shown. If the diagrams run out of steps,
-// all that was found is dropped, and conditions.stet tries census.stet instead.
+// within the limits of budgets.stet, and which of several shortest plays is shown. If the diagrams
+// run out of steps, all that was found is dropped, and conditions.stet tries census.stet instead.
 part proofs/search
 
 import ./attempts { find_attempt }
 import ./backward { Source, are_sources, arrivals_fit, find_sources }
+import ./budgets { Budgets }
 import ./conversation { Conversation, Reply }
 import ./diagrams { Diagram, Diagrams, full }
 import ./distances
@@ -198,19 +199,19 @@ fn Progress.settle(
 }
 
 // Only the lines that have a route to an ending are marked. Fails if that takes too many steps.
-pub fn find_stuck(conversation: Conversation, has_route: [Bool], max_steps: Size) -> Findings {
+pub fn find_stuck(conversation: Conversation, has_route: [Bool], budgets: Budgets) -> Findings {
   require has_route.size == conversation.lines.size
   claim if succeeds { are_right(conversation, has_route, result) }
 
   stages = Stages(conversation)
-  var diagrams = Diagrams(rank_flags(conversation), stages.of_flags, max_steps)
+  var diagrams = Diagrams(rank_flags(conversation), stages.of_flags, budgets)
   sources = find_sources(conversation, stages)
   finishing = find_can_finish(edit diagrams, conversation, sources)
   var progress = Progress {
     is_found: List.filled(has_route.size, false),
     is_followed: conversation.lines.map(line => List.filled(line.replies.size, false)),
     fewest_replies: distances.find_lower_bounds(conversation),
-    scouts: Scouts(stages.of_lines, max_steps),
+    scouts: Scouts(stages.of_lines, budgets),
   }
 
   groups = group_lines(finishing, has_route)

@@ -6,7 +6,7 @@ test "agrees with the slow player" {
   for seed in 0..6000 {
     check_search(
       invent(seed),
-      (conversation, has_route) => find_stuck(conversation, has_route, 1_000_000),
+      (conversation, has_route) => find_stuck(conversation, has_route, Budgets(1_000_000)),
     )
   }
 }
@@ -20,7 +20,7 @@ test "a flag that many answers test doesn't bring in the flags that unlock their
   }
 
   source = "== start\n-> menu: set calm\n== menu\n{questions}-> END\n{answers}"
-  found = find_stuck(parse(source), List.filled(72, true), 10_000)
+  found = find_stuck(parse(source), List.filled(72, true), Budgets(10_000))
   expect not found.can_get_stuck.has(true) and found.walkthrough is none
 }
 
@@ -35,7 +35,7 @@ fn story(count: Size, first_sold: Size) -> Conversation {
 }
 
 test "the keys of later rooms don't bear on a room" {
-  found = find_stuck(story(500, first_sold: 500), List.filled(501, true), 500 * 200)
+  found = find_stuck(story(500, first_sold: 500), List.filled(501, true), Budgets(500 * 200))
   expect not found.can_get_stuck.has(true)
 }
 
@@ -48,13 +48,13 @@ test "answers that need other questions asked first don't each need a long searc
   }
 
   source = "== menu\n{questions}-> menu: set owing\n-> END: unless owing\n{answers}"
-  found = find_stuck(parse(source), List.filled(61, true), 20_000)
+  found = find_stuck(parse(source), List.filled(61, true), Budgets(20_000))
   expect not found.can_get_stuck.has(false) and found.walkthrough?.choices == [30]
 }
 
 test "traps that are further off than the nearest one don't each need a search" {
   first_sold = each(0, 250)
-  found = find_stuck(story(500, first_sold), List.filled(501, true), 500 * 200)
+  found = find_stuck(story(500, first_sold), List.filled(501, true), Budgets(500 * 200))
   expect found.can_get_stuck == List.filled_by(501, line => first_sold <= line < 500)
   expect found.walkthrough?.choices.size == 2 * first_sold + 2
 }
@@ -64,6 +64,6 @@ test "many stages don't use up the steps that a large trap needs" {
   corridor = List.filled_by(100, n => "== n{n}\n-> n{n + 1}: set x{n}\n").join("")
   door = List.filled_by(100, n => "if g{n}").join(", ")
   conversation = parse("{given}{corridor}== n100\n-> END: {door}")
-  found = find_stuck(conversation, List.filled(101, true), 60_000)
+  found = find_stuck(conversation, List.filled(101, true), Budgets(60_000))
   expect not found.can_get_stuck.has(false)
 }

@@ -3,10 +3,10 @@
 part proofs/surveys
 
 import bitset { BitSet }
+import ./budgets { Effort }
 import ./conversation { Conversation, Reply }
 import ./plays {
-  Effort, Situation, applied, can_arrive, holds_on_arrival, is_on, is_start, is_within, moves,
-  offers,
+  Situation, applied, can_arrive, holds_on_arrival, is_on, is_start, is_within, moves, offers,
 }
 
 // A line, with the followed flag off or on.

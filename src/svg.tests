@@ -1,3 +1,4 @@
+import ./budgets { Budgets }
 import ./conditions { Limits }
 import ./parser { parse }
 import ./samples { linked }
@@ -59,7 +60,7 @@ test "a line where a player can get stuck is styled, and the key then explains i
 
 test "a sheet says if conditions weren't checked, and then marks nothing" {
   conversation = parse("== a\n-> a: once\n-> END: if key, set key")
-  sheet = paint(Plan(conversation, 20, Limits { steps: 0, situations: 1 }), 0)
+  sheet = paint(Plan(conversation, 20, Limits { budgets: Budgets(0), situations: 1 }), 0)
   expect sheet.contains(", conditions not checked</text>")
     and not sheet.lower_ascii().contains("stuck")
 }
