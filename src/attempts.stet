@@ -15,7 +15,7 @@ import ./plays { Situation, Walkthrough, can_arrive, holds_on_arrival, is_start,
 type Layer = Map<Size, Diagram>
 
 // A play that obeys the tests of the heeded flags, and the other flags whose tests it breaks.
-pub data Attempt { play: Walkthrough, broken: List<Size> }
+pub data Attempt { walkthrough: Walkthrough, broken: List<Size> }
 
 // Plays from a situation in the last layer to one in the first, and breaks as few tests as it can
 // at each step.
@@ -45,7 +45,7 @@ fn walk(
     at = next
   }
 
-  Attempt { play: Walkthrough { starts_on, choices, end: at }, broken }
+  Attempt { walkthrough: Walkthrough { starts_on, choices, end: at }, broken }
 }
 
 // One of the shortest attempts that arrive at one of the lines with its flags in `goal`, if any
@@ -58,7 +58,7 @@ pub fn find_attempt(
   goal: Diagram,
   is_heeded: [Bool],
 ) -> Attempt? {
-  proved require are_sources(conversation, diagrams.stages, sources)
+  proved require are_sources(conversation, diagrams.flag_stages, sources)
     and is_heeded.size == conversation.flags.size
   proved require diagrams.knows(goal)
   claim if succeeds { diagrams.extends(old diagrams) }
@@ -87,7 +87,7 @@ pub fn find_attempt(
 
     layers.push(layer)
     spec (earlier, earlier_sets) = (diagrams, sets)
-    starts = diagrams.given(sets[0], at_start)
+    starts = diagrams.restrict(sets[0], at_start)
     if starts != empty {
       return walk(diagrams, conversation, layers, diagrams.pick(starts), is_heeded)
     }
@@ -95,7 +95,7 @@ pub fn find_attempt(
     prove every start: Situation {
       if is_start(conversation, start) { not covers(earlier, sets, start) }
     } by {
-      prove at_start.turns(diagrams.stages, start.on, start.on)
+      prove at_start.turns(diagrams.flag_stages, start.on, start.on)
     }
 
     var next = Layer()

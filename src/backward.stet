@@ -37,7 +37,7 @@ pub fn before_reply(
   after: Diagram,
   is_heeded: [Bool],
 ) -> Diagram {
-  proved require is_heeded.size == diagrams.stages.size
+  proved require is_heeded.size == diagrams.flag_stages.size
   proved require diagrams.knows(after) and every term in reply.terms { term.flag < is_heeded.size }
   claim if succeeds { diagrams.extends(old diagrams) and diagrams.knows(result) }
   claim every on: List<Bool> {
@@ -58,9 +58,9 @@ pub fn before_reply(
       }
     }
 
-    proof term_is_setting(reply.terms, at, diagrams.stages)
+    proof term_is_setting(reply.terms, at, diagrams.flag_stages)
     value = term.verb.makes else continue
-    set = diagrams.given(set, :one(term.flag, value))
+    set = diagrams.restrict(set, :one(term.flag, value))
   }
 
   // The tests are of the flags as they are before any change, so they come last going backward.
@@ -87,7 +87,7 @@ pub fn step_back(
   after: Diagram,
   is_heeded: [Bool],
 ) -> List<Size> {
-  proved require are_sources(conversation, diagrams.stages, sources)
+  proved require are_sources(conversation, diagrams.flag_stages, sources)
     and is_heeded.size == conversation.flags.size
   proved require are_sets(conversation, diagrams, sets) and diagrams.knows(after)
   claim if succeeds {

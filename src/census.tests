@@ -10,7 +10,7 @@ test "agrees with the slow player, and gives up just when there are too many sit
     check_search(script, (conversation, has_route) => {
       expect find_stuck(conversation, has_route, count - 1) fails TooLarge {}
       found = find_stuck(conversation, has_route, count)
-      if found.walkthrough is some(play) and play.choices.size > 1 { stuck += 1 }
+      if found.walkthrough is some(walkthrough) and walkthrough.choices.size > 1 { stuck += 1 }
       found
     })
   }

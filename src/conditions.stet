@@ -41,7 +41,7 @@ pub fn check(conversation: Conversation, fates: [Fate], limits: Limits) -> Verdi
 
   has_route = fates.map(fate => fate is :can_end)
   findings = find_stuck(conversation, has_route, limits) else return :not_checked
-  if findings.walkthrough is some(play) and not play.can_be_played(conversation) {
+  if findings.walkthrough is some(walkthrough) and not walkthrough.can_be_played(conversation) {
     panic("the walkthrough can be played")
   }
 

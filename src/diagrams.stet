@@ -19,28 +19,30 @@ data Node { flag: Size, off: Diagram, on: Diagram }
 // One flag is taken to have a value, or all the flags of later stages than this to be off.
 pub type Setting = one(flag: Size, value: Bool) | off_after(stage: Size)
 
-fn Setting.value_of(self, flag: Size, stages: [Size]) -> Bool? {
-  require flag < stages.size
+fn Setting.value_of(self, flag: Size, flag_stages: [Size]) -> Bool? {
+  require flag < flag_stages.size
   claim every before: List<Bool> {
     every after: List<Bool> {
-      if @turns(stages, before, after) { is_on(after, flag) == (result else is_on(before, flag)) }
+      if @turns(flag_stages, before, after) {
+        is_on(after, flag) == (result else is_on(before, flag))
+      }
     }
   }
 
   match self {
     :one(own, value) => if flag == own { value } else { none }
-    :off_after(stage) => if stages[flag] > stage { false } else { none }
+    :off_after(stage) => if flag_stages[flag] > stage { false } else { none }
   }
 }
 
 pub type Diagrams {
   ranks: List<Size>,  // Flags are asked about in the order of these, which all differ.
-  pub readonly stages: List<Size>,  // For each flag, the first stage in which it can be on.
+  pub readonly flag_stages: List<Size>,  // For each flag, the first stage in which it can be on.
   nodes: List<Node>,
   last_stages: List<Size> = [0, 0],  // For each diagram, the last stage of a flag in it.
   positions: Map<Node, Diagram> = Map(),
   choices: Map<(Diagram, Diagram, Diagram), Diagram> = Map(),
-  givens: Map<(Diagram, Setting), Diagram> = Map(),
+  restrictions: Map<(Diagram, Setting), Diagram> = Map(),
   effort: Effort,
   stage_effort: Effort,
 }
@@ -48,17 +50,23 @@ pub type Diagrams {
   claim every at in full + 1..@nodes.size { @nodes[at].off < at and @nodes[at].on < at }
   claim every node, at in @positions { full < at < @nodes.size and @nodes[at] == node }
   claim every parts, chosen in @choices { is_choice(@nodes, parts.0, parts.1, parts.2, chosen) }
-  claim every parts, found in @givens { is_given(@nodes, @stages, parts.0, parts.1, found) }
+  claim every parts, found in @restrictions {
+    is_restriction(@nodes, @flag_stages, parts.0, parts.1, found)
+  }
 
 // Its methods fail with TooLarge when the budget for diagrams runs out.
-pub fn Diagrams.new(take ranks: List<Size>, take stages: List<Size>, budgets: Budgets) -> Diagrams {
-  claim result.stages == stages
+pub fn Diagrams.new(
+  take ranks: List<Size>,
+  take flag_stages: List<Size>,
+  budgets: Budgets,
+) -> Diagrams {
+  claim result.flag_stages == flag_stages
 
   // These stand in for `empty` and `full`, which ask nothing.
   unused = Node { flag: 0, off: empty, on: empty }
   Diagrams {
     ranks,
-    stages,
+    flag_stages,
     nodes: [unused, unused],
     effort: budgets.diagrams,
     stage_effort: budgets.stages,
@@ -78,7 +86,7 @@ fn Diagrams.node(edit self, flag: Size, off: Diagram, on: Diagram) -> Diagram {
 
   added = Diagram(@nodes.size)
   @nodes.push(node)
-  @last_stages.push(max(@stages[flag], max(@last_stages[off], @last_stages[on])))
+  @last_stages.push(max(@flag_stages[flag], max(@last_stages[off], @last_stages[on])))
   proof sets_stay(old @nodes, @nodes)
   @positions[node] = added
   added
@@ -164,26 +172,28 @@ pub fn Diagrams.complement(edit self, a: Diagram) -> Diagram {
 }
 
 // The combinations that are in the set once the setting has been made.
-pub fn Diagrams.given(edit self, diagram: Diagram, setting: Setting) -> Diagram {
+pub fn Diagrams.restrict(edit self, diagram: Diagram, setting: Setting) -> Diagram {
   max_depth 4096
   proved require @knows(diagram)
   claim if succeeds { @extends(old self) and @knows(result) }
-  claim if succeeds { is_given(@nodes, @stages, diagram, setting, result) }
+  claim if succeeds {
+    is_restriction(@nodes, @flag_stages, diagram, setting, result)
+  }
 
   @effort.spend(1)
   if diagram <= full { return diagram }
-  if @givens.get((diagram, setting)) is some(known) { return known }
+  if @restrictions.get((diagram, setting)) is some(known) { return known }
 
   node = @nodes[diagram]
-  found = if setting.value_of(node.flag, @stages) is some(value) {
-    @given(if value { node.on } else { node.off }, setting)
+  found = if setting.value_of(node.flag, @flag_stages) is some(value) {
+    @restrict(if value { node.on } else { node.off }, setting)
   } else {
-    off = @given(node.off, setting)
-    on = @given(node.on, setting)
+    off = @restrict(node.off, setting)
+    on = @restrict(node.on, setting)
     @node(node.flag, off, on)
   }
 
-  @givens[(diagram, setting)] = found
+  @restrictions[(diagram, setting)] = found
   found
 }
 
@@ -195,12 +205,14 @@ pub fn Diagrams.at_stage(edit self, diagram: Diagram, stage: Size) -> Diagram {
   proved require @knows(diagram)
   claim if succeeds { @extends(old self) and @knows(result) }
   claim every on: List<Bool> {
-    if succeeds and is_at_stage(on, @stages, stage) { @holds(result, on) == @holds(diagram, on) }
+    if succeeds and is_at_stage(on, @flag_stages, stage) {
+      @holds(result, on) == @holds(diagram, on)
+    }
   }
 
   if @last_stages[diagram] <= stage or @stage_effort.is_used_up() { return diagram }
   before = @effort
-  found = @given(diagram, :off_after(stage))
+  found = @restrict(diagram, :off_after(stage))
   @stage_effort.charge(@effort.spent_since(before))
   @effort = before
   found
@@ -278,32 +290,36 @@ spec fn is_in(nodes: [Node], diagram: Diagram, on: [Bool]) -> Bool {
 
 // Whether every set that was known is still the same.
 pub spec fn Diagrams.extends(self, before: Diagrams) -> Bool {
-  before.stages == @stages and before.nodes.size <= @nodes.size and every diagram: Diagram {
-    every on: List<Bool> {
-      if before.knows(diagram) { @holds(diagram, on) == before.holds(diagram, on) }
+  before.flag_stages == @flag_stages
+    and before.nodes.size <= @nodes.size
+    and every diagram: Diagram {
+      every on: List<Bool> {
+        if before.knows(diagram) { @holds(diagram, on) == before.holds(diagram, on) }
+      }
     }
-  }
 }
 
-pub spec fn Setting.turns(self, stages: [Size], before: [Bool], after: [Bool]) -> Bool {
-  before.size == stages.size and after.size == stages.size and every flag, own in stages {
-    after[flag] == match self {
-      :one(changed, value) => if flag == changed { value } else { before[flag] }
-      :off_after(stage) => own <= stage and before[flag]
+pub spec fn Setting.turns(self, flag_stages: [Size], before: [Bool], after: [Bool]) -> Bool {
+  before.size == flag_stages.size
+    and after.size == flag_stages.size
+    and every flag, own in flag_stages {
+      after[flag] == match self {
+        :one(changed, value) => if flag == changed { value } else { before[flag] }
+        :off_after(stage) => own <= stage and before[flag]
+      }
     }
-  }
 }
 
-spec fn is_given(
+spec fn is_restriction(
   nodes: [Node],
-  stages: [Size],
+  flag_stages: [Size],
   diagram: Diagram,
   setting: Setting,
   found: Diagram,
 ) -> Bool {
   diagram < nodes.size and found < nodes.size and every before: List<Bool> {
     every after: List<Bool> {
-      if setting.turns(stages, before, after) {
+      if setting.turns(flag_stages, before, after) {
         is_in(nodes, found, before) == is_in(nodes, diagram, after)
       }
     }

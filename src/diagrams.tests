@@ -6,7 +6,7 @@ type Step =
   | union(u8, u8)
   | intersection(u8, u8)
   | complement(u8)
-  | given(u8, u8, Bool)
+  | restrict(u8, u8, Bool)
   | off_after(u8, u8)
 
 const flag_stages: List<Size> = [2, 0, 3, 2]
@@ -33,10 +33,10 @@ test "diagrams agree with plain sets, and equal sets have the same one" (steps: 
         a = made[i % made.size]
         (diagrams.complement(a.0), all.filter(on => not a.1.has(on)))
       }
-      :given(i, own, value) => {
+      :restrict(i, own, value) => {
         a = made[i % made.size]
         (
-          diagrams.given(a.0, :one(own % 4, value)),
+          diagrams.restrict(a.0, :one(own % 4, value)),
           all.filter(on => {
             a.1.has(List.filled_by(4, flag => if flag == own % 4 { value } else { on[flag] }))
           }),

@@ -16,7 +16,7 @@ fn find_endings(
   all_flags: [Bool],
 ) -> List<Diagram> {
   proved require all_flags.size == conversation.flags.size and not all_flags.has(false)
-  proved require all_flags.size == diagrams.stages.size
+  proved require all_flags.size == diagrams.flag_stages.size
   claim if succeeds {
     diagrams.extends(old diagrams) and are_sets(conversation, diagrams, result)
   }
@@ -67,7 +67,7 @@ pub fn find_can_finish(
   conversation: Conversation,
   sources: [List<Source>],
 ) -> List<Diagram> {
-  proved require are_sources(conversation, diagrams.stages, sources)
+  proved require are_sources(conversation, diagrams.flag_stages, sources)
   claim if succeeds {
     diagrams.extends(old diagrams) and are_exact(conversation, diagrams, result)
   }

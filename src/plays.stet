@@ -236,8 +236,8 @@ pub spec fn are_right(conversation: Conversation, has_route: [Bool], findings: F
       is_marked == (has_route[line] and arrives_stuck(conversation, line))
     })
     and match findings.walkthrough {
-      some(play) =>
-        is_on(findings.can_get_stuck, play.end.line) and not can_finish(conversation, play.end)
+      some(walkthrough) => is_on(findings.can_get_stuck, walkthrough.end.line)
+        and not can_finish(conversation, walkthrough.end)
       none => not findings.can_get_stuck.has(true)
     }
 }

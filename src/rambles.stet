@@ -86,7 +86,7 @@ pub fn ramble(
   edit is_found: List<Bool>,
   edit effort: Effort,
   conversation: Conversation,
-  stages: [Size],
+  line_stages: [Size],
   start: Situation,
   delays: [Size],
   is_wanted: fn(Situation) -> Bool,
@@ -101,10 +101,10 @@ pub fn ramble(
     }
   }
 
-  effort.spend(stages.size + delays.size)
+  effort.spend(line_stages.size + delays.size)
 
   // When a flag is first turned on, the replies of that stage are tried again in a new round.
-  var rounds = List.filled((stages.max() else 0) + 1, Size(1)), has_been_on = copy start.on
+  var rounds = List.filled((line_stages.max() else 0) + 1, Size(1)), has_been_on = copy start.on
   var tried_in = conversation.lines.map(line => List.filled(line.replies.size, Size(0)))
   var trail = Trail { here: start }
   loop {
@@ -113,7 +113,7 @@ pub fn ramble(
     line = trail.here.line
     replies = conversation.lines[line].replies
     effort.spend(replies.sum(reply => 1 + reply.terms.size))
-    round = rounds[stages[line]]
+    round = rounds[line_stages[line]]
     position = pick(replies, trail.here, tried_in[line], round, delays) else {
       if trail.take_back() { continue }
       return
@@ -126,7 +126,7 @@ pub fn ramble(
     for term in replies[position].terms {
       if here.on[term.flag] and not has_been_on[term.flag] {
         has_been_on[term.flag] = true
-        rounds[stages[here.line]] += 1
+        rounds[line_stages[here.line]] += 1
       }
     }
   }

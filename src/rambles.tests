@@ -10,8 +10,8 @@ fn visit(source: Str, put_off: [Str] = [], steps: Int = 100_000) -> List<Text> {
   var is_found = List.filled(conversation.lines.size, false), effort = Effort { steps_left: steps }
   start = Situation { line: 0, on: List.filled(conversation.flags.size, false) }
   delays = conversation.flags.map(name => Size((put_off.find_where(it => it == name) else -1) + 1))
-  stages = Stages(conversation).of_lines
-  ramble(edit is_found, edit effort, conversation, stages, start, delays, _ => true)
+  line_stages = Stages(conversation).of_lines
+  ramble(edit is_found, edit effort, conversation, line_stages, start, delays, _ => true)
 
   var names = List<Text>()
   for at, line in conversation.lines {

@@ -38,11 +38,11 @@ fn notes(plan: Plan, line: Size) -> List<Text> {
   notes
 }
 
-fn walkthrough_rows(plan: Plan, play: Walkthrough) -> List<Text> {
+fn walkthrough_rows(plan: Plan, walkthrough: Walkthrough) -> List<Text> {
   // A bare `none` means no flags, so the flag of that name is in quotes.
   var flags = List<Text>()
   for flag, name in plan.outline.conversation.flags {
-    if play.starts_on[flag] {
+    if walkthrough.starts_on[flag] {
       flags.push(if name == "none" { "'none'" } else { name })
     }
   }
@@ -51,7 +51,7 @@ fn walkthrough_rows(plan: Plan, play: Walkthrough) -> List<Text> {
     "starting flags: {if flags.is_empty() { "none" } else { flags.join(", ") }}",
   ]
   var line = Size(0)
-  for position in play.choices {
+  for position in walkthrough.choices {
     reply = plan.line(line).replies[position]
     words: Text = if reply.text.is_empty() { "" } else { ": {reply.text}" }
     rows.push("{plan.label(line)}, reply {position + 1}{words}")
@@ -76,9 +76,11 @@ pub fn report(plan: Plan) -> Text {
 
   title = printf.replace_control_chars(plan.outline.conversation.title)
   var text = "{title}: {plan.summary}\n\n{unicode.format_table(rows, [:right])}"
-  if plan.verdict is :checked(findings) and findings.walkthrough is some(play) {
+  if plan.verdict is :checked(findings) and findings.walkthrough is some(walkthrough) {
     text.add("\n")
-    for row in walkthrough_rows(plan, play) { text.add("{printf.replace_control_chars(row)}\n") }
+    for row in walkthrough_rows(plan, walkthrough) {
+      text.add("{printf.replace_control_chars(row)}\n")
+    }
   }
 
   text

@@ -84,12 +84,16 @@ pub fn numbered(count: Size, number: Int) -> Conversation {
 pub fn check_search<E>(script: Script, search: fn(Conversation, [Bool]) -> Findings fails E) {
   read = parse(script.source())
   found = search(read, List.filled_by(script.lines.size, line => script.has_route(line)))
-  script.check(found.can_get_stuck, found.walkthrough.map(play => {
+  script.check(found.can_get_stuck, found.walkthrough.map(walkthrough => {
     var on = List<Text>()
-    for flag, is_on in play.starts_on {
+    for flag, is_on in walkthrough.starts_on {
       if is_on { on.push(read.flags[flag]) }
     }
 
-    (State { line: 0, on: on.sorted() }, play.choices.map(it => Int(it)), Int(play.end.line))
+    (
+      State { line: 0, on: on.sorted() },
+      walkthrough.choices.map(it => Int(it)),
+      Int(walkthrough.end.line),
+    )
   }))
 }

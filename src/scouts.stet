@@ -1,11 +1,11 @@
 // Quick ways to settle a line that an attempt reaches only by breaking tests. Heeding more
 // flags would settle it too, but in a long menu or story, far too many bear on the way there.
+import ./attempts { Attempt }
 import ./budgets { Budgets, Effort, TooLarge }
 import ./conversation { Conversation }
 import ./diagrams { Diagram, Diagrams }
 import ./plays {
-  Situation, Walkthrough, are_stuck_lines, can_arrive, can_finish, is_start, keeps_marks,
-  start_arrives,
+  Situation, are_stuck_lines, can_arrive, can_finish, is_start, keeps_marks, start_arrives,
 }
 import ./rambles
 import ./surveys
@@ -14,34 +14,33 @@ import ./surveys
 const cost_of_waste = 64
 
 pub type Scouts {
-  stages: List<Size>,
+  line_stages: List<Size>,
   was_sent_to: List<Bool>,
   each_trip: Effort,
   all_trips: Effort,
 }
 
-// `stages` has each line's.
-pub fn Scouts.new(take stages: List<Size>, budgets: Budgets) -> Scouts {
+pub fn Scouts.new(take line_stages: List<Size>, budgets: Budgets) -> Scouts {
   Scouts {
-    was_sent_to: List.filled(stages.size, false),
+    was_sent_to: List.filled(line_stages.size, false),
     each_trip: budgets.each_trip,
     all_trips: budgets.all_trips,
-    stages,
+    line_stages,
   }
 }
 
 // Where an attempt would start if the given flags that it needs were on, and for each flag, how
 // many replies into the attempt it last has to be off, or 0.
-fn find_needs(conversation: Conversation, attempt: Walkthrough) -> (Situation, List<Size>) {
+fn find_needs(conversation: Conversation, attempt: Attempt) -> (Situation, List<Size>) {
   claim is_start(conversation, result.0)
 
   on = List.filled_by(conversation.flags.size, flag => {
-    flag < conversation.given_count and attempt.starts_on[flag]
+    flag < conversation.given_count and attempt.walkthrough.starts_on[flag]
   })
 
   var start = Situation { line: 0, on }, line = Size(0)
   var delays = List.filled(conversation.flags.size, Size(0))
-  for at, position in attempt.choices {
+  for at, position in attempt.walkthrough.choices {
     reply = conversation.lines[line].replies[position]
     for term in reply.terms {
       needs = term.verb.needs else continue
@@ -93,7 +92,7 @@ pub fn Scouts.send(
   diagrams: Diagrams,
   finishing: [Diagram],
   stuck: Diagram,
-  attempt: Walkthrough,
+  attempt: Attempt,
 ) {
   proved require are_stuck_lines(conversation, is_found)
   proved require every here: Situation {
@@ -106,7 +105,7 @@ pub fn Scouts.send(
   claim are_stuck_lines(conversation, is_found) and keeps_marks(old is_found, is_found)
   claim drops_only_safe(conversation, diagrams, stuck, old lines, lines)
 
-  line = attempt.end.line
+  line = attempt.walkthrough.end.line
   if is_found[line] or @was_sent_to[line] or @all_trips.is_used_up() { return }
   @was_sent_to[line] = true
 
@@ -114,7 +113,7 @@ pub fn Scouts.send(
   (start, delays) = find_needs(conversation, attempt)
   proof start_arrives(conversation, start)
   {
-    rambles.ramble(edit is_found, edit effort, conversation, @stages, start, delays, here => {
+    rambles.ramble(edit is_found, edit effort, conversation, @line_stages, start, delays, here => {
       not diagrams.has(finishing[here.line], here.on)
     })
 

@@ -148,7 +148,7 @@ fn Progress.settle(
   finishing: [Diagram],
   group: [Size],
 ) {
-  proved require are_sources(conversation, diagrams.stages, sources)
+  proved require are_sources(conversation, diagrams.flag_stages, sources)
   proved require are_exact(conversation, diagrams, finishing) and @is_sound(conversation)
   proved require group.size > 0 and every line in group {
     line < finishing.size and finishing[line] == finishing[group[0]]
@@ -175,25 +175,25 @@ fn Progress.settle(
     lines.retain(line => @needs_search(line, fewest))
     attempt =
       find_attempt(edit diagrams, conversation, sources, lines, stuck, is_heeded) else return
-    play = attempt.play
-    fewest = max(fewest, play.choices.size)
+    walkthrough = attempt.walkthrough
+    fewest = max(fewest, walkthrough.choices.size)
     if not attempt.broken.is_empty() {
-      @scouts.send(edit @is_found, edit lines, conversation, diagrams, finishing, stuck, play)
-      if lines.has(play.end.line) and @needs_search(play.end.line, fewest) {
+      @scouts.send(edit @is_found, edit lines, conversation, diagrams, finishing, stuck, attempt)
+      if lines.has(walkthrough.end.line) and @needs_search(walkthrough.end.line, fewest) {
         for flag in attempt.broken { is_heeded[flag] = true }
       }
 
       continue
     }
 
-    if not (play.can_be_played(conversation)
-        and lines.has(play.end.line)
-        and diagrams.has(stuck, play.end.on)) {
+    if not (walkthrough.can_be_played(conversation)
+        and lines.has(walkthrough.end.line)
+        and diagrams.has(stuck, walkthrough.end.on)) {
       panic("an attempt that breaks no test is a play to its goal")
     }
 
-    play_on(edit @is_found, edit @is_followed, conversation, play.end)
-    if @would_gain(play.choices.size) { @shortest = play }
+    play_on(edit @is_found, edit @is_followed, conversation, walkthrough.end)
+    if @would_gain(walkthrough.choices.size) { @shortest = walkthrough }
     is_heeded.fill(false)
   }
 }
@@ -218,7 +218,7 @@ pub fn find_stuck(conversation: Conversation, has_route: [Bool], budgets: Budget
   spec first = diagrams
   for _, group in groups {
     invariant diagrams.extends(first) and progress.is_sound(conversation)
-    invariant if progress.shortest is some(play) { is_on(has_route, play.end.line) }
+    invariant if progress.shortest is some(walkthrough) { is_on(has_route, walkthrough.end.line) }
     invariant every line in 0..has_route.size {
       if has_route[line] {
         progress.has_settled(conversation, line) or _rest.has(finishing[line])

@@ -24,13 +24,13 @@ fn number_lines(conversation: Conversation) -> List<Size> {
   }
 
   // A reply never leads to a group with a higher number.
-  var stages = List.filled(groups.count, Size(1)), stage = Size(1)
+  var of_groups = List.filled(groups.count, Size(1)), stage = Size(1)
   for group in reverse 0..groups.count {
     if is_new[group] { stage += 1 }
-    stages[group] = stage
+    of_groups[group] = stage
   }
 
-  groups.labels.map(group => stages[group])
+  groups.labels.map(group => of_groups[group])
 }
 
 pub fn Stages.new(conversation: Conversation) -> Stages {

@@ -37,25 +37,25 @@ spec fn goes_to(conversation: Conversation, line: Int, position: Int, to: Int) -
     and target == to
 }
 
-spec fn has_stage(conversation: Conversation, stages: [Size], source: Source) -> Bool {
+spec fn has_stage(conversation: Conversation, flag_stages: [Size], source: Source) -> Bool {
   every from: Situation {
     if can_arrive(conversation, from) and from.line == source.line {
-      is_at_stage(from.on, stages, source.stage)
+      is_at_stage(from.on, flag_stages, source.stage)
     }
   }
 }
 
 pub spec fn are_sources(
   conversation: Conversation,
-  stages: [Size],
+  flag_stages: [Size],
   sources: [List<Source>],
 ) -> Bool {
   sources.size == conversation.lines.size
-    and are_given_first(conversation, stages)
+    and are_given_first(conversation, flag_stages)
     and (every to in 0..sources.size {
       every source in sources[to] {
         goes_to(conversation, source.line, source.position, to)
-          and has_stage(conversation, stages, source)
+          and has_stage(conversation, flag_stages, source)
       }
     })
     and every from, line in conversation.lines {
@@ -72,13 +72,13 @@ spec fn may_offer(terms: [Term], on: [Bool], is_heeded: [Bool]) -> Bool {
   every term in terms { passes(term, on) or not is_on(is_heeded, term.flag) }
 }
 
-proof fn term_is_setting(terms: [Term], at: Int, stages: [Size]) {
-  require 0 <= at < terms.size, terms[at].flag < stages.size
+proof fn term_is_setting(terms: [Term], at: Int, flag_stages: [Size]) {
+  require 0 <= at < terms.size, terms[at].flag < flag_stages.size
   claim every on: List<Bool> {
-    if on.size == stages.size {
+    if on.size == flag_stages.size {
       match terms[at].verb.makes {
         some(value) => Setting.one(terms[at].flag, value)
-          .turns(stages, applied(terms[..at], on), applied(terms[..at + 1], on))
+          .turns(flag_stages, applied(terms[..at], on), applied(terms[..at + 1], on))
         none => applied(terms[..at + 1], on) == applied(terms[..at], on)
       }
     }

@@ -4,8 +4,8 @@ part of search
 spec fn Progress.is_sound(self, conversation: Conversation) -> Bool {
   @is_found.size == conversation.lines.size
     and are_stuck_lines(conversation, @is_found)
-    and if @shortest is some(play) {
-      is_on(@is_found, play.end.line) and not can_finish(conversation, play.end)
+    and if @shortest is some(walkthrough) {
+      is_on(@is_found, walkthrough.end.line) and not can_finish(conversation, walkthrough.end)
     }
 }
 
@@ -17,5 +17,6 @@ spec fn Progress.has_settled(self, conversation: Conversation, line: Int) -> Boo
 // Whether nothing has been lost, and any new walkthrough ends at one of these lines.
 spec fn Progress.follows(self, before: Progress, lines: [Size]) -> Bool {
   keeps_marks(before.is_found, @is_found)
-    and (@shortest == before.shortest or @shortest is some(play) and lines.has(play.end.line))
+    and (@shortest == before.shortest
+      or @shortest is some(walkthrough) and lines.has(walkthrough.end.line))
 }
