@@ -6,7 +6,7 @@ import ./conversation { Conversation, Reply, Term }
 import ./diagrams { Diagram, Diagrams, Setting }
 import ./plays {
   Situation, applied, arrival_extends, can_arrive, can_finish, finish_extends, holds_on_arrival,
-  is_on, leads, moves, offers, passes,
+  is_true_at, leads, moves, offers, passes,
 }
 import ./stages { Stages, are_given_first, is_at_stage }
 
@@ -121,7 +121,7 @@ pub fn step_back(
     prove has_source(conversation, diagrams, sets, source, after)
     prove every from: Situation {
       if is_exact
-          and fits(conversation, from)
+          and is_arrival(conversation, from)
           and from.line == source.line
           and diagrams.holds(added, from.on) {
         can_finish(conversation, from)

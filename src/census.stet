@@ -221,7 +221,7 @@ pub fn find_stuck(conversation: Conversation, has_route: [Bool], limit: Size) ->
 
     invariant match nearest {
       some(end) => end < at
-        and plays.is_on(can_get_stuck, census.listed[end].line)
+        and plays.is_true_at(can_get_stuck, census.listed[end].line)
         and not can_finish(conversation, census.listed[end])
       none => not can_get_stuck.has(true)
     }

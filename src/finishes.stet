@@ -2,7 +2,7 @@
 part proofs/finishes
 
 import ./backward {
-  Source, are_closed, are_sets, are_sound, are_sources, before_reply, covers, fits,
+  Source, are_closed, are_sets, are_sound, are_sources, before_reply, covers, is_arrival,
   is_followed_back, is_outside, plays_go_on, step_back,
 }
 import ./conversation { Conversation }
@@ -22,7 +22,7 @@ fn find_endings(
   }
 
   claim every situation: Situation {
-    if succeeds and fits(conversation, situation) {
+    if succeeds and is_arrival(conversation, situation) {
       covers(diagrams, result, situation) == is_ending(conversation, situation)
     }
   }
@@ -31,7 +31,7 @@ fn find_endings(
   for number, line in conversation.lines {
     invariant diagrams.extends(old diagrams) and are_sets(conversation, diagrams, sets)
     invariant every situation: Situation {
-      if fits(conversation, situation) and situation.line < number {
+      if is_arrival(conversation, situation) and situation.line < number {
         covers(diagrams, sets, situation) == is_ending(conversation, situation)
       }
     }

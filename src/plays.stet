@@ -89,7 +89,9 @@ pub fn Walkthrough.can_be_played(self, conversation: Conversation) -> Bool {
 
 // The terms that the claims are written in.
 
-pub spec fn is_on(on: [Bool], flag: Int) -> Bool { 0 <= flag < on.size and on[flag] }
+pub spec fn is_true_at(list: [Bool], at: Int) -> Bool { 0 <= at < list.size and list[at] }
+
+pub spec fn is_on(on: [Bool], flag: Int) -> Bool { is_true_at(on, flag) }
 
 // Whether no flags are on but some of these.
 pub spec fn is_within(on: [Bool], flags: BitSet) -> Bool {
@@ -236,7 +238,7 @@ pub spec fn are_right(conversation: Conversation, has_route: [Bool], findings: F
       is_marked == (has_route[line] and arrives_stuck(conversation, line))
     })
     and match findings.walkthrough {
-      some(walkthrough) => is_on(findings.can_get_stuck, walkthrough.end.line)
+      some(walkthrough) => is_true_at(findings.can_get_stuck, walkthrough.end.line)
         and not can_finish(conversation, walkthrough.end)
       none => not findings.can_get_stuck.has(true)
     }

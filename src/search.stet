@@ -40,7 +40,7 @@ import ./distances
 import ./finishes { are_exact, find_can_finish }
 import ./plays {
   Findings, Situation, Walkthrough, are_right, are_stuck_lines, arrival_extends, arrives_stuck,
-  can_finish, finish_extends, is_on, is_stuck_arrival, keeps_marks,
+  can_finish, finish_extends, is_stuck_arrival, is_true_at, keeps_marks,
 }
 import ./scouts { Scouts }
 import ./stages { Stages }
@@ -75,7 +75,7 @@ fn play_on(
   stuck: Situation,
 ) {
   proved require is_stuck_arrival(conversation, stuck) and are_stuck_lines(conversation, is_found)
-  claim are_stuck_lines(conversation, is_found) and is_on(is_found, stuck.line)
+  claim are_stuck_lines(conversation, is_found) and is_true_at(is_found, stuck.line)
   claim keeps_marks(old is_found, is_found)
 
   is_found[stuck.line] = true
@@ -103,12 +103,12 @@ fn group_lines(finishing: [Diagram], has_route: [Bool]) -> Map<Diagram, List<Siz
   claim every _, group in result { group.size > 0 }
   claim every set, group in result {
     every line in group {
-      line < finishing.size and finishing[line] == set and is_on(has_route, line)
+      line < finishing.size and finishing[line] == set and is_true_at(has_route, line)
     }
   }
 
   claim every line, set in finishing {
-    if is_on(has_route, line) and set != full { result.has(set) and result[set].has(line) }
+    if is_true_at(has_route, line) and set != full { result.has(set) and result[set].has(line) }
   }
 
   var groups = Map<Diagram, List<Size>>()
@@ -218,7 +218,10 @@ pub fn find_stuck(conversation: Conversation, has_route: [Bool], budgets: Budget
   spec first = diagrams
   for _, group in groups {
     invariant diagrams.extends(first) and progress.is_sound(conversation)
-    invariant if progress.shortest is some(walkthrough) { is_on(has_route, walkthrough.end.line) }
+    invariant if progress.shortest is some(walkthrough) {
+      is_true_at(has_route, walkthrough.end.line)
+    }
+
     invariant every line in 0..has_route.size {
       if has_route[line] {
         progress.has_settled(conversation, line) or _rest.has(finishing[line])

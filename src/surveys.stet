@@ -9,9 +9,16 @@ import ./plays {
   Situation, applied, can_arrive, holds_on_arrival, is_on, is_start, is_within, moves, offers,
 }
 
-// A line, with the followed flag off or on.
+// A spot is a line, with the followed flag off or on. This gives its number.
 pub fn spot(line: Size, value: Bool) -> Int {
   2 * line + if value { 1 } else { 0 }
+}
+
+// The line of a spot, and whether the followed flag is on there.
+fn split_spot(number: Size) -> (Size, Bool) {
+  claim spot(result.0, result.1) == number
+
+  (number / 2, number % 2 == 1)
 }
 
 // What the followed flag is after the reply, unless that can't be offered.
@@ -81,8 +88,9 @@ pub fn survey(edit effort: Effort, conversation: Conversation, flag: Size) -> Li
     }
 
     waiting.remove(from)
+    (from_line, was_on) = split_spot(from)
     before = copy may_be_on[from] else panic("a spot waits only once it has been reached")
-    for at, reply in conversation.lines[from / 2].replies {
+    for at, reply in conversation.lines[from_line].replies {
       invariant has_starts(conversation, may_be_on, flag)
       invariant waiting.has(from) or identical(may_be_on[from], some(before))
       invariant every other in 0..may_be_on.size {
@@ -94,9 +102,9 @@ pub fn survey(edit effort: Effort, conversation: Conversation, flag: Size) -> Li
       }
 
       effort.spend(1 + reply.terms.size + conversation.flags.size / 64)
-      :line(line) = reply.target else continue
-      value = follow(reply, flag, from % 2 == 1, before) else continue
-      to = spot(line, value)
+      :line(to_line) = reply.target else continue
+      value = follow(reply, flag, was_on, before) else continue
+      to = spot(to_line, value)
       if widen(edit may_be_on[to], reply, before) { waiting.add(to) }
     }
   }

@@ -1,11 +1,14 @@
 // What a step back does to the sets, in the terms that the searches' own proofs build on.
 part of backward
 
+// Whether the situation's line is one of the conversation's, and it has a value for each flag.
+spec fn fits(conversation: Conversation, situation: Situation) -> Bool {
+  situation.line < conversation.lines.size and situation.on.size == conversation.flags.size
+}
+
 // The sets only have to be right where a play can arrive.
-pub spec fn fits(conversation: Conversation, situation: Situation) -> Bool {
-  situation.line < conversation.lines.size
-    and situation.on.size == conversation.flags.size
-    and can_arrive(conversation, situation)
+pub spec fn is_arrival(conversation: Conversation, situation: Situation) -> Bool {
+  fits(conversation, situation) and can_arrive(conversation, situation)
 }
 
 pub proof fn arrivals_fit(conversation: Conversation) {
@@ -13,15 +16,15 @@ pub proof fn arrivals_fit(conversation: Conversation) {
     if can_arrive(conversation, situation) { fits(conversation, situation) }
   }
 
-  holds_on_arrival(conversation, situation => {
-    situation.line < conversation.lines.size and situation.on.size == conversation.flags.size
-  })
+  holds_on_arrival(conversation, situation => fits(conversation, situation))
 }
 
 pub proof fn plays_go_on(conversation: Conversation) {
   claim every from: Situation {
     every to: Situation {
-      if fits(conversation, from) and leads(conversation, from, to) { fits(conversation, to) }
+      if is_arrival(conversation, from) and leads(conversation, from, to) {
+        is_arrival(conversation, to)
+      }
     }
   } by {
     arrival_extends(conversation, from, to)
@@ -69,7 +72,7 @@ pub spec fn are_sources(
 }
 
 spec fn may_offer(terms: [Term], on: [Bool], is_heeded: [Bool]) -> Bool {
-  every term in terms { passes(term, on) or not is_on(is_heeded, term.flag) }
+  every term in terms { passes(term, on) or not is_true_at(is_heeded, term.flag) }
 }
 
 proof fn term_is_setting(terms: [Term], at: Int, flag_stages: [Size]) {
@@ -125,7 +128,7 @@ spec fn has_source(
 ) -> Bool {
   every from: Situation {
     every next: Situation {
-      if fits(conversation, from)
+      if is_arrival(conversation, from)
           and from.line == source.line
           and moves(conversation, from, source.position, next)
           and diagrams.holds(after, next.on) {
@@ -145,7 +148,7 @@ pub spec fn is_followed_back(
 ) -> Bool {
   diagrams.knows(after) and every from: Situation {
     every next: Situation {
-      if fits(conversation, from)
+      if is_arrival(conversation, from)
           and leads(conversation, from, next)
           and next.line == to
           and diagrams.holds(after, next.on) {
@@ -183,14 +186,14 @@ pub spec fn is_outside(
   sets: [Diagram],
   situation: Situation,
 ) -> Bool {
-  fits(conversation, situation) and not covers(diagrams, sets, situation)
+  is_arrival(conversation, situation) and not covers(diagrams, sets, situation)
 }
 
 // Sets that hold nothing that's stuck.
 
 pub spec fn are_sound(conversation: Conversation, diagrams: Diagrams, sets: [Diagram]) -> Bool {
   every situation: Situation {
-    if fits(conversation, situation) and covers(diagrams, sets, situation) {
+    if is_arrival(conversation, situation) and covers(diagrams, sets, situation) {
       can_finish(conversation, situation)
     }
   }
@@ -205,7 +208,9 @@ proof fn reply_finishes(
   to: Size,
 ) {
   require are_sets(conversation, diagrams, sets), are_sound(conversation, diagrams, sets)
-  require fits(conversation, from), goes_to(conversation, from.line, position, to), to < sets.size
+  require is_arrival(conversation, from),
+    goes_to(conversation, from.line, position, to),
+    to < sets.size
 
   spec reply = conversation.lines[from.line].replies[position]
   claim if offers(reply, from.on) and diagrams.holds(sets[to], applied(reply.terms, from.on)) {

@@ -133,7 +133,7 @@ spec fn Census.is_searched(
 }
 
 spec fn Census.leaves_out(self, finishes: [Bool], situation: Situation) -> Bool {
-  any at, listed in @listed { listed == situation and not plays.is_on(finishes, at) }
+  any at, listed in @listed { listed == situation and not plays.is_true_at(finishes, at) }
 }
 
 proof fn rest_is_stuck(conversation: Conversation, census: Census, finishes: [Bool]) {

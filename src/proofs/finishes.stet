@@ -3,7 +3,7 @@ part of finishes
 
 pub spec fn are_exact(conversation: Conversation, diagrams: Diagrams, sets: [Diagram]) -> Bool {
   are_sets(conversation, diagrams, sets) and every situation: Situation {
-    if fits(conversation, situation) {
+    if is_arrival(conversation, situation) {
       covers(diagrams, sets, situation) == can_finish(conversation, situation)
     }
   }
@@ -11,7 +11,9 @@ pub spec fn are_exact(conversation: Conversation, diagrams: Diagrams, sets: [Dia
 
 spec fn have_endings(conversation: Conversation, diagrams: Diagrams, sets: [Diagram]) -> Bool {
   every end: Situation {
-    if fits(conversation, end) and is_ending(conversation, end) { covers(diagrams, sets, end) }
+    if is_arrival(conversation, end) and is_ending(conversation, end) {
+      covers(diagrams, sets, end)
+    }
   }
 }
 
