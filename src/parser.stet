@@ -48,6 +48,8 @@ pub fn Mistake.message(self) -> Text {
 type Row =
   | blank
   | comment
+  | title(Str)
+  | given(flags: List<Str?>)  // A flag that's malformed is none.
   | heading(name: Str, speaker: Str)
   | reply(text: Str, target: Str, terms: Str?)
   | prose(text: Str, is_escaped: Bool)
@@ -90,14 +92,8 @@ fn read_terms(terms: Str?) -> List<WrittenTerm?> {
   written.split(',').map(term => read_term(term))
 }
 
-// The flags of a `given:` row, or none if it's another row. A flag that's malformed is none.
-fn read_given(text: Str, is_escaped: Bool) -> List<Str?>? {
-  if is_escaped { return none }
-  flags = try unindented(text).strip_prefix("given:")
-  flags.split(',').map(flag => read_flag(flag))
-}
-
-fn classify(written: Str) -> Row {
+// A row is at the top if there's no heading above it.
+fn classify(written: Str, is_at_top: Bool) -> Row {
   row = unindented(written)
   if row.is_empty() { return :blank }
   if row.starts_with("//") { return :comment }
@@ -111,7 +107,34 @@ fn classify(written: Str) -> Row {
     return :reply(text, target, terms)
   }
 
-  if row.strip_prefix("\\") is some(text) { :prose(text, true) } else { :prose(written, false) }
+  // Below the top, a `given:` row that's malformed is taken for ordinary words.
+  if row.strip_prefix("given:") is some(list) {
+    flags = list.split(',').map(flag => read_flag(flag))
+    if is_at_top or not flags.has(none) { return :given(flags) }
+  }
+
+  // There's no text at the top for a `\` to escape, so a title may have one before it.
+  escaped = row.strip_prefix("\\")
+  text = escaped else written
+  if is_at_top and unindented(text).strip_prefix("title:") is some(title) {
+    return :title(title.trim())
+  }
+
+  :prose(text, escaped is not none)
+}
+
+// A row ends at LF or CR. Any CRs just before an LF are part of the same row's end.
+fn split_rows(source: Str) -> List<Str> {
+  source.lines().flat_map(row => row.trim_end_chars("\r").split('\r').list())
+}
+
+fn read_rows(source: Str) -> List<Row> {
+  var is_at_top = true
+  split_rows(source).map(written => {
+    row = classify(written.trim(), is_at_top)
+    if row is :heading(_, _) { is_at_top = false }
+    row
+  })
 }
 
 // A line's position in the conversation, and the row of its heading.
@@ -154,8 +177,7 @@ fn find_flags(rows: [Row]) -> Flags {
   var flags = Flags {}
   for row in rows {
     if row is :heading(_, _) { break }
-    :prose(text, is_escaped) = row else continue
-    given = read_given(text, is_escaped) else continue
+    :given(given) = row else continue
     for flag in given {
       if flag is some(name) { flags.names.add(name) }
     }
@@ -199,6 +221,11 @@ fn Draft.add(edit self, row: Row, headings: Map<Text, Heading>, edit in_terms: L
   match row {
     :blank | :comment => {}
     :heading(name, speaker) => @lines.push(Line { name, speaker, text: "", replies: [] })
+    :title(title) => {
+      if not @title.is_empty() { fail Mistake.before_first_line }
+      @title = title
+    }
+    :given(flags) => @check_given(flags)
     :prose(text, is_escaped) => @add_prose(text, is_escaped, headings)
     :reply(text, target, written_terms) => {
       edit line = @lines.last() else fail Mistake.before_first_line
@@ -217,25 +244,19 @@ fn Draft.add(edit self, row: Row, headings: Map<Text, Heading>, edit in_terms: L
   if row is not :comment { @is_after_blank = row is :blank }
 }
 
+// `find_flags` has already taken the flags of the rows at the top.
+fn Draft.check_given(self, flags: [Str?]) {
+  if @lines.last() is some(line) {
+    fail if line.replies.is_empty() { Mistake.given_too_low } else { Mistake.text_after_replies }
+  }
+
+  if flags.has(none) { fail Mistake.bad_given }
+}
+
 fn Draft.add_prose(edit self, text: Str, is_escaped: Bool, headings: Map<Text, Heading>) {
-  if @lines.is_empty()
-      and @title.is_empty()
-      and unindented(text).strip_prefix("title:") is some(title) {
-    @title = title.trim()
-    return
-  }
-
-  given = read_given(text, is_escaped)
-  gives_flags = given is some(flags) and flags.all(flag => flag is not none)
-  if @lines.is_empty() and given is not none {
-    if not gives_flags { fail Mistake.bad_given }
-    return
-  }
-
   edit line = @lines.last() else fail Mistake.before_first_line
   if not line.replies.is_empty() { fail Mistake.text_after_replies }
   if not is_escaped and ends_as_reply(text, headings) { fail Mistake.unmarked_reply }
-  if gives_flags { fail Mistake.given_too_low }
   if not line.text.is_empty() {
     line.text.add(if @is_after_blank { "\n" } else { " " })
   }
@@ -243,15 +264,10 @@ fn Draft.add_prose(edit self, text: Str, is_escaped: Bool, headings: Map<Text, H
   line.text.add(text)
 }
 
-// A row ends at LF or CR. Any CRs just before an LF are part of the same row's end.
-fn split_rows(source: Str) -> List<Str> {
-  source.lines().flat_map(row => row.trim_end_chars("\r").split('\r').list())
-}
-
 pub fn parse(source: Str) -> Conversation {
   // A tab has no width that could be measured for wrapping.
   spaced = source.replace("\t", " ")
-  rows = split_rows(spaced).map(row => classify(row.trim()))
+  rows = read_rows(spaced)
   var problems = List<Problem>(), draft = Draft { flags: find_flags(rows) }
   headings = find_headings(rows, edit problems)
   for at, row in rows {

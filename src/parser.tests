@@ -81,6 +81,11 @@ test "a second title is a mistake" {
   expect problems_of("title: a\ntitle: b\n== c") == [(2, :before_first_line)]
 }
 
+test "an empty title is none, and a title is one even after a backslash" {
+  expect parse("title:\n== c").title == "c" and parse("title:\ntitle: b\n== c").title == "b"
+  expect parse("\\{each("", " ")}title: b\n== c").title == "b"
+}
+
 // Words that could be taken for part of the format. There are few, so that replies often repeat.
 table Word  | text: Str {
   plain     | "Hello"
