@@ -194,8 +194,8 @@ fn find_flags(rows: [Row]) -> Flags {
   flags
 }
 
-fn Flags.number_terms(edit self, terms: Str?, edit mistakes: List<Mistake>) -> List<Term> {
-  var numbered = List<Term>()
+fn Flags.number_terms(edit self, terms: Str?) -> (List<Term>, List<Mistake>) {
+  var numbered = List<Term>(), mistakes = List<Mistake>()
   for written in read_terms(terms) {
     match written {
       none => mistakes.push_unique(:bad_term)
@@ -210,58 +210,79 @@ fn Flags.number_terms(edit self, terms: Str?, edit mistakes: List<Mistake>) -> L
     }
   }
 
-  numbered
+  (numbered, mistakes)
 }
 
 // The conversation so far.
 type Draft { title: Text = "", lines: List<Line> = [], flags: Flags, is_after_blank: Bool = false }
 
-// Fails with a mistake in the row, apart from those in its terms, of which there can be several.
-fn Draft.add(edit self, row: Row, headings: Map<Text, Heading>, edit in_terms: List<Mistake>) {
-  match row {
-    :blank | :comment => {}
-    :heading(name, speaker) => @lines.push(Line { name, speaker, text: "", replies: [] })
-    :title(title) => {
-      if not @title.is_empty() { fail Mistake.before_first_line }
-      @title = title
-    }
+// Returns the row's mistakes in the order that they're reported, as do the methods that it calls.
+fn Draft.add(edit self, row: Row, headings: Map<Text, Heading>) -> List<Mistake> {
+  mistakes: List<Mistake> = match row {
+    :blank | :comment => []
+    :title(title) => @set_title(title)
     :given(flags) => @check_given(flags)
-    :prose(text, is_escaped) => @add_prose(text, is_escaped, headings)
-    :reply(text, target, written_terms) => {
-      edit line = @lines.last() else fail Mistake.before_first_line
-
-      // A colon in a comment doesn't begin terms.
-      has_comment = (text.cut_text("->").1 is some(between) and between.contains("//"))
-        or (target.contains("//") and not headings.has(target))
-      terms = @flags.number_terms(if has_comment { none } else { written_terms }, edit in_terms)
-      line.replies.push(Reply { text, target: find_target(headings, target), terms })
-
-      // The reply is kept, so that any text after it is reported too.
-      if has_comment { fail Mistake.comment_in_reply }
+    :heading(name, speaker) => {
+      @lines.push(Line { name, speaker, text: "", replies: [] })
+      []
     }
+    :reply(text, target, terms) => @add_reply(text, target, terms, headings)
+    :prose(text, is_escaped) => @add_prose(text, is_escaped, headings)
   }
 
   if row is not :comment { @is_after_blank = row is :blank }
+  mistakes
+}
+
+fn Draft.set_title(edit self, title: Str) -> List<Mistake> {
+  if not @title.is_empty() { return [:before_first_line] }
+  @title = title
+  []
 }
 
 // `find_flags` has already taken the flags of the rows at the top.
-fn Draft.check_given(self, flags: [Str?]) {
-  if @lines.last() is some(line) {
-    fail if line.replies.is_empty() { Mistake.given_too_low } else { Mistake.text_after_replies }
+fn Draft.check_given(self, flags: [Str?]) -> List<Mistake> {
+  match @lines.last() {
+    none => if flags.has(none) { [:bad_given] } else { [] }
+    some(line) => if line.replies.is_empty() { [:given_too_low] } else { [:text_after_replies] }
   }
-
-  if flags.has(none) { fail Mistake.bad_given }
 }
 
-fn Draft.add_prose(edit self, text: Str, is_escaped: Bool, headings: Map<Text, Heading>) {
-  edit line = @lines.last() else fail Mistake.before_first_line
-  if not line.replies.is_empty() { fail Mistake.text_after_replies }
-  if not is_escaped and ends_as_reply(text, headings) { fail Mistake.unmarked_reply }
+fn Draft.add_reply(
+  edit self,
+  text: Str,
+  name: Str,
+  written_terms: Str?,
+  headings: Map<Text, Heading>,
+) -> List<Mistake> {
+  edit line = @lines.last() else return [:before_first_line]
+
+  // A colon in a comment doesn't begin terms.
+  has_comment = (text.cut_text("->").1 is some(between) and between.contains("//"))
+    or (name.contains("//") and not headings.has(name))
+  (terms, in_terms) = @flags.number_terms(if has_comment { none } else { written_terms })
+  target = find_target(headings, name) catch mistake { return [mistake] + in_terms }
+
+  // A reply with other mistakes is kept, so that any text after it is reported too.
+  line.replies.push(Reply { text, target, terms })
+  if has_comment { [:comment_in_reply] } else { in_terms }
+}
+
+fn Draft.add_prose(
+  edit self,
+  text: Str,
+  is_escaped: Bool,
+  headings: Map<Text, Heading>,
+) -> List<Mistake> {
+  edit line = @lines.last() else return [:before_first_line]
+  if not line.replies.is_empty() { return [:text_after_replies] }
+  if not is_escaped and ends_as_reply(text, headings) { return [:unmarked_reply] }
   if not line.text.is_empty() {
     line.text.add(if @is_after_blank { "\n" } else { " " })
   }
 
   line.text.add(text)
+  []
 }
 
 pub fn parse(source: Str) -> Conversation {
@@ -271,9 +292,7 @@ pub fn parse(source: Str) -> Conversation {
   var problems = List<Problem>(), draft = Draft { flags: find_flags(rows) }
   headings = find_headings(rows, edit problems)
   for at, row in rows {
-    var mistakes = List<Mistake>()
-    draft.add(row, headings, edit mistakes) catch mistake { mistakes.insert(0, mistake) }
-    for mistake in mistakes { problems.push(Problem { row: at + 1, mistake }) }
+    for mistake in draft.add(row, headings) { problems.push(Problem { row: at + 1, mistake }) }
   }
 
   // Otherwise every row of a file in some other format would be reported.
