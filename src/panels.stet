@@ -50,29 +50,27 @@ fn Panel.write_rows(edit self, rows: [Text], font: Font, ink: Ink, left: Int) {
   }
 }
 
-fn badge(plan: Plan, line: Size) -> Str {
-  spec conversation = plan.outline.conversation
-  claim (result == "NO WAY OUT") == not has_way_out(conversation, line)
-  claim (result == "MUST PASS") == conversation.must_pass(line)
-  claim (result == "UNREACHABLE")
-    == (has_way_out(conversation, line) and not conversation.can_reach(line))
-
-  proof must_pass_is_on_a_way_out(conversation, line)
-  if plan.fates[line] is not :can_end { return "NO WAY OUT" }
-  if not plan.place(line).is_reachable { return "UNREACHABLE" }
-  if plan.place(line).is_required { "MUST PASS" } else { "" }
-}
-
+// A card has at most one badge about routes, below any about getting stuck.
 fn badges(plan: Plan, line: Size) -> List<Text> {
   spec conversation = plan.outline.conversation
   claim result.has("CAN GET STUCK")
     == (plan.verdict is not :not_checked and should_be_marked(conversation, line))
   claim result.has("NO WAY OUT") == not has_way_out(conversation, line)
+  claim result.has("UNREACHABLE")
+    == (has_way_out(conversation, line) and not conversation.can_reach(line))
   claim result.has("MUST PASS") == conversation.must_pass(line)
 
+  proof must_pass_is_on_a_way_out(conversation, line)
   var badges = List<Text>()
   if plan.verdict.can_get_stuck(line) { badges.push("CAN GET STUCK") }
-  if not badge(plan, line).is_empty() { badges.push(badge(plan, line)) }
+  if plan.fates[line] is not :can_end {
+    badges.push("NO WAY OUT")
+  } else if not plan.place(line).is_reachable {
+    badges.push("UNREACHABLE")
+  } else if plan.place(line).is_required {
+    badges.push("MUST PASS")
+  }
+
   badges
 }
 
