@@ -12,7 +12,7 @@ const style: Html = embed "style.html"
 const stuck_style: Html = embed "stuck.html"
 
 const page_margin = 36
-const footer_height = 64
+const key_margin = 18
 const key_row_height = 28
 const min_width = 960
 const corner_radius = 7
@@ -154,42 +154,48 @@ fn stem(points: [Point]) -> Html {
   "<path class='stem' d='M{points.map(point => "{point.x} {point.y}").join("L")}'/>\n"
 }
 
-// The key at the foot of each sheet.
-table KeyEntry   | classes: Str          | meaning: Str {
-  required       | "card required"       | "on every route to an ending"
-  optional       | "card optional"       | "optional"
-  trapped        | "card trapped"        | "no route to an ending"
-  in_loop        | "card trapped loop"   | "inescapable loop"
-  reply          | "reply"               | "reply"
-  tag            | "tag hue0"            | "return"
-  box            | "box"                 | "topic with one way in"
-  stuck          | "card optional stuck" | "a player can get stuck here"
-  stuck_required | "card required stuck" | "a player can get stuck here, and it's on every route to an ending"
+type Swatch = card | rounded | tag
+
+// The key at the foot of each sheet. The entries on getting stuck have a row of their own.
+table KeyEntry   | is_stuck: Bool | swatch: Swatch | classes: Str          | meaning: Str {
+  required       | false          | :card          | "card required"       | "on every route to an ending"
+  optional       | false          | :card          | "card optional"       | "optional"
+  trapped        | false          | :card          | "card trapped"        | "no route to an ending"
+  in_loop        | false          | :card          | "card trapped loop"   | "inescapable loop"
+  reply          | false          | :rounded       | "reply"               | "reply"
+  tag            | false          | :tag           | "tag hue0"            | "return"
+  box            | false          | :rounded       | "box"                 | "topic with one way in"
+  stuck          | true           | :card          | "card optional stuck" | "a player can get stuck here"
+  stuck_required | true           | :card          | "card required stuck" | "a player can get stuck here, and it's on every route to an ending"
 }
 
-fn key_row(row: [KeyEntry], y: Int) -> List<Html> {
-  var entries = List<Html>(), x = 0
-  for entry in row {
-    swatch = match entry {
-      :required | :optional | :trapped | :in_loop | :stuck | :stuck_required =>
-        card_shape(26, 20, 9)
-      :reply | :box => rounded(26, 20, 6)
-      :tag => tag_shape(26, 20)
-    }
+fn key_rows(has_stuck: Bool) -> List<List<KeyEntry>> {
+  KeyEntry.all
+    .filter(entry => has_stuck or not entry.is_stuck)
+    .group_by(entry => entry.is_stuck)
+    .values()
+}
 
-    meaning = text(Label { text: entry.meaning, x: 32, y: 3, font: :note, ink: :quiet })
-    entries.push(
-      "<g transform='translate({x} {y})'><g class='{entry.classes}'>{swatch}</g>{meaning}</g>\n"
-    )
-    x += Font.note.width(entry.meaning) + 54
+fn key(rows: [List<KeyEntry>]) -> List<Html> {
+  var entries = List<Html>()
+  for at, row in rows {
+    var x = 0
+    for entry in row {
+      swatch = match entry.swatch {
+        :card => card_shape(26, 20, 9)
+        :rounded => rounded(26, 20, 6)
+        :tag => tag_shape(26, 20)
+      }
+
+      meaning = text(Label { text: entry.meaning, x: 32, y: 3, font: :note, ink: :quiet })
+      entries.push(
+        "<g transform='translate({x} {at * key_row_height})'><g class='{entry.classes}'>{swatch}</g>{meaning}</g>\n"
+      )
+      x += Font.note.width(entry.meaning) + 54
+    }
   }
 
   entries
-}
-
-fn key(has_stuck: Bool) -> List<Html> {
-  first = key_row(KeyEntry.all.filter(entry => entry is not :stuck | :stuck_required), 0)
-  if has_stuck { first + key_row([:stuck, :stuck_required], key_row_height) } else { first }
 }
 
 // Sheets are counted from 0 here.
@@ -201,7 +207,8 @@ pub fn Painter.sheet(self, sheet: Size) -> Text {
   bottom = top + drawing.height + page_margin
   has_stuck = @plan.verdict.marks_any_line()
   styles: Html = if has_stuck { "{style}{stuck_style}" } else { style }
-  height = bottom + footer_height + if has_stuck { key_row_height } else { 0 }
+  rows = key_rows(has_stuck)
+  height = bottom + rows.size * key_row_height + 2 * key_margin
   left = (width - drawing.width()) / 2 - drawing.left
 
   page: Html = """
@@ -212,8 +219,8 @@ pub fn Painter.sheet(self, sheet: Size) -> Text {
     <g transform="translate({left} {top})">
     {drawing.panels.map(placed => @panel(placed))}{drawing.stems.map(points => stem(points))}{drawing.arrows.map(arrow => @arrow(arrow))}</g>
     <path class="rule" d="M{page_margin} {bottom}H{width - page_margin}"/>
-    <g transform="translate({page_margin} {bottom + 18})">
-    {key(has_stuck)}</g>
+    <g transform="translate({page_margin} {bottom + key_margin})">
+    {key(rows)}</g>
     </svg>
 
     """
