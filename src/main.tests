@@ -15,6 +15,27 @@ fn with_tool(scene: fn()) {
   scenarios.run(main, autostart: false, files: [("gate", gate)], scene)
 }
 
+// Runs the tool on the conversation, with and without saving, and expects this on standard output.
+fn check_prints(source: Str, expected: Str, options: Str = "") {
+  with_tool(() => {
+    expect run_talk(source, options) == CommandResult { stdout: expected }
+  })
+}
+
+// The same, for a conversation with mistakes. Each is written as its row, a colon and its message.
+fn check_refused(source: Str, mistakes: [Str], options: Str = "") {
+  stderr = mistakes.map(mistake => "talk.txt:{mistake}\n").join("")
+  with_tool(() => {
+    expect run_talk(source, options) == CommandResult { exit_code: 1, stderr }
+    expect read_file("out/sheet-1.svg") is none
+  })
+}
+
+fn run_talk(source: Str, options: Str) -> CommandResult {
+  write_file("talk.txt", source)
+  run_command("{each("talk.txt", "talk.txt -o out")} {options}".trim())
+}
+
 test "prints what it found" with scenarios {
   expected = """
     At the gate: 2 lines, 0 topics, 0 with no route to an ending
@@ -25,9 +46,7 @@ test "prints what it found" with scenarios {
 
     """
 
-  with_tool(() => {
-    expect run_command("gate") == CommandResult { stdout: expected }
-  })
+  check_prints(gate, expected)
 }
 
 test "lists every mistake in a conversation, and exits with 1" with scenarios {
@@ -139,12 +158,7 @@ test "refuses a reply whose '>' was forgotten, and saves nothing" with scenarios
     ("== cell: Jailer\nWell?\nTake the key. -> cell: once, set key\n", 3),
   )
   message = `this looks like a reply; begin it with '>', or with '\' if it's text`
-  with_tool(() => {
-    write_file("talk.txt", source)
-    expect run_command(each("talk.txt", "talk.txt -o out"))
-      == CommandResult { exit_code: 1, stderr: "talk.txt:{row}: {message}\n" }
-    expect read_file("out/sheet-1.svg") is none
-  })
+  check_refused(source, ["{row}: {message}"])
 }
 
 test "a title, a comment, escaped text and an arrow to nowhere aren't replies" with scenarios {
@@ -163,27 +177,16 @@ test "a title, a comment, escaped text and an arrow to nowhere aren't replies" w
 
     """
 
-  with_tool(() => {
-    write_file("talk.txt", source)
-    expect run_command("talk.txt") == CommandResult { stdout: "menu -> knees: {talk_table}" }
-  })
+  check_prints(source, "menu -> knees: {talk_table}")
 }
 
 test "refuses a reply with a comment that names another target, and saves nothing" with scenarios {
-  with_tool(() => {
-    write_file("talk.txt", talk("> Go on. -> knees // was -> menu"))
-    expect run_command(each("talk.txt", "talk.txt -o out"))
-      == CommandResult { exit_code: 1, stderr: "talk.txt:8: a comment needs a row of its own\n" }
-    expect read_file("out/sheet-1.svg") is none
-  })
+  check_refused(talk("> Go on. -> knees // was -> menu"), ["8: a comment needs a row of its own"])
 }
 
 test "a reply can have arrows in its words, and slashes before them" with scenarios {
   replies = "> Left -> knees, right -> knees? -> menu\n> Left // right -> both? -> menu"
-  with_tool(() => {
-    write_file("talk.txt", talk(replies))
-    expect run_command("talk.txt") == CommandResult { stdout: "menu: {talk_table}" }
-  })
+  check_prints(talk(replies), "menu: {talk_table}")
 }
 
 // Everything in the folder `out`, with details that change even if a file is saved as it was.
@@ -360,21 +363,7 @@ test "refuses a flag that's never set or given" with scenarios {
 
     """
 
-  with_tool(() => {
-    write_file("talk.txt", source)
-    expect run_command("talk.txt") == CommandResult {
-      exit_code: 1,
-      stderr: "talk.txt:4: the flag 'kye' is never set or given\n",
-    }
-  })
-}
-
-fn check_prints(source: Str, expected: Str, options: Str = "") {
-  with_tool(() => {
-    write_file("talk.txt", source)
-    command = "{each("talk.txt", "talk.txt -o out")} {options}"
-    expect run_command(command.trim()) == CommandResult { stdout: expected }
-  })
+  check_refused(source, ["4: the flag 'kye' is never set or given"])
 }
 
 test "shows how a player who gives up a key gets stuck" with scenarios {
@@ -914,13 +903,8 @@ test "finds mistakes in relays, on the rows where they're written" with scenario
 
     """
 
-  with_tool(() => {
-    write_file("talk.txt", source)
-    expect run_command(each("talk.txt", "talk.txt --skip-relays")) == CommandResult {
-      exit_code: 1,
-      stderr: "talk.txt:5: no line is named 'tael'\ntalk.txt:9: no line is named 'nowhere'\n",
-    }
-  })
+  mistakes = ["5: no line is named 'tael'", "9: no line is named 'nowhere'"]
+  check_refused(source, mistakes, each("", "--skip-relays"))
 }
 
 test "keeps the trap that an empty line's terms or a ring of relays make" with scenarios {
@@ -973,12 +957,7 @@ test "refuses a 'given:' row below the first heading, and saves nothing" with sc
     """
 
   message = `a 'given:' row has to come before the first line; begin it with '\' if it's text`
-  with_tool(() => {
-    write_file("talk.txt", source)
-    expect run_command(each("talk.txt", "talk.txt -o out"))
-      == CommandResult { exit_code: 1, stderr: "talk.txt:2: {message}\n" }
-    expect read_file("out/sheet-1.svg") is none
-  })
+  check_refused(source, ["2: {message}"])
 }
 
 // The table of a conversation of one line, at which a player can get stuck.
