@@ -1,4 +1,5 @@
-// These tests run the real main on a simulated machine.
+// These tests run the real main on a simulated machine. The plain table and the options are tested
+// here. The files in command/ each test one other subject, with these helpers.
 import server/scenarios { CommandResult, read_file, run_command, write_file }
 
 pub const gate = """
@@ -63,16 +64,6 @@ test "prints what it found" with scenarios {
   check_prints(gate, expected)
 }
 
-test "lists every mistake in a conversation, and exits with 1" with scenarios {
-  with_tool(() => {
-    write_file("bad", "== a\n-> b\u{1b}\n== a\n")
-    expect run_command("bad") == CommandResult {
-      exit_code: 1,
-      stderr: "bad:2: no line is named 'b\u{fffd}'\nbad:3: the name 'a' is already used on row 1\n",
-    }
-  })
-}
-
 test "exits with 2 for a missing file or a wrong option" with scenarios {
   with_tool(() => {
     expect run_command("x")
@@ -81,71 +72,4 @@ test "exits with 2 for a missing file or a wrong option" with scenarios {
     expect run_command("").exit_code == 2
     expect run_command("--help").stdout.contains("usage")
   })
-}
-
-test "refuses a reply whose '>' was forgotten, and saves nothing" with scenarios {
-  (source, row) = each(
-    (talk("Go on. -> knees"), 8),
-    ("== menu: Odda\nWell?\nGoodbye.->END\n> Say that again. -> menu\n", 3),
-    ("== cell: Jailer\nWell?\nTake the key. -> cell: once, set key\n", 3),
-  )
-  message = `this looks like a reply; begin it with '>', or with '\' if it's text`
-  check_refused(source, ["{row}: {message}"])
-}
-
-test "a title, a comment, escaped text and an arrow to nowhere aren't replies" with scenarios {
-  source = """
-    title: menu -> knees
-    == menu: Odda
-    Well?
-    > Your knees? -> knees
-    > Goodbye. -> END
-
-    // Go on. -> knees // was -> menu
-    == knees: Odda
-    The sign says Abbey -> two miles
-    \\Ankles -> knees
-    > Go on. -> menu
-
-    """
-
-  check_prints(source, "menu -> knees: {talk_table}")
-}
-
-test "refuses a reply with a comment that names another target, and saves nothing" with scenarios {
-  check_refused(talk("> Go on. -> knees // was -> menu"), ["8: a comment needs a row of its own"])
-}
-
-test "a reply can have arrows in its words, and slashes before them" with scenarios {
-  replies = "> Left -> knees, right -> knees? -> menu\n> Left // right -> both? -> menu"
-  check_prints(talk(replies), "menu: {talk_table}")
-}
-
-test "refuses a flag that's never set or given" with scenarios {
-  source = """
-    == cell: Jailer
-    Well?
-    > Take the key. -> cell: set key
-    > Drop the key. -> cell: clear kye
-    > Unlock the door. -> END: if key
-
-    """
-
-  check_refused(source, ["4: the flag 'kye' is never set or given"])
-}
-
-test "refuses a 'given:' row below the first heading, and saves nothing" with scenarios {
-  source = """
-    == gate: Guard
-    given: wanted
-    Who goes there?
-    > Pass. -> yard: unless wanted
-
-    == yard
-    > Steal. -> END: set wanted
-
-    """
-
-  message = `a 'given:' row has to come before the first line; begin it with '\' if it's text`
-  check_refused(source, ["2: {message}"])
 }
