@@ -64,11 +64,92 @@ test "prints what it found" with scenarios {
   check_prints(gate, expected)
 }
 
+test "numbers the inescapable loops in reading order" with scenarios {
+  source = """
+    == start: Hermit
+    Choose.
+    > The clock. -> tick
+    > The stairs. -> down
+    == round: Hermit
+    Round again.
+    -> round
+    == down: Hermit
+    Down you go.
+    -> round
+    == tick: Hermit
+    Tick.
+    -> tock
+    == tock: Hermit
+    Tock.
+    -> tick
+
+    """
+
+  expected = """
+    start: 5 lines, 3 topics, 5 with no route to an ending
+
+    sheet  line     only through  notes
+        1  1 start  -             no route to an ending
+        1  2 tick   1 start       topic of 2 lines, inescapable loop 1
+        1  3 tock   2 tick        topic of 1 line, inescapable loop 1
+        1  4 down   1 start       topic of 2 lines, no route to an ending
+        1  5 round  4 down        inescapable loop 2
+
+    """
+
+  check_prints(source, expected)
+}
+
+test "a reply from an unreachable line takes away the box of the topic that it enters"
+    with scenarios {
+  source = """
+    given: rich
+    == menu: Marta
+    What'll it be?
+    > Any news? -> news
+    > A room. -> room
+    > Goodbye. -> END
+    == news: Marta
+    The bridge is out.
+    -> more
+    == more: Marta
+    And the ferry's late.
+    -> menu
+    == room: Marta
+    There's the attic.
+    -> price
+    == price: Marta
+    Two silver.
+    -> menu
+    == cut: Marta
+    You never heard this.
+    -> more
+
+    """
+
+  expected = """
+    menu: 6 lines, 1 topic, 0 with no route to an ending
+
+    sheet  line     only through  notes
+        1  1 menu   -             must pass, ending
+        1  2 news   1 menu
+        1  3 more   2 news
+        1  4 room   1 menu        topic of 2 lines
+        1  5 price  4 room
+        2  6 cut    -             unreachable
+
+    """
+
+  check_prints(source, expected)
+}
+
 test "exits with 2 for a missing file or a wrong option" with scenarios {
   with_tool(() => {
     expect run_command("x")
       == CommandResult { exit_code: 2, stderr: "dialogue-sheets: x: no such file or folder\n" }
     expect run_command("gate --lines 0").exit_code == 2
+    too_many = run_command("gate --lines 1001")
+    expect too_many.exit_code == 2 and too_many.stdout == "" and too_many.stderr.contains("--lines")
     expect run_command("").exit_code == 2
     expect run_command("--help").stdout.contains("usage")
   })

@@ -39,6 +39,23 @@ test "refuses a flag that's never set or given" with scenarios {
   check_refused(source, ["4: the flag 'kye' is never set or given"])
 }
 
+test "lists a reply's unknown target first, and then its terms' mistakes in order" with scenarios {
+  source = """
+    == gate: Guard
+    Well?
+    > Unlock it. -> yrad: if kye, oops, clear coin, twice, unless kye
+    == yard
+
+    """
+
+  check_refused(source, [
+    "3: no line is named 'yrad'",
+    "3: the flag 'kye' is never set or given",
+    "3: expected 'once', or 'if', 'unless', 'set' or 'clear' and a flag",
+    "3: the flag 'coin' is never set or given",
+  ])
+}
+
 test "refuses a 'given:' row below the first heading, and saves nothing" with scenarios {
   source = """
     == gate: Guard
@@ -77,4 +94,33 @@ test "a title, a comment, escaped text and an arrow to nowhere aren't replies" w
 test "a reply can have arrows in its words, and slashes before them" with scenarios {
   replies = "> Left -> knees, right -> knees? -> menu\n> Left // right -> both? -> menu"
   check_prints(talk(replies), "menu: {talk_table}")
+}
+
+test "a title may be among the given flags, and is text below a heading" with scenarios {
+  source = """
+    given: noble, wanted
+    // The title may come between two rows of given flags.
+    title: The gate
+    given: drunk, noble
+    == halt: Guard
+    title: Captain, to you.
+    > I'm sober. -> END: unless drunk
+    > I'm innocent. -> END: unless wanted
+    > I'm nobody. -> END: unless noble
+
+    """
+
+  expected = """
+    The gate: 1 line, 0 topics, 0 with no route to an ending, 1 where a player can get stuck
+
+    sheet  line    only through  notes
+        1  1 halt  -             must pass, ending, can get stuck
+
+    starting flags: noble, wanted, drunk
+    stuck at 1 halt
+
+    """
+
+  // The file is saved as some editors on Windows do.
+  check_prints("\u{feff}" + source.replace("\n", "\r\n"), expected)
 }

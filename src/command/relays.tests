@@ -303,3 +303,25 @@ test "keeps the trap that an empty line's terms or a ring of relays make" with s
 
   check_prints(source, expected, "--skip-relays")
 }
+
+test "skips the rest of a ring of relays that has the first line in it" with scenarios {
+  source = """
+    == start
+    -> tick
+    == tick
+    -> tock
+    == tock
+    -> start
+
+    """
+
+  expected = """
+    start: 1 line (2 relays skipped), 0 topics, 1 with no route to an ending
+
+    sheet  line     only through  notes
+        1  1 start  -             inescapable loop 1
+
+    """
+
+  check_prints(source, expected, "--skip-relays")
+}

@@ -210,6 +210,50 @@ test "terms apply in order, and a line that no play reaches isn't marked" with s
   check_prints(source, expected)
 }
 
+test "the walkthrough goes to the nearer of two traps" with scenarios {
+  source = """
+    title: The mine
+    == camp: Foreman
+    Take what you need.
+    > Take the rope. -> camp: once, set rope
+    > Take the lamp. -> camp: once, set lamp
+    > Go in. -> shaft: if lamp
+    > Go home. -> END
+    == shaft: Narrator
+    The floor gives out ahead.
+    > Climb down. -> deep: if rope
+    > Jump. -> pit
+    > Turn back. -> END
+    == deep: Narrator
+    It's wet down here.
+    > Cut the rope. -> deep: clear rope
+    > Climb out. -> END: if rope
+    == pit: Narrator
+    That hurt.
+    > Climb out. -> END: if rope
+
+    """
+
+  expected = """
+    The mine: 4 lines, 0 topics, 0 with no route to an ending, 2 where a player can get stuck
+
+    sheet  line     only through  notes
+        1  1 camp   -             must pass, ending
+        1  2 shaft  1 camp        ending
+        1  3 deep   2 shaft       ending, can get stuck
+        1  4 pit    2 shaft       ending, can get stuck
+
+    starting flags: none
+    1 camp, reply 2: Take the lamp.
+    1 camp, reply 3: Go in.
+    2 shaft, reply 2: Jump.
+    stuck at 4 pit
+
+    """
+
+  check_prints(source, expected)
+}
+
 // A menu of 60 questions, of which only the first two bear on the trap in the cellar.
 fn inn() -> Text {
   var menu = "title: The inn\n== menu: Host\nAsk away.\n", answers = ""
