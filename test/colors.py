@@ -1,9 +1,7 @@
 #!/usr/bin/env python3
 """Applies each saved sheet's styles, and checks that it looks as README.md's key says it does."""
 import colorsys
-import os
 import re
-import subprocess
 import sys
 import xml.etree.ElementTree as xml
 from pathlib import Path
@@ -11,6 +9,7 @@ from pathlib import Path
 sys.dont_write_bytecode = True
 from invent import invent, source
 from page import SVG, painted
+from program import printed
 
 DEFAULTS = {"fill": "#000", "fill-opacity": "1", "stroke": "none", "stroke-width": "1", "stroke-dasharray": "none", "color": "#000"}
 
@@ -167,8 +166,7 @@ def check_sheet(root):
 
 def check(conversation, limit):
     """Returns the kinds of things that were on its sheets."""
-    Path("in.txt").write_text(conversation, encoding="utf-8")
-    subprocess.run([os.environ["PROGRAM"], "in.txt", "-o", "out", "--lines", str(limit)], check=True, stdout=subprocess.DEVNULL)
+    printed(conversation, "-o", "out", "--lines", str(limit))
     return {kind for path in Path("out").iterdir() for kind in check_sheet(xml.parse(path).getroot())}
 
 

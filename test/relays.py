@@ -1,19 +1,17 @@
 #!/usr/bin/env python3
 """Puts relays into large conversations, and checks that skipping them gives what there was before."""
-import os
 import random
-import subprocess
 import sys
 from pathlib import Path
 
 sys.dont_write_bytecode = True
 from invent import invent, source
+from program import printed
 
 
-def run(text, *options):
+def outputs(text, *options):
     """Returns the table, and each sheet by its name."""
-    Path("in.txt").write_text(text, encoding="utf-8")
-    table = subprocess.check_output([os.environ["PROGRAM"], "in.txt", "-o", "out", *options], encoding="utf-8")
+    table = printed(text, "-o", "out", *options)
     return {"table": table} | {path.name: path.read_text(encoding="utf-8") for path in Path("out").iterdir()}
 
 
@@ -33,8 +31,8 @@ def check(lines, chain_length):
 
     count = f" {len(lines):,} lines"
     summary = f"{count} ({len(relays):,} relays skipped), "
-    plain = run(source(lines))
-    skipped = run("\n".join(block for _, block in sorted(blocks)), "--skip-relays")
+    plain = outputs(source(lines))
+    skipped = outputs("\n".join(block for _, block in sorted(blocks)), "--skip-relays")
     assert skipped.keys() == plain.keys()
     for name, text in skipped.items():
         assert summary in text and text == plain[name].replace(f"{count}, ", summary, 1), name

@@ -2,7 +2,6 @@
 """Runs the built program, and checks the rules on nothing but what it prints and saves."""
 import os
 import re
-import subprocess
 import sys
 import xml.etree.ElementTree as xml
 from collections import defaultdict, namedtuple
@@ -10,6 +9,7 @@ from collections import defaultdict, namedtuple
 sys.dont_write_bytecode = True
 from invent import invent, source
 from page import SVG, check_page, numbers
+from program import printed
 from routes import Routes
 
 Panel = namedtuple("Panel", "sheet left top right bottom classes texts link")
@@ -90,9 +90,7 @@ def check_marks(card, line, routes, labels):
 
 
 def check(label, lines, *options):
-    with open("in.txt", "w", encoding="utf-8") as file:
-        file.write(source(lines))
-    table = subprocess.check_output([os.environ["PROGRAM"], "in.txt", "-o", "out", *options], encoding="utf-8")
+    table = printed(source(lines), "-o", "out", *options)
     print(label, len(lines), "lines")
     named, panels = read_sheets("out")
 

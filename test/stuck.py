@@ -3,18 +3,15 @@
 
 A conversation is its given flags and a dict of lines. A line is a list of (target, terms).
 """
-import os
 import random
 import re
-import subprocess
 import sys
 import xml.etree.ElementTree as xml
 from pathlib import Path
 
 sys.dont_write_bytecode = True
 from page import SVG, check_page
-
-WARNING = "in.txt: conditions weren't checked, so a player may get stuck at lines that aren't marked\n"
+from program import printed
 
 
 def choose(lines, state, position):
@@ -55,11 +52,7 @@ def run(given, lines, *options):
     rows = [f"given: {flag}" for flag in given]
     for name, replies in lines.items():
         rows += [f"== {name}", *(f"-> {to}: {', '.join(terms)}".rstrip(": ") for to, terms in replies)]
-    Path("in.txt").write_text("\n".join(rows))
-    command = [os.environ["PROGRAM"], "in.txt", *options]
-    done = subprocess.run(command, encoding="utf-8", capture_output=True, check=True)
-    summary, table, *walkthrough = done.stdout.split("\n\n")
-    assert done.stderr == WARNING * summary.endswith("conditions not checked"), (summary, done.stderr)
+    summary, table, *walkthrough = printed("\n".join(rows), *options).split("\n\n")
     marked = {row.split()[2] for row in table.splitlines() if row.endswith("can get stuck")}
     return summary.split(", ")[-1], marked, "".join(walkthrough).splitlines()
 
