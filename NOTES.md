@@ -36,4 +36,3 @@ With `--skip-relays`, the rules on what's found and drawn are about the lines th
 - Spaces of any kind and other invisible characters, such as a byte order mark, are ignored before a row's mark and around a name, and a row of nothing else is blank.
 - A file passes for a sheet if it begins as this program's sheets do, and its title has the number in its name. One that may not be read doesn't pass, so it's an obstacle if its name is needed, and is otherwise left alone.
 - The warning that conditions weren't checked is given even if a reader such as `head` closes the pipe early, and the exit code is then 141. It isn't given when the exit code is 3.
-- Trapped and unreachable lines are findings and not mistakes, so the exit code is still 0.

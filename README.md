@@ -1,32 +1,61 @@
 # Branching Dialogue Sheets
 
-Lays out a game conversation as SVG sheets. It finds the lines that players must pass through, nests side topics beneath them, lines up the places where branches meet again, and shortens each return to a small tag. Loops that a player can't escape are red. If replies have conditions, it also finds where a player can get stuck, and shows how.
+This program draws a map of a game's branching conversation, and finds the places where a player can't get out of it. It's for modders and writers who have to understand or check a long conversation, such as one with hundreds of lines whose replies keep circling back to a menu of topics.
 
-    stet build                                 # builds tmp/main
-    tmp/main examples/ferry.txt                # prints what it found
-    tmp/main examples/ferry.txt -o tmp/sheets  # also saves sheet-1.svg, sheet-2.svg, ...
+You give it the conversation as a text file. It prints a table of what it found, and can save the map as SVG sheets that keep the full text. The sheets show the lines that players must pass through, nest side topics beneath them, line up the places where branches meet again, and shorten each return to a small tag. Loops that a player can't escape are red. If replies have conditions, the program also finds where a player can get stuck, and shows how.
 
-The printed table gives each line's sheet and, under "only through", the last line that every route to it must pass through. A sheet holds up to 20 lines, or 1 to 1000 with `--lines N`. The exit code is 1 for mistakes in the conversation, which are all listed, 2 for a wrong option or an unreadable file, and 3 if the output can't be written.
+## Running it
+
+Run `stet build` in this folder, which builds the program as `tmp/main`. Then save this conversation as `gate.txt`:
+
+```
+title: At the gate
+// The first line is where the conversation starts.
+
+== halt: Guard
+Halt! Who goes there?
+> Who's asking? -> who
+> A friend. -> pass
+> Nobody. -> END
+> Why the spear? -> spear
+
+== who: Guard
+The one with the spear.
+-> halt
+
+== pass: Guard
+Go on, then.
+
+== spear: Guard
+It was my father's, and his father's before him.
+> And before that? -> spear
+```
+
+This command saves its map as `tmp/sheets/sheet-1.svg`, which you can open in a browser, and prints the summary and the table below it. Without `-o`, it only prints.
+
+```sh
+tmp/main gate.txt -o tmp/sheets
+```
+
+```
+At the gate: 4 lines, 1 topic, 1 with no route to an ending
+
+sheet  line     only through  notes
+    1  1 halt   -             must pass, ending
+    1  2 who    1 halt        topic of 1 line
+    1  3 pass   1 halt        ending
+    1  4 spear  1 halt        inescapable loop 1
+```
+
+A *line* is one speech with the player's replies to it, and a *route* is a way through the lines by their replies. The table gives each line's sheet and, under "only through", the last line that every route to it must pass through. Here the notes say that every route to an ending uses `halt`, that `who` is a side topic, and that the conversation can end at `halt` or `pass`. They also show a fault, which is that a player who asks about the spear can never leave. examples/ferry.txt is a longer conversation to try.
+
+A sheet holds up to 20 lines, or 1 to 1000 with `--lines N`. The exit code is 1 for mistakes in the conversation, which are all listed, 2 for a wrong option or an unreadable file, and 3 if the output can't be written. Trapped and unreachable lines are findings and not mistakes, so with those it's still 0.
 
 Saving replaces the sheets that this program saved in the folder under the same numbers, and removes its higher-numbered ones. If anything else has a name that the run needs, such as your own drawing, an empty file, a sheet copied from another number, a folder or a link, the run names the lowest-numbered one and exits with 3. It then prints no table, and changes nothing. A name that the run doesn't need is no obstacle.
 
 ## Writing a conversation
 
-    title: At the gate
-    // The first line is where the conversation starts.
-
-    == halt: Guard
-    Halt! Who goes there?
-    > Who's asking? -> who
-    > A friend. -> pass
-    > Nobody. -> END
-
-    == who: Guard
-    The one with the spear.
-    -> halt
-
-    == pass: Guard
-    Go on, then.
+A conversation is written as `gate.txt` is above. To keep "line" for a line of dialogue, a line of the file is called a *row*.
 
 - The file is UTF-8, and its rows end in LF, CR LF or CR. `== name: Speaker` begins a line. The speaker and the title are optional.
 - The line's text follows. Its rows are joined, and a blank row starts a paragraph. Put `\` before a row of text that starts with `==`, `>`, `->`, `//` or `\`, or that ends in `-> END` or in `->` and a line's name, with or without terms after it. Without it, a row that ends that way is refused, as a reply whose `>` was forgotten. `Abbey -> two miles` names no line, so it's text.
@@ -37,22 +66,50 @@ Saving replaces the sheets that this program saved in the folder under the same 
 
 ## Conditions
 
-    given: key, alarm
-    == gate: Guard
-    > Unlock it. -> yard: if key, unless alarm, clear key, set free, once
+A reply can test and change *flags*, which are each on or off. Here a prisoner can find a key just once, and can give it away. Save this as `cell.txt`:
 
-- A reply's target may be followed by a colon and terms. It's offered only while each `if` flag is on, each `unless` flag is off, and, with `once`, it hasn't been chosen yet. Choosing it then applies `set` and `clear` in written order.
+```
+title: The cell
+given: wanted
+
+== cell: Jailer
+Well?
+> Search the straw. -> cell: once, set key
+> Swap the key for a blanket. -> swapped: if key, clear key
+> Unlock the door. -> END: if key
+> I'm innocent. -> END: unless wanted
+
+== swapped: Jailer
+No refunds.
+-> cell
+```
+
+Every line has a route to an ending, but a wanted player who swaps the key is stuck. The program marks the lines where that shows, and prints a *walkthrough* that gets there:
+
+```sh
+tmp/main cell.txt
+```
+
+```
+The cell: 2 lines, 1 topic, 0 with no route to an ending, 2 where a player can get stuck
+
+sheet  line       only through  notes
+    1  1 cell     -             must pass, ending, can get stuck
+    1  2 swapped  1 cell        topic of 1 line, can get stuck
+
+starting flags: wanted
+1 cell, reply 1: Search the straw.
+1 cell, reply 2: Swap the key for a blanket.
+stuck at 2 swapped
+```
+
+- A reply's target may be followed by a colon and *terms*, with commas between them. The reply is offered only while each `if` flag is on, each `unless` flag is off, and, with `once`, it hasn't been chosen yet. Those are tested first, wherever they're written. Choosing it then applies `set` and `clear` in written order.
 - A flag's name is ASCII letters, digits and `_`, and case matters. Flags start off, except those in `given:` rows before the first line, which come from the game and may start in any combination. Testing or clearing a flag that's never set or given is a mistake.
 - A `given:` row in a line's text is refused, since it would give no flag there. Put `\` before it if it's text.
 
 A play begins at the first line and chooses only offered replies. The player is stuck when no way of playing on reaches an ending. A line that has replies but offers none doesn't end the conversation.
 
-A line's last note is `can get stuck` if it has a route to an ending and some play arrives there stuck. The summary counts those lines, and one of the shortest such plays follows the table, with the given flags that start on. There, `none` means no flags, and a flag of that name is written `'none'`. The exit code is still 0.
-
-    starting flags: key, alarm
-    1 gate, reply 2: Sell the key.
-    3 market, reply 1
-    stuck at 4 cell
+A line's last note is `can get stuck` if it has a route to an ending and some play arrives there stuck. The summary counts those lines, and the walkthrough is one of the shortest such plays. It follows the table, with the given flags that start on. There, `none` means no flags, and a flag of that name is written `'none'`. The exit code is still 0.
 
 Conditions are always checked if plays reach at most 1,000,000 combinations of line, flags and used replies. Above that, they're usually still checked if few flags bear on each trap, however many others there are. These take a second or less, whatever the order of the replies:
 
@@ -71,10 +128,45 @@ Other large conversations with many flags may be exceptions too, and only runnin
 
 ## Skipping relays
 
-    == back
-    -> menu
+A *relay* is a line with no text and just one reply, which has no words and no terms. It may have a speaker, or be unreachable. `--skip-relays` leaves relays out of the table and the sheets. A reply that went to one goes straight to where it leads, through several if need be, and is otherwise as written.
 
-A relay is a line with no text and just one reply, which has no words and no terms. It may have a speaker, or be unreachable. `--skip-relays` leaves relays out of the table and the sheets. A reply that went to one goes straight to where it leads, through several if need be, and is otherwise as written.
+In this conversation, `back` is a relay. Save it as `inn.txt`:
+
+```
+title: The inn
+
+== menu: Marta
+What'll it be?
+> Any news? -> news
+> How much is a room? -> room
+> Goodbye. -> END
+
+== news: Marta
+The bridge is out.
+-> back
+
+== room: Marta
+Two silver.
+-> back
+
+== back
+-> menu
+```
+
+With `back` skipped, each answer returns straight to the menu, and becomes a topic of its own:
+
+```sh
+tmp/main inn.txt --skip-relays
+```
+
+```
+The inn: 3 lines (1 relay skipped), 2 topics, 0 with no route to an ending
+
+sheet  line    only through  notes
+    1  1 menu  -             must pass, ending
+    1  2 news  1 menu        topic of 1 line
+    1  3 room  1 menu        topic of 1 line
+```
 
 - The first line always stays. So do relays that lead round in a ring, which are marked as an inescapable loop. But if the first line is in the ring, the others are skipped, and it leads back to itself.
 - An empty line whose reply has terms is no relay, so it stays.
@@ -111,9 +203,21 @@ In a browser, tags and signs are links.
 
 ## What's proved and what's tested
 
+A rule is *proved* if Stet's compiler has shown that it holds for every conversation. One that's *only tested* has held on the conversations that were tried, and could fail on another.
+
+It's proved that a card is given the badge NO WAY OUT just when its line has no route to an ending, that a topic is chosen for a box only if every route into it uses its first line, and that each reply is given one arrow or tag. It's also proved that, unless conditions weren't checked, `can get stuck` marks just those lines that have a route to an ending and that a player can arrive at stuck. So is the rule that saving replaces or removes only files that pass for this program's sheets.
+
+Some findings are checked on every run instead, and the program stops if one is wrong. These are the "only through" column, the must-pass and unreachable lines, and that the walkthrough can be played. The proof about getting stuck relies on such checks too.
+
+Reading your file, printing the table and drawing the sheets are only tested. So is the promise that the walkthrough is a shortest one, and the promise of which conversations have their conditions checked.
+
+`stet prove` checks the proofs, and `stet test --scripts` runs the tests, including the examples on this page. If you're going to change the search for stuck players, start at the top of src/search.stet.
+
+### In detail
+
 The proofs begin once the file has been read. Apart from those on saving, they stop before anything is laid out or printed. A route may use any reply, whatever its terms, while a play uses only those that are offered.
 
-Proved, for every conversation, or with `--skip-relays` for the lines that remain:
+These are proved for every conversation, or with `--skip-relays` for the lines that remain:
 - A card's badge says NO WAY OUT exactly when its line has no route to an ending. The table's note for that is only tested.
 - Unless conditions weren't checked, a line's notes say `can get stuck`, and its card's badges CAN GET STUCK, exactly when it has a route to an ending and some play arrives there stuck. That the summary and the warning tell you when they weren't checked is only tested.
 - A walkthrough is found exactly when some line has that note. It ends at such a line, with the player stuck.
@@ -124,7 +228,7 @@ Proved, for every conversation, or with `--skip-relays` for the lines that remai
 - Each reply is given exactly one link, in the written order and to its own target. An arrow to a line always leads to a later one, and a return tag never does.
 - Saving replaces or removes only files that have passed for this program's sheets, and otherwise writes only under names that it found free. A run that's refused for a taken name has written and removed no file.
 
-Checked on every run, by a check that's proved (src/audit.stet, and src/plays.stet for plays):
+These are checked on every run, by a check that's proved (src/audit.stet, and src/plays.stet for plays):
 - The line under "only through" is on every route to its row's line, and is the last such line. There's a `-` just for the start and for unreachable lines.
 - A line is called must-pass, in the table's notes and on its badge, exactly when the conversation can end and every route to an ending uses the line.
 - The table's notes call a line unreachable exactly when no route from the start reaches it.
@@ -132,7 +236,7 @@ Checked on every run, by a check that's proved (src/audit.stet, and src/plays.st
 
 If one of those findings were wrong, the program would stop with exit code 101 before it printed or saved anything. That it never has to stop is only tested: on every way of linking up to four lines to each other and to END, with the replies in one order, and on larger generated conversations.
 
-Only tested:
+These are only tested:
 - Reading the file, its terms and its flags, keeping one reply's `once` apart from another's, and refusing mistyped replies and `given:` rows that are too low. Generated conversations are written out and read back.
 - That every relay is skipped unless it's the first line or in a ring without that line, and that skipping doesn't change which of the other lines are trapped, unreachable, must-pass or can get a player stuck. A slow version checks thousands of generated conversations, and a script tries 10,000 lines with relays between them, and a chain of 200,000.
 - Which topics are chosen for a box, and which files pass for sheets. Saving is tried on generated folders, which also shows that it's refused just when it should be, and names the right file.

@@ -1,5 +1,5 @@
 #!/bin/sh
-# Runs the built program, $PROGRAM, on the example that README.md uses.
+# Runs the built program, $PROGRAM, on the longer example that README.md names.
 set -eu
 example="$(dirname "$0")/../examples/ferry.txt"
 
